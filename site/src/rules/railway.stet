@@ -1,0 +1,78 @@
+// The four loops of track, their trains, and where the handovers stand.
+import ./atlas { Bearing, Bridge, Handover, Landing, Line, Site, Station, Walk }
+
+pub const fewest_tiles = 6
+pub const most_tiles = 18
+
+pub type Length = Int where fewest_tiles <= it <= most_tiles
+
+// Tiles are numbered from north, in the direction that the train runs.
+pub data Track { length: Length, train: Int } where 0 <= train < length
+
+pub fn Track.next(self) -> Track {
+  claim result.length == @length and result.train == (@train + 1) % @length
+
+  Track { length: @length, train: if @train + 1 == @length { 0 } else { @train + 1 } }
+}
+
+pub data Railway { tracks: [Track; 4], sites: [Site; 3] }
+
+pub fn Railway.track(self, line: Line) -> Track { @tracks[Int(line)] }
+
+pub fn Railway.site(self, handover: Handover) -> Site { @sites[Int(handover)] }
+
+pub fn Railway.bridge(self, handover: Handover) -> Bridge {
+  atlas.bridge(handover, @site(handover))
+}
+
+pub fn Railway.next(self) -> Railway {
+  // Every train advances one tile a tick.
+  claim every line: Line {
+    result.track(line).length == @track(line).length
+      and result.track(line).train == (@track(line).train + 1) % @track(line).length
+  }
+
+  Railway {
+    tracks: [@tracks[0].next(), @tracks[1].next(), @tracks[2].next(), @tracks[3].next()],
+    sites: @sites,
+  }
+}
+
+// Tiles are laid and lifted at the end of the lap. A train whose tile is lifted backs up.
+pub fn Railway.resize(edit self, line: Line, length: Length) {
+  claim @track(line).length == length
+  claim every other: Line { other == line or @track(other) == old @track(other) }
+
+  @tracks[Int(line)] = Track { length, train: min(@track(line).train, length - 1) }
+}
+
+pub fn Railway.move_handover(edit self, handover: Handover, site: Site) {
+  @sites[Int(handover)] = site
+}
+
+pub fn Railway.bearing(self, landing: Landing) -> Bearing {
+  match landing.station {
+    :kitchen(kitchen) => kitchen.bearing
+    :office(office) => office.bearing
+    :handover(handover) if landing.end == :near => @bridge(handover).near
+    :handover(handover) => @bridge(handover).far
+  }
+}
+
+// The tile that lies alongside a platform.
+pub fn Railway.tile(self, landing: Landing) -> Int {
+  claim 0 <= result < @track(landing.line()).length
+
+  line = landing.line()
+  degrees = if line.is_clockwise { @bearing(landing) } else { 359 - @bearing(landing) }
+  degrees * @track(line).length / 360
+}
+
+pub fn Railway.is_train_at(self, landing: Landing) -> Bool {
+  @track(landing.line()).train == @tile(landing)
+}
+
+// Two loops curve apart on either side of where they touch, so the bridges there are longer.
+pub fn Railway.walk(self, station: Station) -> Walk {
+  if station is :handover(handover) and @site(handover) != :centre { 3 } else { 2 }
+}
