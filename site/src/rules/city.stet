@@ -1,0 +1,165 @@
+// The whole clockwork at one tick, and the changes that can be made to it.
+import ./atlas { Handover, Landing, Line, Site, Station, station_count, stations }
+import ./crew { Crew, Queues, Strength }
+import ./marks { customers, tin_count }
+import ./railway { Length, Railway, Track }
+import ./route { Trip, largest_crew }
+import ./tin { Scene, Tin, is_progress }
+
+// Those who aren't on duty at a station are spare, and can be lent to any.
+pub const carrier_count = 30
+
+pub type City {
+  pub readonly tick: Int,
+  pub readonly railway: Railway,
+  pub readonly crews: List<Crew>,
+  pub readonly spare_carriers: Int,
+  pub readonly tins: List<Tin>,
+}
+  // No tin is lost: each customer has theirs, and it's on the direct route to their desk or home.
+  claim @tins.size == tin_count
+  claim every id in 0..tin_count { @tins[id].trip.mark == customers[id].mark }
+  claim every tin in @tins { tin.is_on_route() }
+  // No tin is given to the wrong person, or taken to the wrong kitchen.
+  claim every id in 0..tin_count {
+    match @tins[id].place {
+      :desk(office) => office == customers[id].mark.office and @tins[id].trip.is_full
+      :home(kitchen) => kitchen == customers[id].mark.kitchen and not @tins[id].trip.is_full
+      else => true
+    }
+  }
+  // No tin is dropped halfway, and no carrier comes from nowhere.
+  claim @crews.size == station_count
+  claim every tin in @tins { is_in_safe_hands(tin, @crews, @tick) }
+  claim @spare_carriers >= 0 and @spare_carriers + @crews.sum(strength) == carrier_count
+
+fn strength(crew: Crew) -> Int { crew.strength }
+
+// A tin that's being carried has a carrier, who is still walking the way that it's going.
+spec fn is_in_safe_hands(tin: Tin, crews: [Crew], now: Int) -> Bool {
+  :carried(to, slot) = tin.place else return true
+  crew = crews.get(to.station.index()) else return false
+  crew.carriers[slot].end == to.end and crew.carriers[slot].due > now
+}
+
+// Where the trains start was chosen so that each kitchen gets a stripe of its own on the wall.
+const first_railway = Railway {
+  tracks: [
+    Track { length: 8, train: 2 },
+    Track { length: 12, train: 5 },
+    Track { length: 8, train: 0 },
+    Track { length: 12, train: 11 },
+  ],
+  sites: [:centre, :centre, :centre],
+}
+
+fn usual_strength(station: Station) -> Strength {
+  match station {
+    :handover(_) => 2
+    :office(office) if office.line == :island => 2
+    else => 1
+  }
+}
+
+const first_crews = stations.map(station => Crew { strength: usual_strength(station) })
+const first_spares = carrier_count - first_crews.sum(strength)
+
+// Every tin starts empty, in its kitchen.
+pub fn City.new() -> City {
+  tins = customers.map(customer => Tin {
+    trip: Trip { mark: customer.mark, is_full: false },
+    place: :home(customer.mark.kitchen),
+  })
+
+  City { tick: 0, railway: first_railway, crews: first_crews, spare_carriers: first_spares, tins }
+}
+
+pub fn City.crew(self, station: Station) -> Crew { @crews[station.index()] }
+
+// The city one tick later.
+pub fn City.next(self) -> City {
+  claim result.tick == @tick + 1 and result.railway == @railway.next()
+  claim every id in 0..tin_count { is_progress(@tins[id], result.tins[id]) }
+
+  (now, railway, crews) = (@tick + 1, @railway.next(), @next_crews())
+  scene = Scene { now, railway, crews_before: @crews, crews }
+  tins = List.filled_by(tin_count, id => @tins[id].next(scene, @is_turn_of(id)))
+  City { tick: now, railway, crews, spare_carriers: @spare_carriers, tins }
+}
+
+pub fn City.queues(self, station: Station) -> Queues {
+  Queues {
+    near: @tins.count(tin => tin.place == :queued(Landing { station, end: :near })),
+    far: @tins.count(tin => tin.place == :queued(Landing { station, end: :far })),
+  }
+}
+
+fn City.next_crews(self) -> List<Crew> {
+  var crews = List<Crew>()
+  for index, before in @crews {
+    station = stations[index]
+    crews.push(before.next(@tick + 1, @queues(station), crew.load(station), @railway.walk(station)))
+  }
+
+  crews
+}
+
+// A cook packs for the customers in strict rotation, and carriers take what has waited longest.
+fn City.is_turn_of(self, id: Int) -> Bool {
+  tin = @tins[id]
+  match tin.place {
+    :home(kitchen) =>
+      @rank(id, other => other.trip.mark.kitchen == kitchen, other => other.packed) == 0
+    :queued(from) =>
+      @rank(id, other => other.place == tin.place, other => other.since) < crew.load(from.station)
+    else => false
+  }
+}
+
+// How many of its rivals come before a tin. A tie goes to the lower id.
+fn City.rank(self, id: Int, is_rival: fn(Tin) -> Bool, time: fn(Tin) -> Int) -> Int {
+  var ahead = 0
+  for other_id, other in @tins {
+    if is_rival(other) and (time(other), other_id) < (time(@tins[id]), id) { ahead += 1 }
+  }
+
+  ahead
+}
+
+pub type Change =
+  | add_tile(Line)
+  | remove_tile(Line)
+  | move_handover(Handover, Site)
+  | lend(Station)
+  | recall(Station)
+
+pub fn City.allows(self, change: Change) -> Bool {
+  match change {
+    :add_tile(line) => @railway.track(line).length < railway.most_tiles
+    :remove_tile(line) => @railway.track(line).length > railway.fewest_tiles
+    :move_handover(handover, site) => @railway.site(handover) != site
+    :lend(station) => @spare_carriers > 0 and @crew(station).strength < largest_crew
+    :recall(station) => @crew(station).strength > 1
+  }
+}
+
+// A change that isn't allowed does nothing.
+pub fn City.apply(edit self, change: Change) {
+  claim @tins == old @tins and @tick == old @tick
+  claim old @allows(change) or self == old self
+
+  if not @allows(change) { return }
+  match change {
+    :add_tile(line) => @railway.resize(line, @railway.track(line).length + 1)
+    :remove_tile(line) => @railway.resize(line, @railway.track(line).length - 1)
+    :move_handover(handover, site) => @railway.move_handover(handover, site)
+    :lend(station) => {
+      @crews[station.index()].strength += 1
+      @spare_carriers -= 1
+    }
+    :recall(station) => {
+      @crews[station.index()].strength -= 1
+      @spare_carriers += 1
+    }
+  }
+}

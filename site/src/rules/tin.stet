@@ -1,0 +1,83 @@
+// One tin, and the one move that it can make in a tick.
+import ./atlas { Landing }
+import ./crew { Crew }
+import ./railway { Railway }
+import ./route { Place, Trip }
+
+const ticks_to_eat = 3
+
+// `since` is the tick that it came to its place, and `packed` the tick that it was last filled.
+pub data Tin { trip: Trip, place: Place, since: Int = 0, packed: Int = 0 }
+
+// What's going on round the tins, once the trains and the crews have made their moves.
+pub data Scene { now: Int, railway: Railway, crews_before: [Crew], crews: [Crew] }
+
+pub spec fn Tin.is_on_route(self) -> Bool { @trip.moves_left(@place) is not none }
+
+// A tin stays where it is, or comes one move nearer its goal, or turns round once it's there.
+pub spec fn is_progress(before: Tin, after: Tin) -> Bool {
+  moves = before.trip.moves_left(before.place) else return false
+  if after == before { return true }
+  if moves == 0 {
+    return after.trip == Trip { ..before.trip, is_full: not before.trip.is_full }
+      and after.place == :queued(after.trip.origin().opposite())
+  }
+
+  after.trip == before.trip and after.trip.moves_left(after.place) == some(moves - 1)
+}
+
+// `is_its_turn` says whether it's next for the cook or for a carrier.
+pub fn Tin.next(self, scene: Scene, is_its_turn: Bool) -> Tin {
+  claim result.trip.mark == @trip.mark
+  claim if @is_on_route() { result.is_on_route() and is_progress(self, result) }
+
+  place = @next_place(scene, is_its_turn) else return self
+  var tin = Tin { ..self, place, since: scene.now }
+  if @place is :desk(_) { tin.trip.is_full = false }
+  if @place is :home(_) {
+    tin.trip.is_full = true
+    tin.packed = scene.now
+  }
+
+  tin
+}
+
+fn Tin.next_place(self, scene: Scene, is_its_turn: Bool) -> Place? {
+  match @place {
+    // A cook packs one lunch each time that the train goes by.
+    :home(kitchen) => {
+      door = Landing { station: :kitchen(kitchen), end: :far }
+      if is_its_turn and scene.railway.is_train_at(door.opposite()) { return :queued(door) }
+    }
+    :queued(from) => {
+      slot = try scene.crews[from.station.index()].leaving(from.end, scene.now)
+      if is_its_turn { return :carried(from.opposite(), slot) }
+    }
+    :carried(to, slot) => {
+      if scene.crews_before[to.station.index()].carriers[slot].due <= scene.now {
+        return set_down(to)
+      }
+    }
+    :platform(landing) => {
+      if scene.railway.is_train_at(landing) { return :riding(landing.line()) }
+    }
+    :riding(line) => {
+      exit = @trip.exit(line)
+      if scene.railway.is_train_at(exit) { return :queued(exit) }
+    }
+    :desk(office) => {
+      door = Landing { station: :office(office), end: :far }
+      if scene.now - @since >= ticks_to_eat { return :queued(door) }
+    }
+  }
+
+  none
+}
+
+fn set_down(landing: Landing) -> Place {
+  match (landing.station, landing.end) {
+    (:kitchen(kitchen), :far) => :home(kitchen)
+    (:office(office), :far) => :desk(office)
+    else => :platform(landing)
+  }
+}
