@@ -4,7 +4,7 @@
 pub type Bearing = Int where 0 <= it < 360
 
 // The ticks that a carrier takes from one end of a station to the other.
-pub type Walk = Int where 1 <= it <= 3
+pub type Walk = Int where it >= 1
 
 // The loops form a chain in this order, and each turns against its neighbours, as gears do.
 pub table Line | title: Str | is_clockwise: Bool {
@@ -39,21 +39,22 @@ pub table Handover | near: Line | far: Line {
   east             | :central   | :harbour
 }
 
-// Each handover can work from any of three sites.
+// Each handover can work from any of three sites. Its two loops curve apart on either side of where
+// they touch, so the bridges there take longer to cross.
 pub type Site = north | centre | south
 
-pub data Bridge { title: Text, near: Bearing, far: Bearing }
+pub data Bridge { title: Text, near: Bearing, far: Bearing, walk: Walk }
 
 pub table bridge(handover: Handover, site: Site) -> Bridge {
-  :west   | :north  => Bridge { title: "Santacruz", near: 109, far: 357 }
-  :west   | :centre => Bridge { title: "Bandra", near: 148, far: 328 }
-  :west   | :south  => Bridge { title: "Mahim", near: 187, far: 299 }
-  :middle | :north  => Bridge { title: "Kurla", near: 29, far: 277 }
-  :middle | :centre => Bridge { title: "Sion", near: 58, far: 238 }
-  :middle | :south  => Bridge { title: "Wadala", near: 87, far: 199 }
-  :east   | :north  => Bridge { title: "Airoli", near: 71, far: 319 }
-  :east   | :centre => Bridge { title: "Mankhurd", near: 110, far: 290 }
-  :east   | :south  => Bridge { title: "Trombay", near: 149, far: 261 }
+  :west   | :north  => Bridge { title: "Santacruz", near: 114, far: 354, walk: 3 }
+  :west   | :centre => Bridge { title: "Bandra", near: 148, far: 328, walk: 2 }
+  :west   | :south  => Bridge { title: "Mahim", near: 192, far: 297, walk: 4 }
+  :middle | :north  => Bridge { title: "Kurla", near: 32, far: 272, walk: 3 }
+  :middle | :centre => Bridge { title: "Sion", near: 58, far: 238, walk: 2 }
+  :middle | :south  => Bridge { title: "Wadala", near: 89, far: 194, walk: 4 }
+  :east   | :north  => Bridge { title: "Airoli", near: 76, far: 316, walk: 3 }
+  :east   | :centre => Bridge { title: "Mankhurd", near: 110, far: 290, walk: 2 }
+  :east   | :south  => Bridge { title: "Trombay", near: 154, far: 259, walk: 4 }
 }
 
 // A station is a walkway with a crew of carriers. Its near end is a platform. Its far end is a

@@ -7,7 +7,7 @@ import ./route { Trip, largest_crew }
 import ./tin { Scene, Tin, is_progress }
 
 // Those who aren't on duty at a station are spare, and can be lent to any.
-pub const carrier_count = 30
+pub const carrier_count = 27
 
 pub type City {
   pub readonly tick: Int,
@@ -42,20 +42,20 @@ spec fn is_in_safe_hands(tin: Tin, crews: [Crew], now: Int) -> Bool {
   crew.carriers[slot].end == to.end and crew.carriers[slot].due > now
 }
 
-// Where the trains start was chosen so that each kitchen gets a stripe of its own on the wall.
+// Where the trains start was chosen so that no two lunches share a cell of the wall.
 const first_railway = Railway {
   tracks: [
-    Track { length: 8, train: 2 },
+    Track { length: 8, train: 0 },
     Track { length: 12, train: 5 },
     Track { length: 8, train: 0 },
-    Track { length: 12, train: 11 },
+    Track { length: 12, train: 10 },
   ],
-  sites: [:centre, :centre, :centre],
+  sites: [:centre, :centre, :north],
 }
 
 fn usual_strength(station: Station) -> Strength {
   match station {
-    :handover(_) => 2
+    :handover(:middle) => 2
     :office(office) if office.line == :island => 2
     else => 1
   }
@@ -104,14 +104,19 @@ fn City.next_crews(self) -> List<Crew> {
   crews
 }
 
-// A cook packs for the customers in strict rotation, and carriers take what has waited longest.
+// A cook packs one lunch for each of the kitchen's carriers, taking the customers in strict
+// rotation. Carriers take what has waited longest.
 fn City.is_turn_of(self, id: Int) -> Bool {
-  tin = @tins[id]
-  match tin.place {
-    :home(kitchen) =>
-      @rank(id, other => other.trip.mark.kitchen == kitchen, other => other.packed) == 0
-    :queued(from) =>
-      @rank(id, other => other.place == tin.place, other => other.since) < crew.load(from.station)
+  place = @tins[id].place
+  match place {
+    :home(kitchen) => {
+      ahead = @rank(id, other => other.trip.mark.kitchen == kitchen, other => other.packed)
+      ahead < @crew(:kitchen(kitchen)).strength
+    }
+    :queued(from) => {
+      ahead = @rank(id, other => other.place == place, other => other.since)
+      ahead < crew.load(from.station)
+    }
     else => false
   }
 }

@@ -56,7 +56,7 @@ test "whatever is changed, every lunch arrives and every empty gets home" (
 
 test "tins go round even on the slowest railway" {
   city = slowest()
-  expect city.railway.tracks.all(track => track.length == 18) and city.spare_carriers == 14
+  expect city.railway.tracks.all(track => track.length == 18) and city.spare_carriers == 11
   expect does_every_tin_go_round(city, 600)
 }
 
@@ -71,7 +71,15 @@ test "no carrier holds more than his load" (meddlings: List<Meddling>) {
 test "lending stops when a crew is full, or the spares run out" {
   var city = City()
   for _ in 0..5 { city.apply(:lend(:handover(:west))) }
-  expect (city.crew(:handover(:west)).strength, city.spare_carriers) == (4, 5)
+  expect (city.crew(:handover(:west)).strength, city.spare_carriers) == (4, 3)
   for station in stations { city.apply(:lend(station)) }
   expect city.spare_carriers == 0 and city.crew(:kitchen(:nerul)).strength == 1
+}
+
+test "a cook packs a lunch for each carrier" {
+  lent = each(0..=3)
+  var city = City()
+  for _ in 0..lent { city.apply(:lend(:kitchen(:juhu))) }
+  expect run(city, 8).tins.count(tin => tin.trip.is_full and tin.trip.mark.kitchen == :juhu)
+    == 1 + lent
 }

@@ -3,6 +3,7 @@ import ./atlas { Bearing, Bridge, Handover, Landing, Line, Site, Station, Walk }
 
 pub const fewest_tiles = 6
 pub const most_tiles = 18
+const walk_to_a_door = 2
 
 pub type Length = Int where fewest_tiles <= it <= most_tiles
 
@@ -72,7 +73,6 @@ pub fn Railway.is_train_at(self, landing: Landing) -> Bool {
   @track(landing.line()).train == @tile(landing)
 }
 
-// Two loops curve apart on either side of where they touch, so the bridges there are longer.
 pub fn Railway.walk(self, station: Station) -> Walk {
-  if station is :handover(handover) and @site(handover) != :centre { 3 } else { 2 }
+  if station is :handover(handover) { @bridge(handover).walk } else { walk_to_a_door }
 }

@@ -39,5 +39,5 @@ test "moving a handover changes its tiles and its walk" {
     == (4, 10, 2)
   railway.move_handover(:west, :south)
   expect (railway.tile(near), railway.tile(near.opposite()), railway.walk(near.station))
-    == (3, 9, 3)
+    == (3, 9, 4)
 }

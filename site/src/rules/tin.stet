@@ -44,7 +44,7 @@ pub fn Tin.next(self, scene: Scene, is_its_turn: Bool) -> Tin {
 
 fn Tin.next_place(self, scene: Scene, is_its_turn: Bool) -> Place? {
   match @place {
-    // A cook packs one lunch each time that the train goes by.
+    // Cooks take their time from the train, and pack as it goes by.
     :home(kitchen) => {
       door = Landing { station: :kitchen(kitchen), end: :far }
       if is_its_turn and scene.railway.is_train_at(door.opposite()) { return :queued(door) }

@@ -1,0 +1,39 @@
+// A city and its wall. The only way to set a tile is to let the city run.
+import ./city { Change, City }
+import ./wall { Cell, Delivery, Wall }
+
+pub type Clockwork { pub readonly city: City, pub readonly wall: Wall }
+
+pub fn Clockwork.new() -> Clockwork { Clockwork { city: City(), wall: Wall() } }
+
+// Runs one tick, and returns the lunches that arrived in it.
+pub fn Clockwork.advance(edit self) -> List<Delivery> {
+  claim @city == (old @city).next()
+
+  // The mosaic records real arrivals, and only those.
+  spec kept = (old @wall.cells).filter(cell => wall.is_kept(cell, old @city.tick + 1))
+  claim wall.are_arrivals(result, old @city, @city)
+  claim if result.is_empty() {
+    @wall.cells == kept
+  } else {
+    @wall.cells == kept + [Cell { tick: @city.tick, deliveries: result }]
+  }
+
+  claim @wall.total == old @wall.total + result.size
+
+  after = @city.next()
+  deliveries = wall.arrivals(@city, after)
+  @wall.set_tiles(after.tick, deliveries)
+  @city = after
+  deliveries
+}
+
+pub fn Clockwork.run(edit self, ticks: Int) {
+  for _ in 0..ticks { _ = @advance() }
+}
+
+pub fn Clockwork.apply(edit self, change: Change) {
+  claim @wall == old @wall
+
+  @city.apply(change)
+}
