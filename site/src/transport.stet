@@ -1,0 +1,26 @@
+// The buttons that control time.
+import icons { Icon }
+import ./running { Speed }
+
+pub view Transport() {
+  <div class="row transport">
+    <button class="primary play" on.click={running.play_or_pause()}>
+      if running.is_playing {
+        <Icon name={icons.pause}/>
+        "Pause"
+      } else {
+        <Icon name={icons.play}/>
+        "Play"
+      }
+    </button>
+    <button on.click={running.step()}><Icon name={icons.step_forward}/>"Step"</button>
+    <div class="segmented" role="group" aria-label="Speed">
+      for speed in Speed.all {
+        <button aria-pressed={speed == running.speed} on.click={running.play_at(speed)}>
+          {speed.title}
+        </button>
+      }
+    </div>
+    <p class="clock">"Tick {running.now.tick}"</p>
+  </div>
+}
