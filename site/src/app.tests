@@ -26,3 +26,10 @@ test "each loop shows its tiles, and its train moves one tile a tick" {
     expect tab.count(css(".train.line-western[transform*='rotate({western})']")) == 1
   }
 }
+
+test "every tin and every carrier on duty is on the map" {
+  tab = open_tab("/")
+  wait(3s)
+  expect tab.count(css(".tin")) == 50 and tab.count(css(".tin.kitchen-nerul")) == 4
+  expect tab.count(css(".carrier")) == 21
+}

@@ -67,7 +67,7 @@ fn tile_arc(line: Line, length: F64, tile: Int, outward: F64, inset: F64) -> Tex
 
 // It's drawn at the top of a clockwise loop, and then turned and mirrored into place.
 pub view Train(line: Line) {
-  live half = degrees(20.0, layout.radius(line))
+  live half = degrees(motion.train_length(line) / 2.0 + 2.0, layout.radius(line))
 
   radius = layout.radius(line)
   mirror = if line.is_clockwise { 1 } else { -1 }

@@ -1,8 +1,12 @@
 // The map, in layers from the ground up.
-import ../rules/atlas { Line }
+import ../rules/atlas { Line, stations }
+import ../rules/marks { tin_count }
+import ./carriers { Carriers }
 import ./layout
 import ./loops { Gear, Ring, Train }
 import ./scenery { Scenery }
+import ./buildings { Building, Nameplate, Walkway }
+import ./tins { Tin }
 
 pub view CityMap() {
   <div class="map">
@@ -14,8 +18,17 @@ pub view CityMap() {
     >
       <Scenery/>
       for line in Line.all { <Gear line={line}/> }
+      for station in stations key station.index() { <Walkway station={station}/> }
       for line in Line.all { <Ring line={line}/> }
       for line in Line.all { <Train line={line}/> }
+      for station in stations key station.index() {
+        <Building station={station}/>
+        <Nameplate station={station}/>
+      }
+      <g aria-hidden="true">
+        for station in stations key station.index() { <Carriers station={station}/> }
+        for id in 0..tin_count { <Tin id={id}/> }
+      </g>
     </svg>
   </div>
 }

@@ -12,11 +12,11 @@ const waves = [
 ]
 
 const hills = [
-  (480, 62), (530, 84), (572, 50), (1010, 96), (1150, 120), (1196, 142), (1210, 690), (1250, 712),
+  (470, 52), (528, 64), (580, 42), (1010, 96), (1150, 120), (1196, 142), (1210, 690), (1250, 712),
 ]
 
 const palms = [
-  (84, 120), (66, 146), (112, 352), (770, 62), (968, 190), (1230, 300), (1190, 580), (672, 545),
+  (84, 120), (66, 146), (112, 352), (770, 62), (968, 190), (1230, 300), (1190, 580), (728, 500),
 ]
 
 pub view Scenery() {
