@@ -39,6 +39,17 @@ body { margin: 0; background: var(--night); }
 .masthead h1 { margin: 0; font: 700 1.7rem/1.1 var(--font-heading); }
 .masthead p { margin: 0.35rem 0 0; color: var(--muted-foreground); }
 
+.wall {
+  @palette { color: #3f6fb5; gray: cool; buttons: ink }
+  grid-area: wall;
+  padding: 0.6rem 1rem 0.8rem;
+  border-top: 3px solid var(--brass);
+  color: var(--cream);
+  background: var(--night);
+}
+
+.wall > header { display: flex; flex-wrap: wrap; align-items: center; gap: 0.4rem 1rem; margin-bottom: 0.4rem; }
+
 @media (min-width: 960px) and (min-height: 560px) {
   .clockwork {
     height: 100dvh;

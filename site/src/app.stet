@@ -1,4 +1,5 @@
 import ./map/map { CityMap }
+import ./mosaic { Figures, Mosaic }
 import ./transport { Transport }
 
 view Page() {
@@ -8,6 +9,9 @@ view Page() {
       <p>"Mumbai’s dabbawalas take fifty lunches to work, and bring every tin home again."</p>
     </header>
     <CityMap/>
-    <Transport/>
+    <section class="wall dark" aria-label="Time, and the wall of arrivals">
+      <header><Transport/><Figures/></header>
+      <Mosaic/>
+    </section>
   </main>
 }

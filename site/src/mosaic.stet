@@ -1,0 +1,84 @@
+// The wall of arrivals. It's drawn in cells, and slides left once it's nearly full.
+import ./rules/wall { Cell, column, row, rows }
+import ./running
+
+// The columns before this one were laid while the city was still getting into its stride.
+const first_steady_column = 16
+
+const bare_columns = 8
+
+// The mean is taken over this many ticks, which is a whole number of the first timetable's cycles.
+const recent_ticks = 96
+
+var columns = columns_that_fit()
+
+live first_column = max(first_steady_column, column(running.now.tick) + 1 + bare_columns - @columns)
+
+fn columns_that_fit() -> Int {
+  (width, height) = Window.size()
+  cell_pixels = (min(width, height) / 62).clamp(9, 22)
+  (width / cell_pixels).clamp(36, wall.kept_columns)
+}
+
+task fit_the_window {
+  loop {
+    await Window.wait_for(["resize"])
+    @columns = columns_that_fit()
+  }
+}
+
+pub view Mosaic() {
+  live shown = running.works.wall.cells.filter(cell => column(cell.tick) >= @first_column)
+
+  <svg
+    id="mosaic"
+    viewBox="-0.1 -0.1 {F64(@columns) + 0.2} {F64(rows) + 0.2}"
+    role="img"
+    aria-label="The mosaic, with a tile for each lunch delivered"
+  >
+    <pattern id="plaster" width="1" height="1" patternUnits="userSpaceOnUse">
+      <rect class="socket" x="0.05" y="0.05" width="0.9" height="0.9" rx="0.14"/>
+    </pattern>
+    <rect width={@columns} height={rows} fill="url(#plaster)"/>
+    <g transform="translate({-@first_column} 0)">
+      for cell in @shown { <Tiles cell={cell}/> }
+      <rect
+        class="now"
+        x={column(running.now.tick)}
+        y={row(running.now.tick)}
+        width="1"
+        height="1"
+        rx="0.2"
+      />
+    </g>
+  </svg>
+}
+
+view Tiles(cell: Cell) {
+  share = 0.9 / F64(cell.deliveries.size)
+
+  <g class="cell" transform="translate({column(cell.tick)} {row(cell.tick)})">
+    for index, delivery in cell.deliveries key index {
+      <rect
+        class="tessera kitchen-{delivery.kitchen.name}"
+        x="0.05"
+        y={0.05 + share * F64(index)}
+        width="0.9"
+        height={share}
+        rx="0.14"
+      />
+    }
+    <path class="glaze" d="M.2 .52V.3q0-.1 .1-.1h.3"/>
+  </g>
+}
+
+pub view Figures() {
+  live mean = running.works.wall.mean_trip(running.now.tick - recent_ticks)
+
+  <div class="figures">
+    <p class="figure"><b>{running.works.wall.total.with_commas()}</b>" lunches delivered"</p>
+    if @mean is some(ticks) {
+      <p class="figure"><b>{ticks.to_fixed(1)}</b>" ticks from kitchen to desk, lately"</p>
+    }
+  </div>
+}

@@ -1,0 +1,41 @@
+import test_tabs { BrowserTab, css, open_tab }
+
+with test_tabs
+
+// The class of the tile in a cell of the wall.
+pub fn tile_at(tab: BrowserTab, x: Int, y: Int) -> Text? {
+  tile = css(".cell[transform='translate({x} {y})'] .tessera")
+  if tab.count(tile) == 0 { return none }
+  classes = try tab.attribute(tile, "class")
+  classes.split(' ')
+    .list()
+    .filter_map(name => name.strip_prefix("kitchen-").map(it => Text(it)))
+    .first()
+}
+
+test "the wall opens on stripes, with nothing set ahead of time" {
+  tab = open_tab("/")
+  expect tab.count(css(".tessera")) == 22 * 8
+  for x in [16, 27, 37] {
+    expect [1, 3, 5, 7, 9, 10].map(y => tile_at(tab, x, y) else "bare")
+      == ["juhu", "thane", "borivali", "mulund", "bare", "nerul"]
+  }
+}
+
+test "a tile is set, and counted, on the tick that its lunch arrives" {
+  tab = open_tab("/")
+  expect tile_at(tab, 38, 1) is none
+  expect tab.texts(css(".figure"))
+    == ["281 lunches delivered", "31.1 ticks from kitchen to desk, lately"]
+  tab.click("Step")
+  expect tile_at(tab, 38, 1) == "juhu" and tab.is_visible("282 lunches delivered")
+  expect tab.count(css(".now[x='38'][y='1']")) == 1
+}
+
+test "a narrow wall slides along as it fills" {
+  tab = open_tab("/")
+  tab.resize(324, 700)
+  for _ in 0..7 * 12 { tab.click("Step") }
+  expect tile_at(tab, 17, 1) is none and tile_at(tab, 18, 1) == "juhu"
+  expect tab.attribute(css("#mosaic > g"), "transform") == "translate(-18 0)"
+}
