@@ -1,3 +1,4 @@
+import widgets/tooltips
 import ./map/map { CityMap }
 import ./mosaic { Figures, Mosaic }
 import ./transport { Transport }
@@ -13,5 +14,6 @@ view Page() {
       <header><Transport/><Figures/></header>
       <Mosaic/>
     </section>
+    <tooltips.Tooltips/>
   </main>
 }

@@ -6,3 +6,5 @@
 .figures { display: flex; flex-wrap: wrap; gap: 0 1.25rem; margin-left: auto; color: #b9c3d8; }
 .figure { margin: 0; }
 b { color: var(--cream); font: 700 1.15rem var(--font-heading); font-variant-numeric: lining-nums tabular-nums; }
+.note path { stroke: var(--brass); stroke-width: 0.08; }
+.note text { fill: var(--brass); font-size: 0.9px; text-rendering: geometricPrecision; }

@@ -5,7 +5,7 @@ import ./running
 // The columns before this one were laid while the city was still getting into its stride.
 const first_steady_column = 16
 
-const bare_columns = 8
+const bare_columns = 10
 
 // The mean is taken over this many ticks, which is a whole number of the first timetable's cycles.
 const recent_ticks = 96
@@ -32,7 +32,7 @@ pub view Mosaic() {
 
   <svg
     id="mosaic"
-    viewBox="-0.1 -0.1 {F64(@columns) + 0.2} {F64(rows) + 0.2}"
+    viewBox="-0.1 -1.4 {F64(@columns) + 0.2} {F64(rows) + 1.5}"
     role="img"
     aria-label="The mosaic, with a tile for each lunch delivered"
   >
@@ -42,6 +42,7 @@ pub view Mosaic() {
     <rect width={@columns} height={rows} fill="url(#plaster)"/>
     <g transform="translate({-@first_column} 0)">
       for cell in @shown { <Tiles cell={cell}/> }
+      <Notes/>
       <rect
         class="now"
         x={column(running.now.tick)}
@@ -70,6 +71,18 @@ view Tiles(cell: Cell) {
     }
     <path class="glaze" d="M.2 .52V.3q0-.1 .1-.1h.3"/>
   </g>
+}
+
+// A note keeps its pin, but loses its words if they'd run into the next.
+view Notes() {
+  for index, note in running.notes {
+    if note.column < @first_column { continue }
+    room = (running.notes.get(index + 1)?.column else Int.max_value()) - note.column
+    <g class="note" transform="translate({note.column} 0)">
+      <path d="M0-1.2V{rows}"/>
+      if room > note.text.char_count() / 2 { <text x="0.35" y="-0.4">{note.text}</text> }
+    </g>
+  }
 }
 
 pub view Figures() {

@@ -35,7 +35,7 @@ test "a tile is set, and counted, on the tick that its lunch arrives" {
 test "a narrow wall slides along as it fills" {
   tab = open_tab("/")
   tab.resize(324, 700)
-  for _ in 0..7 * 12 { tab.click("Step") }
+  for _ in 0..5 * 12 { tab.click("Step") }
   expect tile_at(tab, 17, 1) is none and tile_at(tab, 18, 1) == "juhu"
   expect tab.attribute(css("#mosaic > g"), "transform") == "translate(-18 0)"
 }

@@ -1,6 +1,8 @@
 // The clockwork that the page shows, and the passing of its time.
-import ./rules/city { City }
+import ./rules/city { Change, City }
 import ./rules/clockwork { Clockwork }
+import ./rules/wall
+import ./rules/words
 
 // The city has been at work this long when the page opens, so that the wall has stripes to show.
 pub const opening_tick = 456
@@ -17,6 +19,11 @@ pub var is_playing = not Window.matches_media("(prefers-reduced-motion: reduce)"
 
 // How far the picture has got from this tick to the next, from 0 to 1.
 pub var phase = 0.0
+
+// The wall is labelled with the last change that was made in each column.
+pub data Note { key column: Int, text: Text }
+
+pub var notes: List<Note> = []
 
 pub live now: City = @works.city
 
@@ -56,4 +63,12 @@ pub fn step() {
   @is_playing = false
   @phase = 0.0
   tick()
+}
+
+pub fn change(wanted: Change) {
+  if not @now.allows(wanted) { return }
+  @works.apply(wanted)
+  column = wall.column(@now.tick)
+  @notes.retain(note => column - wall.kept_columns < note.column < column)
+  @notes.push(Note { column, text: words.outcome(@now, wanted) })
 }

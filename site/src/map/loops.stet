@@ -1,6 +1,7 @@
 // A loop is a ring of enamel tiles on a brass gear, which has a tooth for each tile.
 import ../rules/atlas { Line }
 import ../running
+import ./glide
 import ./layout
 import ./motion
 import ./point { Point, arc, arc_on, degrees }
@@ -40,7 +41,7 @@ fn gear_outline(track_radius: F64, teeth: Int) -> Text {
 }
 
 pub view Ring(line: Line) {
-  live length = F64(running.now.railway.track(line).length)
+  live length = glide.length(line)
 
   (centre, radius) = (layout.centre(line), layout.radius(line))
 

@@ -1,7 +1,8 @@
 // The map, in layers from the ground up.
-import ../rules/atlas { Line, stations }
+import ../rules/atlas { Handover, Line, stations }
 import ../rules/marks { tin_count }
 import ./carriers { Carriers }
+import ./controls { Hub, Sites }
 import ./layout
 import ./loops { Gear, Ring, Train }
 import ./scenery { Scenery }
@@ -20,12 +21,14 @@ pub view CityMap() {
       for line in Line.all { <Gear line={line}/> }
       for station in stations key station.index() { <Walkway station={station}/> }
       for line in Line.all { <Ring line={line}/> }
+      for line in Line.all { <Hub line={line}/> }
       for line in Line.all { <Train line={line}/> }
       for station in stations key station.index() {
         <Building station={station}/>
         <Nameplate station={station}/>
       }
-      <g aria-hidden="true">
+      for handover in Handover.all { <Sites handover={handover}/> }
+      <g class="traffic" aria-hidden="true">
         for station in stations key station.index() { <Carriers station={station}/> }
         for id in 0..tin_count { <Tin id={id}/> }
       </g>

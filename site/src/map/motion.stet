@@ -4,6 +4,7 @@ import ../rules/atlas { Landing, Line, Station, stations }
 import ../rules/city { City }
 import ../rules/route { Slot }
 import ../running
+import ./glide
 import ./layout
 import ./point { Point, mix }
 import ./spots { Spot }
@@ -21,19 +22,17 @@ live spots_next = spots.spots(@upcoming)
 // The bearing of each loop's train.
 pub live trains = Line.all.map(line => {
   track = running.now.railway.track(line)
-  (F64(track.train) + 0.5 + @train_progress) * layout.pitch(line, F64(track.length))
+  (F64(track.train) + 0.5 + @train_progress) * layout.pitch(line, glide.length(line))
 })
 
 pub live walkways = stations.map(station => {
   near = Landing { station, end: :near }
-  layout.walkway(station, bearing(near), bearing(near.opposite()))
+  layout.walkway(station, glide.bearing(near), glide.bearing(near.opposite()))
 })
 
 pub live tins = List.filled_by(@spots_now.size, id => {
   locate(@spots_now[id]).mixed(locate(@spots_next[id]), @hop_progress)
 })
-
-fn bearing(landing: Landing) -> F64 { F64(running.now.railway.bearing(landing)) }
 
 pub fn train_length(line: Line) -> F64 {
   mix(loaded_length(running.now, line), loaded_length(@upcoming, line), @hop_progress)
@@ -58,9 +57,9 @@ pub fn carrier_point(station: Station, slot: Slot) -> Point {
 fn locate(spot: Spot) -> Point {
   match spot {
     :shelf(station, number) =>
-      layout.shelf(station, bearing(Landing { station, end: :near }), number)
+      layout.shelf(station, glide.bearing(Landing { station, end: :near }), number)
     :pile(landing, is_for_train, rank) =>
-      layout.pile(landing.line(), bearing(landing), is_for_train, rank)
+      layout.pile(landing.line(), glide.bearing(landing), is_for_train, rank)
     :head(station, slot, rank, count) => layout.headload(carrier_point(station, slot), rank, count)
     :seat(line, rank, count) => layout.seat(line, @trains[Int(line)], rank, count)
   }

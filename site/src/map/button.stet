@@ -1,0 +1,20 @@
+// A button that's drawn on the map.
+pub view MapButton(label: Str, children: view(), on.press, is_enabled: Bool = true) {
+  fn press() {
+    if is_enabled { on.press() }
+  }
+
+  <g
+    class="map-button"
+    role="button"
+    tabindex="0"
+    aria-label={label}
+    aria-disabled={not is_enabled}
+    data-tip={label}
+    on.click={press()}
+    on.keydown.enter={press()}
+    on.keydown.space.prevent={press()}
+  >
+    children()
+  </g>
+}
