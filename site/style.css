@@ -8,6 +8,7 @@
   --ink: #2b2a3d;
   --night: #182338;
   --cream: #fdf7e8;
+  --rule: #e2d6b8;
   --sea: #2c7f96;
   --brass: #d9b565;
   --dark-brass: #94702a;
@@ -49,6 +50,12 @@ body { margin: 0; background: var(--night); }
 }
 
 .wall > header { display: flex; flex-wrap: wrap; align-items: center; gap: 0.4rem 1rem; margin-bottom: 0.4rem; }
+
+.desk { grid-area: desk; display: flex; flex-direction: column; min-height: 0; }
+.sheet-of-paper { display: grid; align-content: start; gap: 0.7rem; padding: 0.8rem 1.25rem 1rem; overflow-y: auto; }
+.desk p { margin: 0; }
+.desk h2 { margin: 0; font: 700 1.1rem/1.2 var(--font-heading); }
+.desk small { color: var(--muted-foreground); font: 400 0.8rem var(--font-sans); letter-spacing: 0; }
 
 @media (min-width: 960px) and (min-height: 560px) {
   .clockwork {

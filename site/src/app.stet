@@ -1,4 +1,5 @@
 import widgets/tooltips
+import ./desk/desk { Desk }
 import ./map/map { CityMap }
 import ./mosaic { Figures, Mosaic }
 import ./transport { Transport }
@@ -14,6 +15,7 @@ view Page() {
       <header><Transport/><Figures/></header>
       <Mosaic/>
     </section>
+    <Desk/>
     <tooltips.Tooltips/>
   </main>
 }

@@ -1,11 +1,14 @@
 // The clockwork that the page shows, and the passing of its time.
+import ./rules/atlas { Line }
 import ./rules/city { Change, City }
 import ./rules/clockwork { Clockwork }
 import ./rules/wall
 import ./rules/words
 
 // The city has been at work this long when the page opens, so that the wall has stripes to show.
-pub const opening_tick = 456
+const opening_tick = 456
+
+const columns_to_wind = 16
 
 pub table Speed | title: Str | tick_ms: F64 {
   slow          | "Slow"     | 800.0
@@ -25,7 +28,10 @@ pub data Note { key column: Int, text: Text }
 
 pub var notes: List<Note> = []
 
+var wind_until = 0
+
 pub live now: City = @works.city
+pub live is_winding = @now.tick < @wind_until
 
 fn opening() -> Clockwork {
   var fresh = Clockwork()
@@ -41,28 +47,60 @@ task keep_time {
     frame = await Window.next_frame()
 
     // A hidden tab gets no frames, so a long gap counts as a short one.
-    @phase += min(frame - last_frame, 250.0) / @speed.tick_ms
+    pass(min(frame - last_frame, 250.0))
     last_frame = frame
-    while @phase >= 1.0 {
-      @phase -= 1.0
-      tick()
-    }
   }
+}
+
+fn pass(milliseconds: F64) {
+  var left = @phase * tick_ms() + milliseconds
+  while left >= tick_ms() {
+    left -= tick_ms()
+    tick()
+  }
+
+  @phase = left / tick_ms()
+}
+
+fn tick_ms() -> F64 {
+  if @is_winding { Speed.express.tick_ms } else { @speed.tick_ms }
 }
 
 fn tick() { _ = @works.advance() }
 
-pub fn play_or_pause() { @is_playing = not @is_playing }
+fn set_playing(is_on: Bool) {
+  @is_playing = is_on
+  @wind_until = 0
+}
+
+pub fn play_or_pause() { set_playing(not @is_playing) }
 
 pub fn play_at(chosen: Speed) {
   @speed = chosen
-  @is_playing = true
+  set_playing(true)
 }
 
 pub fn step() {
-  @is_playing = false
+  set_playing(false)
   @phase = 0.0
   tick()
+}
+
+// Hurries through enough ticks for a pattern to show on the wall.
+pub fn wind_on() {
+  @is_playing = true
+  @wind_until = @now.tick + columns_to_wind * wall.rows
+}
+
+pub fn try_lengths(lengths: [Int]) {
+  for line in Line.all {
+    extra = lengths[Int(line)] - @now.railway.track(line).length
+    for _ in 0..extra.abs() {
+      change(if extra > 0 { :add_tile(line) } else { :remove_tile(line) })
+    }
+  }
+
+  wind_on()
 }
 
 pub fn change(wanted: Change) {

@@ -21,6 +21,7 @@ pub view Transport() {
         </button>
       }
     </div>
+    <button on.click={running.wind_on()}><Icon name={icons.fast_forward}/>"Wind on"</button>
     <p class="clock">"Tick {running.now.tick}"</p>
   </div>
 }

@@ -1,0 +1,69 @@
+// Timetables to try, and how each pair of loops meshes.
+import ../rules/atlas { End, Handover, Landing, Line }
+import ../rules/mesh
+import ../running
+
+table Timetable | title: Str  | lengths: [Int; 4] | swatch: Str {
+  smooth        | "Smooth"    | [8, 12, 8, 12]    | "M0 6h40M0 14h40M0 22h40"
+  one_more      | "One more"  | [8, 13, 8, 12]    | "M-8 0l28 28M6 0l28 28M20 0l28 28"
+  one_fewer     | "One fewer" | [8, 11, 8, 12]    | "M20 0l-28 28M34 0l-28 28M48 0l-28 28"
+  lattice       | "Lattice"   | [13, 13, 13, 11]  | "M-2 0l28 28M14 0l28 28M34 0l-28 28"
+}
+
+const trains_shown = 16
+
+// This is the longest bridge, and then a train just missed on the longest loop.
+const longest_connection = 23
+
+pub view Gearing() {
+  <p>
+    "Each lunch that arrives sets a tile in the wall. Give the Island loop one more tile, and watch the stripes slide into diagonals."
+  </p>
+  <div class="timetables" role="group" aria-label="Timetables to try">
+    for timetable in Timetable.all { <Choice timetable={timetable}/> }
+  </div>
+  <h2>
+    "Ticks to change trains " <small>"for the next {trains_shown}, if a carrier is free"</small>
+  </h2>
+  for handover in Handover.all { <Mesh handover={handover}/> }
+}
+
+view Choice(timetable: Timetable) {
+  live is_running =
+    Line.all.all(line => running.now.railway.track(line).length == timetable.lengths[Int(line)])
+
+  <button
+    class="plain choice"
+    aria-label={timetable.title}
+    aria-pressed={@is_running}
+    on.click={running.try_lengths(timetable.lengths)}
+  >
+    <svg viewBox="0 0 40 28" aria-hidden="true"><path d={timetable.swatch}/></svg>
+    <b>{timetable.title}</b>
+    <small>{timetable.lengths.map(length => "{length}").join(" · ")}</small>
+  </button>
+}
+
+view Mesh(handover: Handover) {
+  // Most lunches are bound for the Island loop, so that's the direction that's shown.
+  live from = Landing {
+    station: :handover(handover),
+    end: if handover == :west { End.near } else { End.far },
+  }
+
+  live connections = mesh.connections(running.now.railway, @from, trains_shown)
+
+  <section class="mesh mesh-{handover.name}">
+    <h3><Length line={@from.line()}/>" → "<Length line={@from.opposite().line()}/></h3>
+    <p>"repeats in {mesh.cycle(running.now.railway, handover)} ticks"</p>
+    <ol class="line-{@from.line().name}">
+      for index, ticks in @connections key index {
+        <li style.background-size="100% {ticks * 100 / longest_connection}%">"{ticks}"</li>
+      }
+    </ol>
+  </section>
+}
+
+view Length(line: Line) {
+  <span class="line-{line.name}">"{line.title} {running.now.railway.track(line).length}"</span>
+}
