@@ -1,4 +1,7 @@
 // The wall of arrivals. It's drawn in cells, and slides left once it's nearly full.
+import ./desk/desk
+import ./following
+import ./rules/marks { customers }
 import ./rules/wall { Cell, column, row, rows }
 import ./running
 
@@ -43,6 +46,10 @@ pub view Mosaic() {
     <g transform="translate({-@first_column} 0)">
       for cell in @shown { <Tiles cell={cell}/> }
       <Notes/>
+      // A prediction only outlines its cell. The tile isn't set until the lunch arrives.
+      if following.delivery_due is some(tick) {
+        <rect class="reserved" x={column(tick)} y={row(tick)} width="1" height="1" rx="0.2"/>
+      }
       <rect
         class="now"
         x={column(running.now.tick)}
@@ -62,6 +69,9 @@ view Tiles(cell: Cell) {
     for index, delivery in cell.deliveries key index {
       <rect
         class="tessera kitchen-{delivery.kitchen.name}"
+        data-tip="Tick {cell.tick}: {customers[delivery.tin].name}’s lunch, {delivery.took} ticks from {delivery.kitchen.title}"
+        role="presentation"
+        on.click={desk.show_tin(delivery.tin)}
         x="0.05"
         y={0.05 + share * F64(index)}
         width="0.9"

@@ -1,4 +1,5 @@
 // The clockwork that the page shows, and the passing of its time.
+import ./following
 import ./rules/atlas { Line }
 import ./rules/city { Change, City }
 import ./rules/clockwork { Clockwork }
@@ -28,6 +29,7 @@ pub data Note { key column: Int, text: Text }
 
 pub var notes: List<Note> = []
 
+pub var changes_made = 0
 var wind_until = 0
 
 pub live now: City = @works.city
@@ -66,7 +68,10 @@ fn tick_ms() -> F64 {
   if @is_winding { Speed.express.tick_ms } else { @speed.tick_ms }
 }
 
-fn tick() { _ = @works.advance() }
+fn tick() {
+  _ = @works.advance()
+  following.keep_up()
+}
 
 fn set_playing(is_on: Bool) {
   @is_playing = is_on
@@ -106,6 +111,8 @@ pub fn try_lengths(lengths: [Int]) {
 pub fn change(wanted: Change) {
   if not @now.allows(wanted) { return }
   @works.apply(wanted)
+  @changes_made += 1
+  following.revise()
   column = wall.column(@now.tick)
   @notes.retain(note => column - wall.kept_columns < note.column < column)
   @notes.push(Note { column, text: words.outcome(@now, wanted) })

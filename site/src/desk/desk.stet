@@ -1,6 +1,61 @@
 // The panel beside the map.
+import widgets/tabs
+import ../following
+import ../rules/atlas { Station }
+import ../rules/marks { TinId }
+import ./crews { Crews }
 import ./gearing { Gearing }
+import ./tins { Tins }
+
+table Topic | title: Str {
+  gearing   | "Timetable"
+  tins      | "Tins"
+  crews     | "Crews"
+}
+
+var topic = Topic.gearing
+var station = Station.handover(:west)
+
+pub live open_station: Station? = if @topic == :crews { @station } else { none }
+
+// What the panel is showing. It scrolls back to its top whenever this changes.
+live subject = (@topic, @station, following.journey?.tin)
+
+pub fn show_station(chosen: Station) {
+  @station = chosen
+  @topic = :crews
+}
+
+pub fn show_tin(id: TinId) {
+  following.follow(id)
+  @topic = :tins
+}
 
 pub view Desk() {
-  <div class="desk"><div class="sheet-of-paper"><Gearing/></div></div>
+  task scroll_to_top {
+    restart on @subject
+
+    Window.scroll("desk-page", 0, 0)
+  }
+
+  <div class="desk">
+    <tabs.Tabs
+      id="topics"
+      aria-label="Topics"
+      items={Topic.all}
+      selected={@topic}
+      on.select={@topic = value}
+    >
+      view label(item) { {item.title} }
+    </tabs.Tabs>
+    <tabs.Panel id="topics">
+      <div id="desk-page" class="desk-page">
+        match @topic {
+          :gearing => <Gearing/>
+          :tins => <Tins/>
+          :crews => <Crews station={@station} on.choose={show_station(value)}/>
+        }
+      </div>
+    </tabs.Panel>
+  </div>
 }

@@ -15,3 +15,6 @@ text { text-anchor: middle; }
 .nameplate.handover rect { fill: #a23b32; stroke: #fffdf6; }
 .nameplate.handover text { fill: white; }
 .leader { stroke: #a23b32; stroke-width: 2; stroke-linecap: round; stroke-dasharray: 0.1 5; }
+.nameplate.is-open rect { fill: #ffd95a; stroke: var(--ink); stroke-width: 2.5; }
+.nameplate.is-open text { fill: var(--ink); }
+.building { cursor: pointer; }

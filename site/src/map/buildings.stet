@@ -1,7 +1,9 @@
 // Kitchens, offices and the walkways of every station.
+import ../desk/desk
 import ../rules/atlas { Landing, Station }
 import ../rules/words
 import ../running
+import ./button { MapButton }
 import ./layout
 import ./motion
 import ./spots
@@ -25,7 +27,13 @@ pub view Building(station: Station) {
     shelf = layout.shelf(station, @bearing, number)
     <circle class="shelf" cx={shelf.x} cy={shelf.y} r="4"/>
   }
-  <g transform="translate({at.svg()})">
+  <g
+    class="building"
+    role="presentation"
+    transform="translate({at.svg()})"
+    on.pointerdown={event.stop_propagation()}
+    on.click={desk.show_station(station)}
+  >
     match station {
       :kitchen(kitchen) => {
         <circle class="kitchen kitchen-{kitchen.name}" r="25"/>
@@ -53,8 +61,15 @@ pub view Nameplate(station: Station) {
     middle = ends.near.mixed(ends.far, 0.5)
     <path class="leader" d="M{@at.svg()}L{middle.mixed(@at, 14.0 / middle.distance(@at)).svg()}"/>
   }
-  <g class="nameplate" class.handover={station is :handover(_)} transform="translate({@at.svg()})">
-    <rect x={-width / 2.0} y="-12" width={width} height="24" rx="12"/>
-    <text y="5">{@title}</text>
-  </g>
+  <MapButton label="Meet the crew at {@title}" on.press={desk.show_station(station)}>
+    <g
+      class="nameplate"
+      class.handover={station is :handover(_)}
+      class.is-open={desk.open_station == station}
+      transform="translate({@at.svg()})"
+    >
+      <rect x={-width / 2.0} y="-12" width={width} height="24" rx="12"/>
+      <text y="5">{@title}</text>
+    </g>
+  </MapButton>
 }

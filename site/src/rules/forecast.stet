@@ -43,24 +43,19 @@ pub fn Journey.delivery(self) -> Int? {
 
 pub fn Journey.homecoming(self) -> Int { @start + @states.size - 1 }
 
-// A ride, a walk or an arrival, and the ticks that the tin stands waiting before it.
-pub data Leg { key tick: Int, state: Tin, wait: Int }
+// A ride, a walk or a stay, from `tick` to `until`. The tin stands for `wait` ticks before it.
+pub data Leg { key tick: Int, until: Int, state: Tin, wait: Int }
 
 pub fn Journey.legs(self) -> List<Leg> {
   var legs = List<Leg>()
-  var waiting_since: Int? = none
   for index, state in @states {
-    if index > 0 and state == @states[index - 1] { continue }
-    if state.place is :queued(_) | :platform(_) {
-      waiting_since = waiting_since else state.since
+    if state.place is :queued(_) | :platform(_) { continue }
+    until = @start + index + 1
+    if legs.last()?.state == state {
+      legs[legs.size - 1].until = until
     } else {
-      legs.push(Leg {
-        tick: state.since,
-        state,
-        wait: state.since - (waiting_since else state.since),
-      })
-
-      waiting_since = none
+      wait = state.since - (legs.last()?.until else @states[0].since)
+      legs.push(Leg { tick: state.since, until, state, wait })
     }
   }
 

@@ -2,6 +2,7 @@
 import ./atlas { Line, Station }
 import ./city { Change, City }
 import ./railway { Railway }
+import ./tin { Tin }
 
 pub fn station_title(tracks: Railway, station: Station) -> Text {
   match station {
@@ -34,5 +35,30 @@ pub fn outcome(after: City, change: Change) -> Text {
       carriers = after.crew(station).strength.with_noun("carrier", "carriers")
       "{carriers} at {station_title(after.railway, station)}"
     }
+  }
+}
+
+pub fn whereabouts(tracks: Railway, state: Tin) -> Text {
+  match state.place {
+    :home(kitchen) => "At home in {kitchen.title}"
+    :desk(office) => "At desk {state.trip.mark.desk}, {office.title}"
+    :queued(at) => "Waiting for a carrier at {station_title(tracks, at.station)}"
+    :platform(at) => "Waiting for the train at {station_title(tracks, at.station)}"
+    :riding(line) => "{line.title} train to {station_title(tracks, state.trip.exit(line).station)}"
+    :carried(to, _) if to.station is :handover(_) =>
+      "Carried across at {station_title(tracks, to.station)}"
+    :carried(to, _) => if to.is_door() { "Carried to the door" } else { "Carried to the platform" }
+  }
+}
+
+// What a carrier calls out as he reads a tin's lid, or none if nobody is carrying it.
+pub fn call(state: Tin) -> Text? {
+  :carried(to, _) = state.place else return none
+  mark = state.trip.mark
+  match (state.trip.is_full, to.is_door()) {
+    (true, false) => "“{mark.code()}, {to.line().title} train!”"
+    (true, true) => "“{mark.office.title}, desk {mark.desk}!”"
+    (false, false) => "“{mark.kitchen.title} empty, {to.line().title} train!”"
+    (false, true) => "“Home to {mark.kitchen.title}!”"
   }
 }

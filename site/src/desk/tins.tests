@@ -1,0 +1,74 @@
+import test_tabs { BrowserTab, css, open_tab }
+import ../mosaic { tile_at }
+
+with test_tabs
+
+// Nerul's tins repeat their first round every 48 ticks, and Ekta's is packed at tick 461. The
+// carrier starts at the platform, so he has it at 464.
+pub fn follow_ekta() -> BrowserTab {
+  tab = open_tab("/")
+  tab.click("Pause")
+  tab.click("Tins")
+  tab.click("Follow Ekta’s tin, BP 3")
+  tab
+}
+
+pub fn step(tab: BrowserTab, ticks: Int) {
+  for _ in 0..ticks { tab.click("Step") }
+}
+
+test "a tin's journey is listed, with its arrival time" {
+  tab = follow_ekta()
+  expect tab.is_visible("Nerul to Belapur, desk 3")
+  step(tab, 1)
+  expect tab.texts(css(".promise > *"))
+    == ["At the desk", "Tick 478", "in 21 ticks", "Home again", "Tick 500", "in 43 ticks"]
+  expect tab.texts(css(".legs b"))
+    == ["now", "464", "473", "476", "478", "482", "487", "498", "500"]
+  expect tab.texts(css(".legs span")) == [
+    "At home in Nerul",
+    "Carried to the platform",
+    "Harbour train to Belapur",
+    "Carried to the door",
+    "At desk 3, Belapur",
+    "Carried to the platform",
+    "Harbour train to Nerul",
+    "Carried to the door",
+    "At home in Nerul",
+  ]
+  expect tab.texts(css(".legs small")) == ["after waiting 3", "after waiting 7", "after waiting 3"]
+}
+
+test "the promise is kept, and once the tin is home its next round is shown" {
+  tab = follow_ekta()
+  step(tab, 21)
+  expect tile_at(tab, 39, 10) is none and tab.is_visible("in 1 tick")
+  step(tab, 1)
+  expect tile_at(tab, 39, 10) == "nerul" and tab.is_visible("arrived")
+  expect tab.texts(css(".whereabouts")) == ["At desk 3, Belapur"]
+  step(tab, 22)
+  expect tab.texts(css(".whereabouts")) == ["At home in Nerul"]
+  expect tab.texts(css(".promise b")) == ["Tick 526", "Tick 548"]
+}
+
+test "a change revises the promise at once, and the new one is kept" {
+  tab = follow_ekta()
+  tab.click("Add a tile to the Western loop")
+  expect tab.count(css(".revised")) == 0
+
+  // The train's two calls at Nerul are each a tick later, and Belapur is still two tiles on.
+  tab.click("Add a tile to the Harbour loop")
+  expect tab.texts(css(".promise b"))[0] == "Tick 480"
+    and tab.is_visible("Your change moved it from 478")
+  step(tab, 24)
+  expect tile_at(tab, 39, 10) is none and tile_at(tab, 40, 0) == "nerul"
+}
+
+test "after one tin, another can be followed" {
+  tab = follow_ekta()
+  tab.click("Add a tile to the Harbour loop")
+  tab.click("Stop following")
+  expect tab.count(css(".rack button")) == 50
+  tab.click("Follow Asha’s tin, NP 1")
+  expect tab.is_visible("Asha’s tin") and tab.count(css(".revised")) == 0
+}

@@ -1,0 +1,50 @@
+import test_tabs { BrowserTab, css, open_tab }
+import ../desk/tins { follow_ekta, step }
+
+with test_tabs
+
+fn trail(tab: BrowserTab) -> Text { tab.attribute(css(".trail .thread"), "d") else "" }
+
+fn touch(tab: BrowserTab, x: F64, y: F64) {
+  tab.point_at(css("#map"), x, y)
+  tab.pointer_down()
+  tab.pointer_up()
+}
+
+test "the trail runs to the desk, and then back to the kitchen" {
+  tab = follow_ekta()
+  expect tab.texts(css(".flag")) == ["Due at tick 478"]
+  expect trail(tab).ends_with("L{layout.centre(:harbour).toward(155.0, 194.0).svg()}")
+  expect tab.count(css(".reserved[x='39'][y='10']")) == 1
+  step(tab, 22)
+  expect tab.texts(css(".flag")) == ["Due at tick 500"]
+  expect trail(tab).ends_with("L{layout.centre(:harbour).toward(90.0, 194.0).svg()}")
+  expect tab.count(css(".reserved")) == 0
+}
+
+test "carriers call out what they read" {
+  tab = follow_ekta()
+  expect tab.texts(css(".call")) == ["Ekta’s tin"]
+  step(tab, 8)
+  expect tab.texts(css(".call")) == ["“BP 3, Harbour train!”"]
+  step(tab, 12)
+  expect tab.texts(css(".call")) == ["“Belapur, desk 3!”"]
+}
+
+test "touching the map near a tin follows it, and touching the sea doesn't" {
+  tab = open_tab("/")
+  tab.resize(1600, 700)
+  touch(tab, 700.0, 760.0)
+  expect tab.count(css(".trail")) == 0
+
+  // Belapur's first desk is at (1113, 661).
+  touch(tab, 1126.0, 668.0)
+  expect tab.texts(css(".whereabouts")) == ["At desk 1, Belapur"] and tab.count(css(".trail")) == 1
+}
+
+test "touching a tile of the wall follows the tin that set it" {
+  tab = open_tab("/")
+  step(tab, 22)
+  tab.click(css(".tessera[data-tip='Tick 478: Ekta’s lunch, 17 ticks from Nerul']"))
+  expect tab.is_visible("Nerul to Belapur, desk 3")
+}

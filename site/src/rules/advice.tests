@@ -1,0 +1,40 @@
+import ./city { run, slowest }
+import ./clockwork { Clockwork }
+
+test "on the first timetable, the crews at offices and handovers are content" {
+  settled = run(City(), 456)
+  for station in atlas.stations {
+    expect station is :kitchen(_) or advise(settled, station) == :leave_it
+  }
+}
+
+test "an office that's a carrier short asks for him back" {
+  short = changed(run(City(), 456), :recall(:office(:colaba)))
+  expect advise(short, :office(:colaba)) is :quicker(:lend(:office(:colaba)), _)
+}
+
+test "advice still holds long after its trial" {
+  var ignored = Clockwork()
+  ignored.run(456)
+  ignored.apply(
+    each(Change.lend(:office(:belapur)), :move_handover(:west, :south), :add_tile(:island))
+  )
+  opinion = advise(ignored.city, atlas.stations[each(0..atlas.station_count)])
+  var heeded = copy ignored
+  match opinion {
+    :leave_it => return
+    :more_lunches(change, _) | :quicker(change, _) => heeded.apply(change)
+  }
+
+  ignored.run(1400)
+  heeded.run(1400)
+  gain = F64(heeded.wall.total - ignored.wall.total) * 100.0 / F64(ignored.wall.total - 281)
+  saving = (ignored.wall.mean_trip(456) else 0.0) - (heeded.wall.mean_trip(456) else 0.0)
+  if opinion is :more_lunches(_, percent) {
+    expect gain > 0.5 and (gain - F64(percent)).abs() < 1.5
+  }
+
+  if opinion is :quicker(_, ticks) { expect saving > 0.1 and (saving - ticks).abs() < 0.3 }
+}
+
+test "even the slowest railway has lunches to compare" { expect trial(slowest()).lunches > 50 }
