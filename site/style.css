@@ -36,6 +36,8 @@ body { margin: 0; background: var(--night); }
   background: var(--cream);
 }
 
+.map { grid-area: map; height: min(80vw, 85dvh); }
+
 .masthead { grid-area: title; padding: 1rem 1.25rem 0.6rem; }
 .masthead h1 { margin: 0; font: 700 1.7rem/1.1 var(--font-heading); }
 .masthead p { margin: 0.35rem 0 0; color: var(--muted-foreground); }
@@ -49,7 +51,7 @@ body { margin: 0; background: var(--night); }
   background: var(--night);
 }
 
-.wall > header { display: flex; flex-wrap: wrap; align-items: center; gap: 0.4rem 1rem; margin-bottom: 0.4rem; }
+.wall > header { display: flex; flex-wrap: wrap; justify-content: space-between; align-items: center; gap: 0.4rem 1rem; margin-bottom: 0.4rem; }
 
 .desk { grid-area: desk; display: flex; flex-direction: column; min-height: 0; }
 .desk [role="tablist"] { flex: none; padding-inline: 1.25rem; }
@@ -63,6 +65,13 @@ body { margin: 0; background: var(--night); }
 @media (min-width: 960px) and (min-height: 560px) {
   .clockwork {
     height: 100dvh;
-    grid-template: "map title" auto "map desk" minmax(0, 1fr) "wall wall" auto / minmax(0, 1fr) 24rem;
+    grid-template: "map title" auto "map desk" minmax(0, 1fr) "wall desk" auto / minmax(0, 1fr) 24rem;
   }
+
+  .map { height: auto; }
+  .masthead, .desk { border-left: 3px solid var(--brass); }
+}
+
+@media (min-width: 1700px) and (min-height: 900px) {
+  :root { font-size: 112.5%; --font-size: 16px; }
 }

@@ -33,3 +33,16 @@ test "every tin and every carrier on duty is on the map" {
   expect tab.count(css(".tin")) == 50 and tab.count(css(".tin.kitchen-nerul")) == 4
   expect tab.count(css(".carrier")) == 21
 }
+
+test "the map and the wall both fit on a phone's first screen" {
+  set_time_limit(120s)
+  tab = open_tab("/")
+  tab.resize(360, 740)
+  (map, mosaic) = (tab.bounding_box(css("#map")), tab.bounding_box(css("#mosaic")))
+  expect map.height > 220.0 and mosaic.y + mosaic.height <= 740.0
+  for topic in ["Timetable", "Tins", "Crews"] {
+    tab.click(topic)
+    expect not tab.overflows_horizontally(css("html"))
+      and not tab.overflows_horizontally(css("#desk-page"))
+  }
+}

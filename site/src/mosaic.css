@@ -3,7 +3,7 @@
 .tessera { fill: var(--paint); cursor: pointer; }
 .glaze { fill: none; stroke: #fff7; stroke-width: 0.09; stroke-linecap: round; pointer-events: none; }
 .now { fill: none; stroke: var(--brass); stroke-width: 0.13; }
-.figures { display: flex; flex-wrap: wrap; gap: 0 1.25rem; margin-left: auto; color: #b9c3d8; }
+.figures { display: flex; flex-wrap: wrap; gap: 0 1.25rem; color: #b9c3d8; }
 .figure { margin: 0; }
 b { color: var(--cream); font: 700 1.15rem var(--font-heading); font-variant-numeric: lining-nums tabular-nums; }
 .note path { stroke: var(--brass); stroke-width: 0.08; }

@@ -17,10 +17,10 @@ var columns = columns_that_fit()
 
 live first_column = max(first_steady_column, column(running.now.tick) + 1 + bare_columns - @columns)
 
+// A wider window gets more columns, so that the wall stays about a fifth of its height.
 fn columns_that_fit() -> Int {
   (width, height) = Window.size()
-  cell_pixels = (min(width, height) / 62).clamp(9, 22)
-  (width / cell_pixels).clamp(36, wall.kept_columns)
+  (width * 46 / max(height, 1)).clamp(36, wall.kept_columns)
 }
 
 task fit_the_window {
@@ -99,9 +99,9 @@ pub view Figures() {
   live mean = running.works.wall.mean_trip(running.now.tick - recent_ticks)
 
   <div class="figures">
-    <p class="figure"><b>{running.works.wall.total.with_commas()}</b>" lunches delivered"</p>
+    <p class="figure"><b>{running.works.wall.total.with_commas()}</b>" delivered"</p>
     if @mean is some(ticks) {
-      <p class="figure"><b>{ticks.to_fixed(1)}</b>" ticks from kitchen to desk, lately"</p>
+      <p class="figure"><b>{ticks.to_fixed(1)}</b>" ticks to a desk, lately"</p>
     }
   </div>
 }

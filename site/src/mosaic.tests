@@ -25,10 +25,9 @@ test "the wall opens on stripes, with nothing set ahead of time" {
 test "a tile is set, and counted, on the tick that its lunch arrives" {
   tab = open_tab("/")
   expect tile_at(tab, 38, 1) is none
-  expect tab.texts(css(".figure"))
-    == ["281 lunches delivered", "31.1 ticks from kitchen to desk, lately"]
+  expect tab.texts(css(".figure")) == ["281 delivered", "31.1 ticks to a desk, lately"]
   tab.click("Step")
-  expect tile_at(tab, 38, 1) == "juhu" and tab.is_visible("282 lunches delivered")
+  expect tile_at(tab, 38, 1) == "juhu" and tab.is_visible("282 delivered")
   expect tab.count(css(".now[x='38'][y='1']")) == 1
 }
 

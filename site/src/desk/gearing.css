@@ -18,6 +18,9 @@
 .choice svg { grid-row: span 2; width: 100%; height: auto; border-radius: 0.3rem; background: var(--night); }
 .choice path { stroke: #fbab2c; stroke-width: 3.5; }
 
+.stepper { display: flex; justify-content: space-between; align-items: center; color: var(--shade); font-weight: 700; }
+.stepper button { width: 2.2rem; background: var(--enamel); color: var(--ink); font-size: 1.1rem; }
+
 .mesh { display: grid; grid-template-columns: 1fr auto; align-items: baseline; gap: 0.15rem 0.5rem; }
 .mesh h3 { margin: 0; font: 700 0.85rem var(--font-sans); }
 .mesh h3 span { color: var(--shade); }
@@ -28,7 +31,7 @@
   flex: 1;
   display: grid;
   place-items: end center;
-  height: 2.9rem;
+  height: 2.4rem;
   margin: 0;
   background: linear-gradient(var(--enamel), var(--enamel)) bottom no-repeat #00000008;
   font-size: 0.7rem;

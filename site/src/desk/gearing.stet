@@ -17,14 +17,18 @@ const longest_connection = 23
 
 pub view Gearing() {
   <p>
-    "Each lunch that arrives sets a tile in the wall. Give the Island loop one more tile, and watch the stripes slide into diagonals."
+    "Each lunch that arrives sets a tile in the wall, where a column is twelve ticks. Give the Island loop a thirteenth tile, and watch the stripes slide into diagonals."
   </p>
   <div class="timetables" role="group" aria-label="Timetables to try">
     for timetable in Timetable.all { <Choice timetable={timetable}/> }
   </div>
-  <h2>
-    "Ticks to change trains " <small>"for the next {trains_shown}, if a carrier is free"</small>
-  </h2>
+  <div class="timetables" role="group" aria-label="Tiles on each loop">
+    for line in Line.all { <Stepper line={line}/> }
+  </div>
+  <div>
+    <h2>"Ticks to change trains"</h2>
+    <small>"From each of the next {trains_shown} trains, if a carrier is free."</small>
+  </div>
   for handover in Handover.all { <Mesh handover={handover}/> }
 }
 
@@ -42,6 +46,28 @@ view Choice(timetable: Timetable) {
     <b>{timetable.title}</b>
     <small>{timetable.lengths.map(length => "{length}").join(" · ")}</small>
   </button>
+}
+
+view Stepper(line: Line) {
+  <div class="stepper line-{line.name}">
+    <button
+      class="small"
+      aria-label="Shorten the {line.title} loop"
+      disabled={not running.now.allows(:remove_tile(line))}
+      on.click={running.change(:remove_tile(line))}
+    >
+      "−"
+    </button>
+    <Length line={line}/>
+    <button
+      class="small"
+      aria-label="Lengthen the {line.title} loop"
+      disabled={not running.now.allows(:add_tile(line))}
+      on.click={running.change(:add_tile(line))}
+    >
+      "+"
+    </button>
+  </div>
 }
 
 view Mesh(handover: Handover) {

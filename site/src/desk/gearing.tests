@@ -37,3 +37,11 @@ test "pausing stops the winding for good" {
   wait(1s)
   expect tab.is_visible("Tick 457")
 }
+
+test "a loop can be lengthened from the panel, up to eighteen tiles" {
+  tab = open_tab("/")
+  for _ in 0..6 { tab.click("Lengthen the Harbour loop") }
+  tab.click("Shorten the Central loop")
+  expect tab.texts(css(".hub .length")) == ["8", "12", "7", "18"]
+  expect tab.is_disabled("Lengthen the Harbour loop")
+}

@@ -1,8 +1,9 @@
 // The map, in layers from the ground up.
+import extra/zoomable { Zoomable }
 import ../desk/desk
 import ../following
 import ../rules/atlas { Handover, Line, stations }
-import ../rules/marks { tin_count }
+import ../rules/marks { TinId, tin_count }
 import ./carriers { Carriers }
 import ./controls { Hub, Sites }
 import ./layout
@@ -17,45 +18,68 @@ import ./tins { Tin }
 // Tins are small and they move, so a touch picks the nearest that's within this distance.
 const reach = 26.0
 
+// A pointer that has moved this many pixels is dragging the map, and not touching a tin.
+const drag_pixels = 8.0
+
+// The tin is picked as the pointer comes down, since it will have moved on by the time that lifts.
+data Touch { tin: TinId, on_screen: Point }
+
+var touch: Touch? = none
+
+fn press(event: PointerEvent) {
+  @touch = tin_near(map_point(event)).map(tin => Touch { tin, on_screen: screen_point(event) })
+}
+
+fn release(event: PointerEvent) {
+  begun = @touch.take() else return
+  if begun.on_screen.distance(screen_point(event)) < drag_pixels { desk.show_tin(begun.tin) }
+}
+
+fn screen_point(event: PointerEvent) -> Point { Point { x: event.client_x, y: event.client_y } }
+
 // The drawing is centred in its element, which may be wider or taller than it.
-fn touch(event: PointerEvent) {
+fn map_point(event: PointerEvent) -> Point {
   scale = min(event.width / layout.width, event.height / layout.height)
-  at = Point {
+  Point {
     x: (event.x - event.width / 2.0) / scale + layout.width / 2.0,
     y: (event.y - event.height / 2.0) / scale + layout.height / 2.0,
   }
+}
 
+fn tin_near(at: Point) -> TinId? {
   distances = motion.tins.map(tin => tin.distance(at))
-  nearest = distances.min() else return
-  if nearest <= reach and distances.find(nearest) is some(id) { desk.show_tin(id) }
+  nearest = try distances.min()
+  if nearest <= reach { TinId.of(try distances.find(nearest)) } else { none }
 }
 
 pub view CityMap() {
-  <div class="map">
-    <svg
-      id="map"
-      viewBox="0 0 {layout.width} {layout.height}"
-      on.pointerdown={touch(event)}
-      role="group"
-      aria-label="Four railway loops across Mumbai"
-    >
-      <Scenery/>
-      for line in Line.all { <Gear line={line}/> }
-      for station in stations key station.index() { <Walkway station={station}/> }
-      for line in Line.all { <Ring line={line}/> }
-      for line in Line.all { <Hub line={line}/> }
-      if following.journey is some(journey) { <Trail journey={journey}/> }
-      for line in Line.all { <Train line={line}/> }
-      for station in stations key station.index() {
-        <Building station={station}/>
-        <Nameplate station={station}/>
-      }
-      for handover in Handover.all { <Sites handover={handover}/> }
-      <g class="traffic" aria-hidden="true">
-        for station in stations key station.index() { <Carriers station={station}/> }
-        for id in 0..tin_count { <Tin id={id}/> }
-        if following.journey is some(journey) { <Spotlight journey={journey}/> }
-      </g>
-    </svg>
+  <div class="map" on.pointerup={release(event)} on.pointercancel={@touch = none}>
+    <Zoomable label="Map of Mumbai" fills most={4.0}>
+      <svg
+        id="map"
+        viewBox="0 0 {layout.width} {layout.height}"
+        on.pointerdown={press(event)}
+        role="group"
+        aria-label="Four railway loops across Mumbai"
+      >
+        <Scenery/>
+        for line in Line.all { <Gear line={line}/> }
+        for station in stations key station.index() { <Walkway station={station}/> }
+        for line in Line.all { <Ring line={line}/> }
+        for line in Line.all { <Hub line={line}/> }
+        if following.journey is some(journey) { <Trail journey={journey}/> }
+        for line in Line.all { <Train line={line}/> }
+        for station in stations key station.index() {
+          <Building station={station}/>
+          <Nameplate station={station}/>
+        }
+        for handover in Handover.all { <Sites handover={handover}/> }
+        <g class="traffic" aria-hidden="true">
+          for station in stations key station.index() { <Carriers station={station}/> }
+          for id in 0..tin_count { <Tin id={id}/> }
+          if following.journey is some(journey) { <Spotlight journey={journey}/> }
+        </g>
+      </svg>
+    </Zoomable>
   </div>
 }

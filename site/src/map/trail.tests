@@ -48,3 +48,19 @@ test "touching a tile of the wall follows the tin that set it" {
   tab.click(css(".tessera[data-tip='Tick 478: Ekta’s lunch, 17 ticks from Nerul']"))
   expect tab.is_visible("Nerul to Belapur, desk 3")
 }
+
+test "a tin can be touched on a zoomed map, but dragging from one doesn't follow it" {
+  set_time_limit(120s)
+  tab = open_tab("/")
+  tab.click("Pause")
+  tab.click("Zoom in")
+
+  // This tin is on the head of a carrier at Ballard Estate.
+  tab.point_at(css("#map"), 577.0, 557.0)
+  tab.pointer_down()
+  tab.point_at(css("#map"), 610.0, 520.0)
+  tab.pointer_up()
+  expect tab.count(css(".trail")) == 0
+  touch(tab, 577.0, 557.0)
+  expect tab.is_visible("Juhu to Ballard Estate, desk 1")
+}

@@ -17,7 +17,12 @@ test "advice still holds long after its trial" {
   var ignored = Clockwork()
   ignored.run(456)
   ignored.apply(
-    each(Change.lend(:office(:belapur)), :move_handover(:west, :south), :add_tile(:island))
+    each(
+      Change.lend(:office(:belapur)),
+      :move_handover(:west, :south),
+      :add_tile(:island),
+      :recall(:office(:worli)),
+    )
   )
   opinion = advise(ignored.city, atlas.stations[each(0..atlas.station_count)])
   var heeded = copy ignored
