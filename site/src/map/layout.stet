@@ -86,10 +86,11 @@ pub fn shelf(station: Station, bearing: F64, number: Int) -> Point {
   building(station, bearing).toward(bearing + from_middle * 28.0, 36.0)
 }
 
-// Tins wait for the train on one side of a walkway, and for a carrier on the other.
+// Tins wait for the train on one side of a walkway, and for a carrier on the other. They stand in
+// threes along the track, since a deeper pile would run into the next loop's.
 pub fn pile(line: Line, bearing: F64, is_for_train: Bool, rank: Int) -> Point {
-  outward = 29.0 + F64(rank % 2) * tin_size
-  aside = degrees(24.0 + F64(rank / 2) * tin_size, radius(line) + outward)
+  outward = 29.0 + F64(rank / 3 % 2) * tin_size
+  aside = degrees(24.0 + F64(rank % 3 + rank / 6 * 3) * tin_size, radius(line) + outward)
   beside(
     line,
     if is_for_train == line.is_clockwise { bearing + aside } else { bearing - aside },

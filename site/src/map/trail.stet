@@ -66,18 +66,26 @@ pub view Spotlight(journey: Journey) {
   live caption =
     words.call(running.now.tins[journey.tin]) else "{customers[journey.tin].name}’s tin"
 
+  tin = motion.tins[journey.tin]
+
+  // The flag keeps clear of the walkway, where it would hide the tin's arrival.
+  is_south = 90.0 <= glide.bearing(@goal) <= 280.0
+
   <g class="flag">
-    <Bubble at={@flag} text="Due at tick {following.delivery_due else journey.homecoming()}"/>
+    <Bubble
+      at={@flag}
+      is_below={is_south}
+      text="Due at tick {following.delivery_due else journey.homecoming()}"
+    />
   </g>
-  <circle class="halo" r="13" transform="translate({motion.tins[journey.tin].svg()})"/>
-  <g class="call"><Bubble at={motion.tins[journey.tin]} text={@caption}/></g>
+  <circle class="halo" r="13" transform="translate({tin.svg()})"/>
+  <g class="call"><Bubble at={tin} is_below={tin.y < 50.0} text={@caption}/></g>
 }
 
-// It sits above its point, unless that would put it off the map.
-view Bubble(at: Point, text: Str) {
+view Bubble(at: Point, text: Str, is_below: Bool) {
   half = F64(text.char_count()) * 4.0 + 11.0
   x = at.x.clamp(half, layout.width - half) - at.x
-  side = if at.y < 50.0 { 1 } else { -1 }
+  side = if is_below { 1 } else { -1 }
 
   <g transform="translate({at.svg()})">
     <rect x={x - half} y={side * 35 - 13} width={half * 2.0} height="26" rx="8"/>

@@ -64,3 +64,27 @@ test "a tin can be touched on a zoomed map, but dragging from one doesn't follow
   touch(tab, 577.0, 557.0)
   expect tab.is_visible("Juhu to Ballard Estate, desk 1")
 }
+
+fn drawn_at(tab: BrowserTab) -> Point? {
+  transform = try tab.attribute(css(".tin[data-mark='BP 3']"), "transform")
+  (x, y) = transform.replace("translate(", "").replace(")", "").cut(' ')
+  Point { x: try x.to_float(), y: try (try y).to_float() }
+}
+
+test "a tin is drawn where its journey says that it is" {
+  tab = follow_ekta()
+
+  // At home, on the platform, on the train, at the desk, and carried off empty.
+  for (ticks, bearing, distance, is_empty) in [
+    (1, 90.0, 260.0, true),
+    (11, 99.0, 151.0, false),
+    (6, 138.0, 122.0, false),
+    (4, 155.0, 260.0, false),
+    (5, 150.0, 145.0, true),
+  ] {
+    step(tab, ticks)
+    expect drawn_at(tab) is some(at)
+      and at.distance(layout.centre(:harbour).toward(bearing, distance)) < 20.0
+    expect tab.count(css(".tin.is-empty[data-mark='BP 3']")) == (if is_empty { 1 } else { 0 })
+  }
+}
