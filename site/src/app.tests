@@ -46,3 +46,11 @@ test "the map and the wall both fit on a phone's first screen" {
       and not tab.overflows_horizontally(css("#desk-page"))
   }
 }
+
+test "lunches go on arriving with the chimes on" {
+  tab = open_tab("/")
+  expect not tab.is_checked("Chimes")
+  tab.click("Chimes")
+  wait(2s)
+  expect tab.is_checked("Chimes") and tab.is_visible("283 delivered")
+}

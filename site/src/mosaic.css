@@ -9,3 +9,11 @@ b { color: var(--cream); font: 700 1.15rem var(--font-heading); font-variant-num
 .note path { stroke: var(--brass); stroke-width: 0.08; }
 .note text { fill: var(--brass); font-size: 0.9px; text-rendering: geometricPrecision; }
 .reserved { fill: none; stroke: white; stroke-width: 0.11; stroke-dasharray: 0.25 0.2; }
+
+@media (prefers-reduced-motion: no-preference) {
+  .tessera { animation: set 0.6s ease-out; }
+}
+
+@keyframes set {
+  from { fill: white; }
+}

@@ -1,4 +1,5 @@
 // The clockwork that the page shows, and the passing of its time.
+import ./chimes
 import ./following
 import ./rules/atlas { Line }
 import ./rules/city { Change, City }
@@ -69,7 +70,7 @@ fn tick_ms() -> F64 {
 }
 
 fn tick() {
-  _ = @works.advance()
+  for delivery in @works.advance() { chimes.ring(delivery.kitchen) }
   following.keep_up()
 }
 

@@ -1,5 +1,6 @@
 // The panel beside the map.
 import widgets/tabs
+import ../chimes
 import ../following
 import ../rules/atlas { Station }
 import ../rules/marks { TinId }
@@ -57,5 +58,11 @@ pub view Desk() {
         }
       </div>
     </tabs.Panel>
+    <footer>
+      <label>
+        <input type="checkbox" role="switch" checked={chimes.is_on} on.change={chimes.toggle()}/>
+        "Chimes"
+      </label>
+    </footer>
   </div>
 }

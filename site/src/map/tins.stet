@@ -12,6 +12,7 @@ pub view Tin(id: TinId) {
     data-mark={mark.code()}
     transform="translate({motion.tins[id].svg()})"
   >
+    if running.now.tins[id].place is :desk(_) { <circle class="ripple" r="34"/> }
     <circle class="steel" r="8.5"/>
     <circle class="lid" r="6.2"/>
     <text y="3.4">"{mark.desk}"</text>
