@@ -1,11 +1,13 @@
+import widgets/dialog
 import widgets/tooltips
 import ./desk/desk { Desk }
+import ./help { Help }
 import ./map/map { CityMap }
 import ./mosaic { Figures, Mosaic }
 import ./transport { Transport }
 
 view Page() {
-  <main class="clockwork light">
+  <main class="clockwork light" on.keydown={help.hear_key(event)}>
     <header class="masthead">
       <h1>"The Lunch Tin Clockwork"</h1>
       <p>"Mumbai’s dabbawalas take fifty lunches to work, and bring every tin home again."</p>
@@ -16,6 +18,8 @@ view Page() {
       <Mosaic/>
     </section>
     <Desk/>
+    <Help/>
+    <dialog.ConfirmDialog/>
     <tooltips.Tooltips/>
   </main>
 }

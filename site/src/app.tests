@@ -54,3 +54,42 @@ test "lunches go on arriving with the chimes on" {
   wait(2s)
   expect tab.is_checked("Chimes") and tab.is_visible("283 delivered")
 }
+
+test "the keys do what the help sheet says" {
+  tab = open_tab("/")
+  tab.press("s")
+  expect tab.is_visible("Tick 457") and tab.is_visible("Play")
+  tab.press("p")
+  tab.press("c")
+  expect tab.is_visible("Pause") and tab.is_checked("Chimes")
+  tab.click("Tins")
+  tab.click("Follow Asha’s tin, NP 1")
+  expect tab.count(css(".trail")) == 1
+  tab.press("escape")
+  expect tab.count(css(".trail")) == 0
+  tab.press("?")
+  expect tab.is_visible("Step one tick")
+  tab.click("Close")
+  expect not tab.is_visible("Step one tick")
+}
+
+test "starting again, even in the middle of winding on, puts everything back" {
+  tab = open_tab("/")
+  tab.click("Lattice")
+  tab.click("Tins")
+  tab.click("Follow Asha’s tin, NP 1")
+  wait(200ms)
+  tab.click("Start again")
+  tab.click("Clear my wall")
+  wait(600ms)
+  expect tab.is_visible("Tick 456") and tab.is_visible("281 delivered")
+  expect tab.count(css(".tile")) == 40 and tab.count(css(".note, .trail")) == 0
+}
+
+test "pressing things at random breaks nothing, and loses no tin" {
+  set_time_limit(300s)
+  tab = open_tab("/")
+  tab.set_frame_rate(1)
+  tab.run_random_steps(40)
+  expect tab.count(css(".tin")) == 50
+}

@@ -118,3 +118,12 @@ pub fn change(wanted: Change) {
   @notes.retain(note => column - wall.kept_columns < note.column < column)
   @notes.push(Note { column, text: words.outcome(@now, wanted) })
 }
+
+pub fn start_again() {
+  following.stop()
+  @works = opening()
+  @notes = []
+  @phase = 0.0
+  @wind_until = 0
+  @changes_made += 1
+}

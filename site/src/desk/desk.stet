@@ -1,9 +1,12 @@
 // The panel beside the map.
+import widgets/dialog
 import widgets/tabs
 import ../chimes
 import ../following
+import ../help
 import ../rules/atlas { Station }
 import ../rules/marks { TinId }
+import ../running
 import ./crews { Crews }
 import ./gearing { Gearing }
 import ./tins { Tins }
@@ -30,6 +33,13 @@ pub fn show_station(chosen: Station) {
 pub fn show_tin(id: TinId) {
   following.follow(id)
   @topic = :tins
+}
+
+fn offer_fresh_start() {
+  detail = "The track, the crews and the wall go back to how you found them."
+  if await dialog.confirm("Start again?", detail: detail, accept: "Clear my wall") {
+    running.start_again()
+  }
 }
 
 pub view Desk() {
@@ -63,6 +73,8 @@ pub view Desk() {
         <input type="checkbox" role="switch" checked={chimes.is_on} on.change={chimes.toggle()}/>
         "Chimes"
       </label>
+      <button class="ghost small" on.click={help.open()}>"How it works"</button>
+      <button class="ghost small" on.click={await offer_fresh_start()}>"Start again"</button>
     </footer>
   </div>
 }
