@@ -10,7 +10,9 @@ view Page() {
   <main class="clockwork light" on.keydown={help.hear_key(event)}>
     <header class="masthead">
       <h1>"The Lunch Tin Clockwork"</h1>
-      <p>"Mumbai’s dabbawalas take fifty lunches to work, and bring every tin home again."</p>
+      <p>
+        "Mumbai’s dabbawalas take fifty lunches to work, and bring every tin home again. Touch one to follow it."
+      </p>
     </header>
     <CityMap/>
     <section class="wall dark" aria-label="Time, and the wall of arrivals">

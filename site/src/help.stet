@@ -58,7 +58,7 @@ pub view Help() {
     </p>
     <p>
       <b>"Promises are kept. "</b>
-      "Touch a tin, and the wall outlines the cell that it will fill. Only you can make it late."
+      "Touch a lunch, and the wall outlines the cell that it will fill. Only you can make it late."
     </p>
     <shortcuts.Sheet commands={commands}/>
   </dialog.Dialog>

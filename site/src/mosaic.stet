@@ -15,7 +15,12 @@ const recent_ticks = 96
 
 var columns = columns_that_fit()
 
-live first_column = max(first_steady_column, column(running.now.tick) + 1 + bare_columns - @columns)
+// On a slow railway, a promised cell can be further ahead than the usual bare columns reach.
+live last_column =
+  max(column(running.now.tick) + bare_columns, column(following.delivery_due else 0))
+
+live first_column =
+  min(max(first_steady_column, @last_column + 1 - @columns), column(running.now.tick))
 
 // A wider window gets more columns, so that the wall stays about a fifth of its height.
 fn columns_that_fit() -> Int {

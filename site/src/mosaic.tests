@@ -1,4 +1,4 @@
-import test_tabs { BrowserTab, css, open_tab }
+import test_tabs { BrowserTab, becomes_true, css, open_tab }
 
 with test_tabs
 
@@ -32,9 +32,35 @@ test "a tile is set, and counted, on the tick that its lunch arrives" {
 }
 
 test "a narrow wall slides along as it fills" {
+  set_time_limit(120s)
   tab = open_tab("/")
   tab.resize(324, 700)
   for _ in 0..5 * 12 { tab.click("Step") }
   expect tile_at(tab, 17, 1) is none and tile_at(tab, 18, 1) == "juhu"
   expect tab.attribute(css("#mosaic > g"), "transform") == "translate(-18 0)"
+}
+
+test "the wall makes room for a promise that's far ahead" {
+  set_time_limit(120s)
+  tab = open_tab("/")
+  tab.resize(324, 700)
+  for (line, tiles) in [("Western", 10), ("Island", 6), ("Central", 10), ("Harbour", 6)] {
+    for _ in 0..tiles { tab.click("Lengthen the {line} loop") }
+  }
+
+  tab.click("Tins")
+  tab.click("Follow Rehana’s tin, PO 2")
+
+  // Within a round or two, it comes home to a long wait for its turn.
+  tab.set_frame_rate(4)
+  tab.click("Express")
+  expect becomes_true(20s, () => column_of(tab, ".reserved") > column_of(tab, ".now") + 10)
+  first_shown = column_of(tab, ".reserved") - 35
+  expect tab.attribute(css("#mosaic > g"), "transform") == "translate({-first_shown} 0)"
+}
+
+// The column that a marker is in, or 0 if it isn't drawn.
+fn column_of(tab: BrowserTab, marker: Str) -> Int {
+  if tab.count(css(marker)) == 0 { return 0 }
+  tab.attribute(css(marker), "x")?.to_int() else panic("the marker has no column")
 }

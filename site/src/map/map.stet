@@ -15,8 +15,8 @@ import ./scenery { Scenery }
 import ./buildings { Building, Nameplate, Walkway }
 import ./tins { Tin }
 
-// Tins are small and they move, so a touch picks the nearest that's within this distance.
-const reach = 26.0
+// Tins are small and they move, so a touch picks the nearest that's within this many pixels.
+const reach_pixels = 22.0
 
 // A pointer that has moved this many pixels is dragging the map, and not touching a tin.
 const drag_pixels = 8.0
@@ -27,7 +27,7 @@ data Touch { tin: TinId, on_screen: Point }
 var touch: Touch? = none
 
 fn press(event: PointerEvent) {
-  @touch = tin_near(map_point(event)).map(tin => Touch { tin, on_screen: screen_point(event) })
+  @touch = tin_near(event).map(tin => Touch { tin, on_screen: screen_point(event) })
 }
 
 fn release(event: PointerEvent) {
@@ -38,18 +38,16 @@ fn release(event: PointerEvent) {
 fn screen_point(event: PointerEvent) -> Point { Point { x: event.client_x, y: event.client_y } }
 
 // The drawing is centred in its element, which may be wider or taller than it.
-fn map_point(event: PointerEvent) -> Point {
+fn tin_near(event: PointerEvent) -> TinId? {
   scale = min(event.width / layout.width, event.height / layout.height)
-  Point {
+  at = Point {
     x: (event.x - event.width / 2.0) / scale + layout.width / 2.0,
     y: (event.y - event.height / 2.0) / scale + layout.height / 2.0,
   }
-}
 
-fn tin_near(at: Point) -> TinId? {
-  distances = motion.tins.map(tin => tin.distance(at))
+  distances = motion.tins.map(tin => tin.distance(at) * scale)
   nearest = try distances.min()
-  if nearest <= reach { TinId.of(try distances.find(nearest)) } else { none }
+  if nearest <= reach_pixels { TinId.of(try distances.find(nearest)) } else { none }
 }
 
 pub view CityMap() {

@@ -88,3 +88,11 @@ test "a tin is drawn where its journey says that it is" {
     expect tab.count(css(".tin.is-empty[data-mark='BP 3']")) == (if is_empty { 1 } else { 0 })
   }
 }
+
+test "a tin that's in front of its kitchen gets the touch, and the kitchen doesn't" {
+  set_time_limit(120s)
+  tab = open_tab("/")
+  step(tab, 3)
+  touch(tab, 1066.0, 236.0)
+  expect tab.is_visible("Vashi to Film City, desk 4")
+}
