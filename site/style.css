@@ -51,18 +51,54 @@ body { margin: 0; background: var(--night); }
   background: var(--night);
 }
 
-.wall > header { display: flex; flex-wrap: wrap; justify-content: space-between; align-items: center; gap: 0.4rem 1rem; margin-bottom: 0.4rem; }
+.wall > header {
+  display: flex;
+  flex-wrap: wrap;
+  justify-content: space-between;
+  align-items: center;
+  gap: 0.4rem 1rem;
+  margin-bottom: 0.4rem;
+}
 
 .desk { grid-area: desk; display: flex; flex-direction: column; min-height: 0; }
 .desk [role="tablist"] { flex: none; padding-inline: 1.25rem; }
 .desk [role="tabpanel"] { flex: 1; display: flex; min-height: 0; margin: 0; padding: 0; }
-.desk-page { flex: 1; display: grid; align-content: start; gap: 0.7rem; padding: 0.8rem 1.25rem 1rem; overflow-y: auto; }
-.desk > footer { display: flex; align-items: center; gap: 0.25rem; padding: 0.35rem 1.25rem; border-top: 1px solid var(--rule); }
+
+.desk-page {
+  flex: 1;
+  display: grid;
+  align-content: start;
+  gap: 0.7rem;
+  padding: 0.8rem 1.25rem 1rem;
+  overflow-y: auto;
+}
+
+.desk > footer {
+  display: flex;
+  align-items: center;
+  gap: 0.25rem;
+  padding: 0.35rem 1.25rem;
+  border-top: 1px solid var(--rule);
+}
+
 .desk > footer label { margin-right: auto; }
-.portrait { display: grid; grid-template-columns: 4.4rem 1fr; grid-auto-flow: column; align-items: center; gap: 0.7rem; }
+
+.portrait {
+  display: grid;
+  grid-template-columns: 4.4rem 1fr;
+  grid-auto-flow: column;
+  align-items: center;
+  gap: 0.7rem;
+}
+
 .desk p { margin: 0; }
 .desk h2 { margin: 0; font: 700 1.1rem/1.2 var(--font-heading); }
-.desk small { color: var(--muted-foreground); font: 400 0.8rem var(--font-sans); letter-spacing: 0; }
+
+.desk small {
+  color: var(--muted-foreground);
+  font: 400 0.8rem var(--font-sans);
+  letter-spacing: 0;
+}
 
 @media (min-width: 960px) and (min-height: 560px) {
   .clockwork {

@@ -11,7 +11,8 @@ view Page() {
     <header class="masthead">
       <h1>"The Lunch Tin Clockwork"</h1>
       <p>
-        "Mumbai’s dabbawalas take fifty lunches to work, and bring every tin home again. Touch one to follow it."
+        "Mumbai’s dabbawalas take fifty lunches to work, and bring every tin home again. "
+        "Touch one to follow it."
       </p>
     </header>
     <CityMap/>

@@ -1,11 +1,25 @@
 #mosaic { display: block; width: 100%; user-select: none; }
 .socket { fill: #222f49; }
 .tessera { fill: var(--paint); cursor: pointer; }
-.glaze { fill: none; stroke: #fff7; stroke-width: 0.09; stroke-linecap: round; pointer-events: none; }
+
+.glaze {
+  fill: none;
+  stroke: #fff7;
+  stroke-width: 0.09;
+  stroke-linecap: round;
+  pointer-events: none;
+}
+
 .now { fill: none; stroke: var(--brass); stroke-width: 0.13; }
 .figures { display: flex; flex-wrap: wrap; gap: 0 1.25rem; color: #b9c3d8; }
 .figure { margin: 0; }
-b { color: var(--cream); font: 700 1.15rem var(--font-heading); font-variant-numeric: lining-nums tabular-nums; }
+
+b {
+  color: var(--cream);
+  font: 700 1.15rem var(--font-heading);
+  font-variant-numeric: lining-nums tabular-nums;
+}
+
 .note path { stroke: var(--brass); stroke-width: 0.08; }
 .note text { fill: var(--brass); font-size: 0.9px; text-rendering: geometricPrecision; }
 .reserved { fill: none; stroke: white; stroke-width: 0.11; stroke-dasharray: 0.25 0.2; }

@@ -34,7 +34,7 @@ pub var changes_made = 0
 var wind_until = 0
 
 pub live now: City = @works.city
-pub live is_winding = @now.tick < @wind_until
+live is_winding = @now.tick < @wind_until
 
 fn opening() -> Clockwork {
   var fresh = Clockwork()

@@ -15,13 +15,34 @@
 
 .choice:hover { border-color: var(--dark-brass); }
 .choice[aria-pressed="true"] { border-color: var(--dark-brass); background: #f8e9bd; }
-.choice svg { grid-row: span 2; width: 100%; height: auto; border-radius: 0.3rem; background: var(--night); }
+
+.choice svg {
+  grid-row: span 2;
+  width: 100%;
+  height: auto;
+  border-radius: 0.3rem;
+  background: var(--night);
+}
+
 .choice path { stroke: #fbab2c; stroke-width: 3.5; }
 
-.stepper { display: flex; justify-content: space-between; align-items: center; color: var(--shade); font-weight: 700; }
+.stepper {
+  display: flex;
+  justify-content: space-between;
+  align-items: center;
+  color: var(--shade);
+  font-weight: 700;
+}
+
 .stepper button { width: 2.2rem; background: var(--enamel); color: var(--ink); font-size: 1.1rem; }
 
-.mesh { display: grid; grid-template-columns: 1fr auto; align-items: baseline; gap: 0.15rem 0.5rem; }
+.mesh {
+  display: grid;
+  grid-template-columns: 1fr auto;
+  align-items: baseline;
+  gap: 0.15rem 0.5rem;
+}
+
 .mesh h3 { margin: 0; font: 700 0.85rem var(--font-sans); }
 .mesh h3 span { color: var(--shade); }
 .mesh p { color: var(--muted-foreground); font-size: 0.8rem; }

@@ -17,7 +17,8 @@ const longest_connection = 23
 
 pub view Gearing() {
   <p>
-    "Each lunch that arrives sets a tile in the wall, where a column is twelve ticks. Give the Island loop a thirteenth tile, and watch the stripes slide into diagonals."
+    "Each lunch that arrives sets a tile in the wall, where a column is twelve ticks. Give the "
+    "Island loop a thirteenth tile, and watch the stripes slide into diagonals."
   </p>
   <div class="timetables" role="group" aria-label="Timetables to try">
     for timetable in Timetable.all { <Choice timetable={timetable}/> }

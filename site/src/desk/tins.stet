@@ -20,7 +20,8 @@ view Rack() {
     <div>
       <h2>"How to read a lid"</h2>
       <p>
-        "The colour is the home kitchen, the letters are the office, and the number is the desk. This is {example.name}’s, from {example.mark.kitchen.title} to {example.mark.office.title}."
+        "The colour is the home kitchen, the letters are the office, and the number is the desk. "
+        "This is {example.name}’s, from {example.mark.kitchen.title} to {example.mark.office.title}."
       </p>
     </div>
   </div>

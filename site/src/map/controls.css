@@ -1,4 +1,10 @@
-text { fill: var(--ink); font-family: var(--font-heading); font-variant-numeric: lining-nums; text-anchor: middle; }
+text {
+  fill: var(--ink);
+  font-family: var(--font-heading);
+  font-variant-numeric: lining-nums;
+  text-anchor: middle;
+}
+
 path { fill: none; stroke-linecap: round; stroke-linejoin: round; }
 .plate { fill: var(--cream); stroke: var(--dark-brass); stroke-width: 2; }
 .name { fill: var(--shade); font-size: 18px; font-weight: 700; }

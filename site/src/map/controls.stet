@@ -34,7 +34,8 @@ pub view Hub(line: Line) {
   </g>
 }
 
-// A marker at each site that a handover could move to.
+// A marker at each site that a handover could move to. A marker goes once it's pressed, and the
+// group then keeps the focus.
 pub view Sites(handover: Handover) {
   <g tabindex="-1" class="sites">
     for site in Site.all {

@@ -111,6 +111,7 @@ pub fn seat(line: Line, train_bearing: F64, rank: Int, count: Int) -> Point {
   beside(line, bearing, if rank % 2 == 0 { 8.0 } else { -8.0 })
 }
 
+// These were placed by eye, clear of the shelves and the gears.
 pub fn nameplate(station: Station, ends: Walkway) -> Point {
   match station {
     :kitchen(:borivali) => ends.far.shifted(78.0, -48.0)

@@ -1,5 +1,13 @@
 path, circle { fill: none; }
-.gear { fill: #e7cb86; fill-rule: evenodd; stroke: #b8934a; stroke-width: 2; stroke-linejoin: round; }
+
+.gear {
+  fill: #e7cb86;
+  fill-rule: evenodd;
+  stroke: #b8934a;
+  stroke-width: 2;
+  stroke-linejoin: round;
+}
+
 .bed { stroke: var(--dark-brass); stroke-width: 38; }
 .tile { stroke: var(--enamel); stroke-width: 33; }
 .tile.pale { stroke: color-mix(in srgb, var(--enamel) 62%, white); }

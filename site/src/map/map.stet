@@ -4,16 +4,16 @@ import ../desk/desk
 import ../following
 import ../rules/atlas { Handover, Line, stations }
 import ../rules/marks { TinId, tin_count }
+import ./buildings { Building, Nameplate, Walkway }
 import ./carriers { Carriers }
 import ./controls { Hub, Sites }
 import ./layout
 import ./loops { Gear, Ring, Train }
 import ./motion
 import ./point { Point }
-import ./trail { Spotlight, Trail }
 import ./scenery { Scenery }
-import ./buildings { Building, Nameplate, Walkway }
 import ./tins { Tin }
+import ./trail { Spotlight, Trail }
 
 // Tins are small and they move, so a touch picks the nearest that's within this many pixels.
 const reach_pixels = 22.0

@@ -6,4 +6,10 @@ path { stroke-linecap: round; stroke-linejoin: round; }
 .palm { fill: none; stroke: #8fae72; stroke-width: 2.5; }
 .sail { fill: var(--cream); }
 .hull { fill: #d9825b; }
-text { fill: #d3edf1; font: italic 19px var(--font-heading); letter-spacing: 1px; text-anchor: middle; }
+
+text {
+  fill: #d3edf1;
+  font: italic 19px var(--font-heading);
+  letter-spacing: 1px;
+  text-anchor: middle;
+}

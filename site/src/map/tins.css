@@ -1,7 +1,21 @@
 /* A tin that passes over a button takes the touch itself. */
-.steel { pointer-events: auto; cursor: pointer; fill: #f4f6f8; stroke: var(--ink); stroke-width: 1; }
+.steel {
+  pointer-events: auto;
+  cursor: pointer;
+  fill: #f4f6f8;
+  stroke: var(--ink);
+  stroke-width: 1;
+}
+
 .lid { fill: var(--paint); stroke: var(--paint); stroke-width: 1.6; }
-text { fill: #1d1b2b; font: 700 9.5px var(--font-sans); text-anchor: middle; text-rendering: geometricPrecision; }
+
+text {
+  fill: #1d1b2b;
+  font: 700 9.5px var(--font-sans);
+  text-anchor: middle;
+  text-rendering: geometricPrecision;
+}
+
 .is-empty .lid { fill: #d5dae0; stroke-width: 2.6; }
 .is-empty text { display: none; }
 .ripple { fill: none; stroke: var(--paint); stroke-width: 7; opacity: 0; }
