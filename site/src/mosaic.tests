@@ -31,6 +31,15 @@ test "a tile is set, and counted, on the tick that its lunch arrives" {
   expect tab.count(css(".now[x='38'][y='1']")) == 1
 }
 
+test "two lunches that arrive together share a cell, and neither hides the other" {
+  tab = open_tab("/")
+  tab.set_frame_rate(4)
+  tab.click("One more")
+  second = css(".tessera + .tessera[y='0.5'][height='0.45']")
+  expect tab.count(second) == 0
+  expect becomes_true(2s, () => tab.count(second) > 0)
+}
+
 test "a narrow wall slides along as it fills" {
   set_time_limit(120s)
   tab = open_tab("/")

@@ -22,6 +22,17 @@ test "the trail runs to the desk, and then back to the kitchen" {
   expect tab.count(css(".reserved")) == 0
 }
 
+test "the trail goes round each loop the way that its train runs" {
+  tab = open_tab("/")
+  tab.click("Tins")
+  tab.click("Follow Kabir’s tin, BE 1")
+  step(tab, 1)
+
+  // Its way home is clockwise from 119° to 328°, and then anticlockwise from 148° to 262°.
+  expect trail(tab).contains("A122 122 0 0 1 {layout.beside(:island, 223.5, 0.0).svg()}")
+  expect trail(tab).contains("A92 92 0 0 0 {layout.beside(:western, 25.0, 0.0).svg()}")
+}
+
 test "carriers call out what they read" {
   tab = follow_ekta()
   expect tab.texts(css(".call")) == ["Ekta’s tin"]
