@@ -33,7 +33,7 @@ pub fn Clockwork.run(edit self, ticks: Int) {
 }
 
 pub fn Clockwork.apply(edit self, change: Change) {
-  claim @wall == old @wall
+  claim @wall == old @wall and @city.tins == old @city.tins
 
   @city.apply(change)
 }

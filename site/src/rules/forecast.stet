@@ -19,6 +19,7 @@ pub fn predict(city: City, id: TinId) -> Journey {
   claim result.tin == id and result.start == city.tick
   claim every ticks, state in result.states { state == later(city, ticks).tins[id] }
   claim result.states.size >= 2 and result.states[result.states.size - 1].place is :home(_)
+  claim result.states[result.states.size - 2].place is not :home(_)
 
   var future = city
   var states: List<Tin> = [city.tins[id]]
