@@ -4,7 +4,13 @@ import ./desk/desk { Desk }
 import ./help { Help }
 import ./map/map { CityMap }
 import ./mosaic { Figures, Mosaic }
+import ./rules/clockwork { Clockwork }
+import ./running
 import ./transport { Transport }
+
+// No handler can change the city, or move it on, without the followed tin's promise keeping up.
+claim never uses Clockwork.apply except [running.change]
+claim never uses Clockwork.advance except [running.tick, running.opening]
 
 view Page() {
   <main class="clockwork light" on.keydown={help.hear_key(event)}>

@@ -6,6 +6,11 @@ import ./running
 
 pub var journey: Journey? = none
 
+// After any event, the journey that's shown has the tin where it really is.
+tested claim if @journey is some(shown) {
+  shown.states.get(running.now.tick - shown.start) == running.now.tins[shown.tin]
+}
+
 // The journey as it was predicted before any change.
 pub var first_promise: Journey? = none
 
@@ -32,5 +37,7 @@ pub fn keep_up() {
 }
 
 pub fn revise() {
+  claim if old @journey is some(was) { @journey == forecast.predict(running.now, was.tin) }
+
   if @journey is some(journey) { @journey = forecast.predict(running.now, journey.tin) }
 }

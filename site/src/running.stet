@@ -70,6 +70,8 @@ fn tick_ms() -> F64 {
 }
 
 fn tick() {
+  claim after Clockwork.advance(_) returned _ { following.keep_up called }
+
   for delivery in @works.advance() { chimes.ring(delivery.kitchen) }
   following.keep_up()
 }
@@ -110,6 +112,9 @@ pub fn try_lengths(lengths: [Int]) {
 }
 
 pub fn change(wanted: Change) {
+  // No promise outlives a change, of whatever kind.
+  claim after Clockwork.apply(_, _) returned _ { following.revise called }
+
   if not @now.allows(wanted) { return }
   @works.apply(wanted)
   @changes_made += 1

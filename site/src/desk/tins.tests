@@ -64,6 +64,54 @@ test "a change revises the promise at once, and the new one is kept" {
   expect tile_at(tab, 39, 10) is none and tile_at(tab, 40, 0) == "nerul"
 }
 
+// The ticks that are promised for the desk and for home.
+fn promised(tab: BrowserTab) -> List<Text> { tab.texts(css(".promise b")) }
+
+// Steps until the followed tin is really somewhere, and reads the clock.
+fn tick_of_reaching(tab: BrowserTab, place: Str) -> Text {
+  for _ in 0..100 {
+    step(tab, 1)
+    if tab.texts(css(".whereabouts")) == [place] { return tab.texts(css(".clock"))[0] }
+  }
+
+  "never"
+}
+
+test "every kind of change revises the promise, and the tin keeps the new one" {
+  set_time_limit(120s)
+  change = each(
+    "Add a tile to the Island loop",
+    "Remove a tile from the Western loop",
+    "Move the handover to Mahim",
+    "Lend a carrier",
+    "Call one back",
+  )
+
+  tab = open_tab("/")
+  tab.click("Pause")
+  tab.click("Meet the crew at Borivali")
+
+  // With two carriers at Borivali, each of the other changes makes a difference to Jyoti.
+  if change != "Lend a carrier" { tab.click("Lend a carrier") }
+  tab.click("Tins")
+  tab.click("Follow Jyoti’s tin, NP 9")
+  stale = promised(tab)
+  for control in ["Crews", change, "Tins"] { tab.click(control) }
+  revised = promised(tab)
+  expect revised != stale and tab.count(css(".revised")) > 0
+  expect tick_of_reaching(tab, "At desk 9, Nariman Point") == revised[0]
+  expect tick_of_reaching(tab, "At home in Borivali") == revised[1]
+}
+
+test "trying a timetable revises the promise too" {
+  tab = follow_ekta()
+  for control in ["Timetable", "Lattice", "Pause", "Tins"] { tab.click(control) }
+  revised = promised(tab)
+  expect tab.is_visible("Your change moved it from 478")
+  expect tick_of_reaching(tab, "At desk 3, Belapur") == revised[0]
+  expect tick_of_reaching(tab, "At home in Nerul") == revised[1]
+}
+
 test "after one tin, another can be followed" {
   tab = follow_ekta()
   tab.click("Add a tile to the Harbour loop")
