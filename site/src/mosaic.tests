@@ -1,4 +1,7 @@
 import test_tabs { BrowserTab, becomes_true, css, open_tab }
+import ./desk/tins { step }
+import ./rules/atlas { Kitchen }
+import ./rules/city { City, run }
 
 with test_tabs
 
@@ -38,6 +41,59 @@ test "two lunches that arrive together share a cell, and neither hides the other
   second = css(".tessera + .tessera[y='0.5'][height='0.45']")
   expect tab.count(second) == 0
   expect becomes_true(2s, () => tab.count(second) > 0)
+}
+
+test "each lunch in a shared cell has its own colour, and leads to its own tin" {
+  tab = open_tab("/")
+  tab.click("Add a tile to the Island loop")
+  step(tab, 7)
+  cell = ".cell[transform='translate(38 7)']"
+  expect tab.count(css("{cell} .tessera")) == 2
+  for (kitchen, name) in [("borivali", "Jyoti"), ("mulund", "Divya")] {
+    tab.click(css("{cell} .tessera.kitchen-{kitchen}"))
+    expect tab.texts(css(".portrait h2")) == ["{name}’s tin"]
+  }
+}
+
+test "the wall draws just the lunches that reach their desks, each in its kitchen's colour" {
+  set_time_limit(120s)
+  tab = open_tab("/")
+  tab.click("Add a tile to the Island loop")
+  step(tab, 100)
+
+  // This city has no wall. Its arrivals are read from the desks.
+  var twin = run(City(), 456), most_shared = 0
+  twin.apply(:add_tile(:island))
+  for tick in 457..=556 {
+    twin = twin.next()
+    cell = ".cell[transform='translate({tick / 12} {tick % 12})']"
+    var arrived = 0
+    for id, tin in twin.tins {
+      if tin.place is not :desk(_) or tin.since != tick { continue }
+      kitchen = tin.trip.mark.kitchen
+      tip =
+        "Tick {tick}: {customers[id].name}’s lunch, {tick - tin.packed} ticks from {kitchen.title}"
+      expect tab.count(css("{cell} [class='tessera kitchen-{kitchen.name}'][data-tip='{tip}']"))
+        == 1
+      arrived += 1
+    }
+
+    expect tab.count(css("{cell} .tessera")) == arrived
+    most_shared = max(most_shared, arrived)
+  }
+
+  expect most_shared == 3
+}
+
+const style_sheet: [u8] = embed "../style.css"
+
+test "no two kitchens have the same paint" {
+  paints = Kitchen.all.filter_map(kitchen => {
+    (_, rest) = style_sheet.cut_bytes(".kitchen-{kitchen.name} \{ --paint: ")
+    (try rest).cut(';').0.utf8_lossy()
+  })
+
+  expect Set.of(paints).size == Kitchen.all.size
 }
 
 test "a narrow wall slides along as it fills" {
