@@ -44,6 +44,7 @@ No test listens to the chimes.
 - A handover has three sites, which take 2, 3 or 4 ticks to cross. A station has 1 to 4 carriers, and six start out spare. A carrier who's walking when something changes finishes that walk on time.
 - Cooks pack for their customers in strict rotation, and trains have room for every tin.
 - Lunches that arrive on the same tick share a cell. The wall keeps its last 120 columns.
+- Each column in which you changed something gets one pin, labelled with only the last change made in it. A label loses its words if they'd run into the next.
 - The page opens at tick 456, having really run those ticks. The wall leaves out the first sixteen columns, from before the pattern settled.
 - It opens paused for someone who prefers reduced motion. Nothing is saved.
 
@@ -51,4 +52,4 @@ No test listens to the chimes.
 
 In site/src, rules/ is the model, with no vars or views. Start at tin.stet and city.stet. running.stet and following.stet hold the page's state. map/ draws the city, mosaic.stet the wall, and desk/ the side panel.
 
-The page uses Stet's look, icons, tabs, dialog, tooltips, shortcuts and extra/zoomable. It leaves out toasts, since each change is already labelled on the wall, and extra/data_table, since a journey is a timeline that would mean nothing sorted or filtered.
+The page uses Stet's look, icons, tabs, dialog, tooltips, shortcuts and extra/zoomable. It leaves out toasts, since each change shows at once on the map, and extra/data_table, since a journey is a timeline that would mean nothing sorted or filtered.

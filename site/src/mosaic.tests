@@ -96,6 +96,30 @@ test "no two kitchens have the same paint" {
   expect Set.of(paints).size == Kitchen.all.size
 }
 
+test "a column's label is for the last change that was made in it" {
+  tab = open_tab("/")
+  tab.click("Add a tile to the Island loop")
+  expect tab.texts(css(".note text")) == ["8 · 13 · 8 · 12 tiles"]
+  step(tab, 11)
+  tab.click("Meet the crew at Belapur")
+  tab.click("Lend a carrier")
+  expect tab.texts(css(".note text")) == ["2 carriers at Belapur"]
+  expect tab.attribute(css(".note"), "transform") == "translate(38 0)"
+}
+
+test "a label keeps its pin, but loses its words if they'd run into the next" {
+  set_time_limit(120s)
+  tab = open_tab("/")
+  tab.click("Move the handover to Kurla")
+  step(tab, 12)
+  tab.click("Move the handover to Sion")
+  expect tab.count(css(".note path")) == 2 and tab.texts(css(".note text")) == ["Handover at Sion"]
+  step(tab, 9 * 12)
+  tab.click("Move the handover to Wadala")
+  expect tab.count(css(".note path")) == 3
+  expect tab.texts(css(".note text")) == ["Handover at Sion", "Handover at Wadala"]
+}
+
 test "a narrow wall slides along as it fills" {
   set_time_limit(120s)
   tab = open_tab("/")
