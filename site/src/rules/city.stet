@@ -4,7 +4,7 @@ import ./crew { Crew, Queues, Strength }
 import ./marks { customers, tin_count }
 import ./railway { Length, Railway, Track }
 import ./route { Trip, largest_crew }
-import ./tin { Scene, Tin, is_progress }
+import ./tin { Scene, Tin, is_progress, is_prompt_boarding, is_safe_boarding }
 
 // Those who aren't on duty at a station are spare, and can be lent to any.
 pub const carrier_count = 27
@@ -80,6 +80,10 @@ pub fn City.crew(self, station: Station) -> Crew { @crews[station.index()] }
 pub fn City.next(self) -> City {
   claim result.tick == @tick + 1 and result.railway == @railway.next()
   claim every id in 0..tin_count { is_progress(@tins[id], result.tins[id]) }
+  claim every id in 0..tin_count {
+    is_safe_boarding(@tins[id].place, result.tins[id].place, result.railway)
+      and is_prompt_boarding(@tins[id], result.tins[id].place, result.railway)
+  }
 
   (now, railway, crews) = (@tick + 1, @railway.next(), @next_crews())
   scene = Scene { now, railway, crews_before: @crews, crews }

@@ -69,7 +69,18 @@ pub fn Railway.tile(self, landing: Landing) -> Int {
   degrees * @track(line).length / 360
 }
 
+// Whether the platform lies within the arc of the tile that the train is on. It's worked out
+// without `tile`, so that it can judge that.
+pub spec fn Railway.is_alongside(self, platform: Landing) -> Bool {
+  line = platform.line()
+  Track { length, train } = @tracks[Int(line)]
+  degrees = if line.is_clockwise { @bearing(platform) } else { 359 - @bearing(platform) }
+  train * 360 <= degrees * length < (train + 1) * 360
+}
+
 pub fn Railway.is_train_at(self, landing: Landing) -> Bool {
+  claim result == @is_alongside(landing)
+
   @track(landing.line()).train == @tile(landing)
 }
 

@@ -26,10 +26,31 @@ pub spec fn is_progress(before: Tin, after: Tin) -> Bool {
   after.trip == before.trip and after.trip.moves_left(after.place) == some(moves - 1)
 }
 
+// A tin gets on or off a train only while that train is at the tin's platform.
+pub spec fn is_safe_boarding(before: Place, after: Place, tracks: Railway) -> Bool {
+  match (before, after) {
+    (:platform(at), :riding(line)) | (:riding(line), :queued(at)) =>
+      not at.is_door() and at.line() == line and tracks.is_alongside(at)
+    (:riding(_), _) | (_, :riding(_)) => after == before
+    else => true
+  }
+}
+
+// A tin never misses its train, and is never taken past its stop.
+pub spec fn is_prompt_boarding(before: Tin, after: Place, tracks: Railway) -> Bool {
+  match before.place {
+    :platform(at) if tracks.is_alongside(at) => after is :riding(_)
+    :riding(line) if tracks.is_alongside(before.trip.exit(line)) => after is :queued(_)
+    else => true
+  }
+}
+
 // `is_its_turn` says whether it's next for the cook or for a carrier.
 pub fn Tin.next(self, scene: Scene, is_its_turn: Bool) -> Tin {
   claim result.trip.mark == @trip.mark
   claim if @is_on_route() { result.is_on_route() and is_progress(self, result) }
+  claim if @is_on_route() { is_safe_boarding(@place, result.place, scene.railway) }
+  claim is_prompt_boarding(self, result.place, scene.railway)
 
   place = @next_place(scene, is_its_turn) else return self
   var tin = Tin { ..self, place, since: scene.now }
