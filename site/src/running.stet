@@ -112,6 +112,8 @@ pub fn try_lengths(lengths: [Int]) {
 }
 
 pub fn change(wanted: Change) {
+  claim if old @works.city.allows(wanted) { wanted.is_made(old @works.city, @works.city) }
+
   // No promise outlives a change, of whatever kind.
   claim after Clockwork.apply(_, _) returned _ { following.revise called }
 

@@ -79,6 +79,7 @@ pub fn City.crew(self, station: Station) -> Crew { @crews[station.index()] }
 // The city one tick later.
 pub fn City.next(self) -> City {
   claim result.tick == @tick + 1 and result.railway == @railway.next()
+  claim every station: Station { result.crew(station).strength == @crew(station).strength }
   claim every id in 0..tin_count { is_progress(@tins[id], result.tins[id]) }
   claim every id in 0..tin_count {
     is_safe_boarding(@tins[id].place, result.tins[id].place, result.railway)
@@ -142,7 +143,54 @@ pub type Change =
   | lend(Station)
   | recall(Station)
 
+spec fn Change.extra_tiles(self, line: Line) -> Int {
+  Int(self == :add_tile(line)) - Int(self == :remove_tile(line))
+}
+
+spec fn Change.extra_carriers(self, station: Station) -> Int {
+  Int(self == :lend(station)) - Int(self == :recall(station))
+}
+
+// The change has taken effect, and nothing else is different, except that a train backs up if its
+// tile was lifted. The spares follow from the crews, since their total is fixed.
+pub spec fn Change.is_made(self, before: City, after: City) -> Bool {
+  are_loops_right = every line: Line {
+    (was, now) = (before.railway.track(line), after.railway.track(line))
+    now.length == was.length + @extra_tiles(line) and now.train == min(was.train, now.length - 1)
+  }
+
+  are_handovers_right = every handover: Handover {
+    after.railway.site(handover) == match self {
+      :move_handover(moved, site) if moved == handover => site
+      else => before.railway.site(handover)
+    }
+  }
+
+  are_crews_right = every station: Station {
+    (was, now) = (before.crew(station), after.crew(station))
+    now.strength == was.strength + @extra_carriers(station)
+      and now == Crew { ..was, strength: now.strength }
+  }
+
+  are_loops_right
+    and are_handovers_right
+    and are_crews_right
+    and after.tins == before.tins
+    and after.tick == before.tick
+}
+
 pub fn City.allows(self, change: Change) -> Bool {
+  // A change is refused only if it would pass a limit, or do nothing.
+  claim result == match change {
+    :add_tile(line) | :remove_tile(line) =>
+      6 <= @railway.track(line).length + change.extra_tiles(line) <= 18
+    :move_handover(handover, site) => site != @railway.site(handover)
+    :lend(station) | :recall(station) => {
+      extra = change.extra_carriers(station)
+      1 <= @crew(station).strength + extra <= 4 and extra <= @spare_carriers
+    }
+  }
+
   match change {
     :add_tile(line) => @railway.track(line).length < railway.most_tiles
     :remove_tile(line) => @railway.track(line).length > railway.fewest_tiles
@@ -155,7 +203,7 @@ pub fn City.allows(self, change: Change) -> Bool {
 // A change that isn't allowed does nothing.
 pub fn City.apply(edit self, change: Change) {
   claim @tins == old @tins and @tick == old @tick
-  claim old @allows(change) or self == old self
+  claim if old @allows(change) { change.is_made(old self, self) } else { self == old self }
 
   if not @allows(change) { return }
   match change {

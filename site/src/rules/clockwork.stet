@@ -34,6 +34,7 @@ pub fn Clockwork.run(edit self, ticks: Int) {
 
 pub fn Clockwork.apply(edit self, change: Change) {
   claim @wall == old @wall and @city.tins == old @city.tins
+  claim if old @city.allows(change) { change.is_made(old @city, @city) } else { self == old self }
 
   @city.apply(change)
 }

@@ -27,6 +27,8 @@ pub fn Railway.bridge(self, handover: Handover) -> Bridge {
 }
 
 pub fn Railway.next(self) -> Railway {
+  claim result.sites == @sites
+
   // Every train advances one tile a tick.
   claim every line: Line {
     result.track(line).length == @track(line).length
