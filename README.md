@@ -27,6 +27,7 @@ These are proved, for any changes in any order. The proofs are about calls that 
 - **Predictions are exact.** At each tick until the tin is next home, a prediction has it just where it will be if nothing is changed. Reading the arrival time and the list of legs out of that, and predicting again after a change, are only tested.
 - **The mosaic records only real arrivals.** Each tick adds one tile, in its kitchen's colour, for each lunch that was handed over in that tick, and no others. Which old columns it forgets is only tested.
 - **A tin gets on or off a train only while that train is at its platform.** It never misses a train that's there, and is never taken past its stop.
+- **Cooks pack in turn.** A kitchen's customers stand in line by when they were last packed for. As the train goes by, a cook with N carriers packs for those of the first N whose tins are home, and for nobody else.
 - **A change does just what it says.** It's refused only if it would pass a limit or do nothing. Otherwise it alters that one loop, handover or crew and nothing else, except that a carrier comes from or goes to the spares, and a train backs up a tile if its own is lifted. No tick undoes it.
 - **Each train advances one tile a tick,** and the carriers on duty and spare always add up to 27.
 
@@ -44,7 +45,8 @@ No test listens to the chimes.
 
 - A loop has 6 to 18 tiles. It keeps its size on the map, and its tiles are cut to fit.
 - A handover has three sites, which take 2, 3 or 4 ticks to cross. A station has 1 to 4 carriers, and six start out spare. A carrier who's walking when something changes finishes that walk on time.
-- Cooks pack for their customers in strict rotation, and trains have room for every tin.
+- A cook with one carrier packs in strict rotation. With more, a customer whose tin is still out can be overtaken, since waiting for it would make a lent carrier cost lunches.
+- Trains have room for every tin.
 - Lunches that arrive on the same tick share a cell. The wall keeps its last 120 columns.
 - Each column in which you changed something gets one pin, labelled with only the last change made in it. A label loses its words if they'd run into the next.
 - The page opens at tick 456, having really run those ticks. The wall leaves out the first sixteen columns, from before the pattern settled.

@@ -68,7 +68,7 @@ fn request(change: Change) -> Text {
 }
 
 table duty(station: Station) -> Str {
-  :kitchen(_)  => "The cook packs a lunch for each carrier whenever the train goes by."
+  :kitchen(_)  => "The cook packs up to one lunch for each carrier whenever the train goes by."
   :office(_)   => "Each carrier takes one lunch to its desk, or brings one empty back."
   :handover(_) => "Each carrier reads the lids, and takes up to four tins across in a crate."
 }

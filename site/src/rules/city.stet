@@ -1,10 +1,10 @@
 // The whole clockwork at one tick, and the changes that can be made to it.
 import ./atlas { Handover, Landing, Line, Site, Station, station_count, stations }
 import ./crew { Crew, Queues, Strength }
-import ./marks { customers, tin_count }
+import ./marks { TinId, customers, tin_count }
 import ./railway { Length, Railway, Track }
 import ./route { Trip, largest_crew }
-import ./tin { Scene, Tin, is_progress, is_prompt_boarding, is_safe_boarding }
+import ./tin { Scene, Tin, is_progress, is_prompt_boarding, is_safe_boarding, is_stamped }
 
 // Those who aren't on duty at a station are spare, and can be lent to any.
 pub const carrier_count = 27
@@ -32,6 +32,8 @@ pub type City {
   claim @crews.size == station_count
   claim every tin in @tins { is_in_safe_hands(tin, @crews, @tick) }
   claim @spare_carriers >= 0 and @spare_carriers + @crews.sum(strength) == carrier_count
+  // Turns go by these times, so none of them may be in the future.
+  claim every tin in @tins { 0 <= tin.packed <= tin.since <= @tick }
 
 fn strength(crew: Crew) -> Int { crew.strength }
 
@@ -76,6 +78,29 @@ pub fn City.new() -> City {
 
 pub fn City.crew(self, station: Station) -> Crew { @crews[station.index()] }
 
+// A kitchen's customers stand in line by when they were last packed for, whether or not their tins
+// are home. A tie goes to the lower id.
+pub spec fn City.is_ahead_for_cook(self, other: Int, id: TinId) -> Bool {
+  rival = @tins.get(other) else return false
+  tin = @tins[id]
+  rival.trip.mark.kitchen == tin.trip.mark.kitchen
+    and (rival.packed < tin.packed or (rival.packed == tin.packed and other < id))
+}
+
+pub spec fn City.ahead_for_cook(self, id: TinId) -> Int {
+  range_list(0, tin_count).count(other => @is_ahead_for_cook(other, id))
+}
+
+// As the train goes by, a cook with N carriers packs for those of the first N in line whose tins
+// are home, and for nobody else. Waiting for one that's still out would make a lent carrier cost
+// lunches.
+pub spec fn is_packed_in_turn(before: City, after: City, id: TinId) -> Bool {
+  :home(kitchen) = before.tins[id].place else return true
+  is_train_in = after.railway.is_alongside(Landing { station: :kitchen(kitchen), end: :near })
+  is_called = before.ahead_for_cook(id) < before.crew(:kitchen(kitchen)).strength
+  after.tins[id].trip.is_full == (is_train_in and is_called)
+}
+
 // The city one tick later.
 pub fn City.next(self) -> City {
   claim result.tick == @tick + 1 and result.railway == @railway.next()
@@ -85,6 +110,9 @@ pub fn City.next(self) -> City {
     is_safe_boarding(@tins[id].place, result.tins[id].place, result.railway)
       and is_prompt_boarding(@tins[id], result.tins[id].place, result.railway)
   }
+
+  claim every id in 0..tin_count { is_stamped(@tins[id], result.tins[id], result.tick) }
+  claim every id in 0..tin_count { is_packed_in_turn(self, result, id) }
 
   (now, railway, crews) = (@tick + 1, @railway.next(), @next_crews())
   scene = Scene { now, railway, crews_before: @crews, crews }
@@ -109,9 +137,13 @@ fn City.next_crews(self) -> List<Crew> {
   crews
 }
 
-// A cook packs one lunch for each of the kitchen's carriers, taking the customers in strict
-// rotation. Carriers take what has waited longest.
-fn City.is_turn_of(self, id: Int) -> Bool {
+// A cook looks at one customer for each of the kitchen's carriers. Carriers take what has waited
+// longest.
+fn City.is_turn_of(self, id: TinId) -> Bool {
+  claim if @tins[id].place is :home(kitchen) {
+    result == (@ahead_for_cook(id) < @crew(:kitchen(kitchen)).strength)
+  }
+
   place = @tins[id].place
   match place {
     :home(kitchen) => {

@@ -83,3 +83,49 @@ test "a cook packs a lunch for each carrier" {
   expect run(city, 8).tins.count(tin => tin.trip.is_full and tin.trip.mark.kitchen == :juhu)
     == 1 + lent
 }
+
+test "a cook with two carriers doesn't wait for a tin that's out, which keeps its turn" {
+  (neha, boman) = (36, 45)
+  expect customers[neha].name == "Neha" and customers[boman].name == "Boman"
+  var city = run(City(), 456)
+  city.apply(:lend(:kitchen(:vashi)))
+  city = run(city, 13)
+  expect city.tins[boman].packed < city.tins[neha].packed
+  city = run(city, 5)
+  expect city.tins[neha].packed == 470
+  expect city.tins[boman].place is :home(_) and city.tins[boman].since == 474
+
+  // The Harbour train is next at Vashi twelve ticks after Neha's.
+  expect run(city, 8).tins[boman].packed == 482
+}
+
+test "cooks agree with a plain line of customers, whatever is changed" (meddlings: List<Meddling>) {
+  set_time_limit(120s)
+  var city = City(), line = List.filled_by(tin_count, id => id)
+  for meddling in meddlings {
+    city.apply(meddling.change)
+    for _ in 0..meddling.pause { expect_packing(edit city, edit line) }
+  }
+
+  for _ in 0..150 { expect_packing(edit city, edit line) }
+}
+
+// Runs a tick. `line` has every customer, and those who are packed for go to its back.
+fn expect_packing(edit city: City, edit line: List<Int>) {
+  after = city.next()
+  var due = List<Int>()
+  for kitchen in atlas.Kitchen.all {
+    if not after.railway.is_train_at(Landing { station: :kitchen(kitchen), end: :near }) {
+      continue
+    }
+
+    waiting = line.filter(id => customers[id].mark.kitchen == kitchen)
+    called = waiting[..city.crew(:kitchen(kitchen)).strength]
+    due.append(called.filter(id => city.tins[id].place is :home(_)))
+  }
+
+  packed = line.filter(id => after.tins[id].trip.is_full and not city.tins[id].trip.is_full)
+  expect packed.sorted() == due.sorted()
+  line = line.filter(id => not due.has(id)) + due.sorted()
+  city = after
+}

@@ -45,12 +45,19 @@ pub spec fn is_prompt_boarding(before: Tin, after: Place, tracks: Railway) -> Bo
   }
 }
 
+// A tin's two times are set when it moves and when it's packed, and at no other tick.
+pub spec fn is_stamped(before: Tin, after: Tin, now: Int) -> Bool {
+  if after.place == before.place { return after == before }
+  after.since == now and after.packed == if before.place is :home(_) { now } else { before.packed }
+}
+
 // `is_its_turn` says whether it's next for the cook or for a carrier.
 pub fn Tin.next(self, scene: Scene, is_its_turn: Bool) -> Tin {
   claim result.trip.mark == @trip.mark
   claim if @is_on_route() { result.is_on_route() and is_progress(self, result) }
   claim if @is_on_route() { is_safe_boarding(@place, result.place, scene.railway) }
   claim is_prompt_boarding(self, result.place, scene.railway)
+  claim is_stamped(self, result, scene.now)
 
   place = @next_place(scene, is_its_turn) else return self
   var tin = Tin { ..self, place, since: scene.now }
