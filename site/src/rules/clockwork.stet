@@ -1,8 +1,11 @@
 // A city and its wall. The only way to set a tile is to let the city run.
 import ./city { Change, City }
 import ./wall { Cell, Delivery, Wall }
+import ./marks { TinId }
 
 pub type Clockwork { pub readonly city: City, pub readonly wall: Wall }
+  // No tile is ever set ahead of time.
+  claim every cell in @wall.cells { cell.tick <= @city.tick }
 
 pub fn Clockwork.new() -> Clockwork { Clockwork { city: City(), wall: Wall() } }
 
@@ -17,6 +20,10 @@ pub fn Clockwork.advance(edit self) -> List<Delivery> {
     @wall.cells == kept
   } else {
     @wall.cells == kept + [Cell { tick: @city.tick, deliveries: result }]
+  }
+
+  claim every id: TinId {
+    @wall.has_tile(@city.tick, id) == wall.has_arrived(old @city, @city, id)
   }
 
   claim @wall.total == old @wall.total + result.size

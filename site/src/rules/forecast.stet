@@ -1,7 +1,7 @@
 // A tin's journey ahead. Nothing in the city is random, so running a copy of it tells the future.
 import ./city { City }
 import ./marks { TinId }
-import ./tin { Tin }
+import ./tin { Tin, is_progress, is_stamped }
 
 // Only a bug could keep a tin out this long. Tests find that every round ends within 600 ticks.
 const horizon = 5000
@@ -14,17 +14,40 @@ pub spec fn later(city: City, ticks: Int) -> City {
 // `states` has the tin at each tick from `start` until it next comes home.
 pub data Journey { tin: TinId, start: Int, states: List<Tin> }
 
+spec fn is_homecoming(before: Tin, after: Tin) -> Bool {
+  before.place is not :home(_) and after.place is :home(_)
+}
+
+// Each state follows from the one before, and the tin comes home at the last and no sooner.
+pub spec fn Journey.is_one_round(self) -> Bool {
+  @states.size >= 2 and @states[0].since <= @start and every ticks in 1..@states.size {
+    (before, after) = (@states[ticks - 1], @states[ticks])
+    is_progress(before, after)
+      and is_stamped(before, after, @start + ticks)
+      and is_homecoming(before, after) == (ticks == @states.size - 1)
+  }
+}
+
 pub fn predict(city: City, id: TinId) -> Journey {
   // Predictions are exact until something is changed.
   claim result.tin == id and result.start == city.tick
   claim every ticks, state in result.states { state == later(city, ticks).tins[id] }
   claim result.states.size >= 2 and result.states[result.states.size - 1].place is :home(_)
   claim result.states[result.states.size - 2].place is not :home(_)
+  claim result.is_one_round()
 
   var future = city
   var states: List<Tin> = [city.tins[id]]
   for ticks in 0..horizon {
     invariant identical(future, later(city, ticks)) and states.size == ticks + 1
+    invariant future.tick == city.tick + ticks
+      and states[ticks] == future.tins[id]
+      and states[0] == city.tins[id]
+    invariant every at in 1..states.size {
+      is_progress(states[at - 1], states[at])
+        and is_stamped(states[at - 1], states[at], city.tick + at)
+        and not is_homecoming(states[at - 1], states[at])
+    }
 
     was_home = future.tins[id].place is :home(_)
     future = future.next()

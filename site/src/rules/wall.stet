@@ -70,6 +70,10 @@ pub fn Wall.set_tiles(edit self, now: Int, take deliveries: List<Delivery>) {
   if not deliveries.is_empty() { @cells.push(Cell { tick: now, deliveries }) }
 }
 
+pub fn Wall.has_tile(self, tick: Int, id: TinId) -> Bool {
+  @cells.any(cell => cell.tick == tick and cell.deliveries.any(delivery => delivery.tin == id))
+}
+
 // The mean ticks from kitchen to desk, of the lunches that have arrived after a tick.
 pub fn Wall.mean_trip(self, after: Int) -> F64? {
   recent = @cells.filter(cell => cell.tick > after).flat_map(cell => cell.deliveries)
