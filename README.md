@@ -28,6 +28,7 @@ These are proved, for any changes in any order. The proofs are about calls that 
 - **The mosaic records only real arrivals.** Each tick adds one tile, in its kitchen's colour, for each lunch that was handed over in that tick, and no others. Which old columns it forgets is only tested.
 - **A tin gets on or off a train only while that train is at its platform.** It never misses a train that's there, and is never taken past its stop.
 - **Cooks pack in turn.** A kitchen's customers stand in line by when they were last packed for. As the train goes by, a cook with N carriers packs for those of the first N whose tins are home, and for nobody else.
+- **Carriers take what has waited longest,** and one sets off from any queue within eight ticks.
 - **A change does just what it says.** It's refused only if it would pass a limit or do nothing. Otherwise it alters that one loop, handover or crew and nothing else, except that a carrier comes from or goes to the spares, and a train backs up a tile if its own is lifted. No tick undoes it.
 - **Each train advances one tile a tick,** and the carriers on duty and spare always add up to 27.
 

@@ -3,8 +3,10 @@
 
 pub type Bearing = Int where 0 <= it < 360
 
+pub const longest_walk = 4
+
 // The ticks that a carrier takes from one end of a station to the other.
-pub type Walk = Int where it >= 1
+pub type Walk = Int where 1 <= it <= longest_walk
 
 // The loops form a chain in this order, and each turns against its neighbours, as gears do.
 pub table Line | title: Str | is_clockwise: Bool {
@@ -71,6 +73,7 @@ pub const stations: List<Station> = Kitchen.all.map(kitchen => Station.kitchen(k
 // The station's position in `stations`.
 pub fn Station.index(self) -> Int {
   claim 0 <= result < station_count
+  claim stations.get(result) == self
 
   match self {
     :kitchen(kitchen) => Int(kitchen)

@@ -1,10 +1,12 @@
 // The whole clockwork at one tick, and the changes that can be made to it.
-import ./atlas { Handover, Landing, Line, Site, Station, station_count, stations }
+import ./atlas { End, Handover, Landing, Line, Site, Station, station_count, stations }
 import ./crew { Crew, Queues, Strength }
 import ./marks { TinId, customers, tin_count }
 import ./railway { Length, Railway, Track }
 import ./route { Trip, largest_crew }
-import ./tin { Scene, Tin, is_progress, is_prompt_boarding, is_safe_boarding, is_stamped }
+import ./tin {
+  Scene, Tin, is_let_go_on_time, is_progress, is_prompt_boarding, is_safe_boarding, is_stamped,
+}
 
 // Those who aren't on duty at a station are spare, and can be lent to any.
 pub const carrier_count = 27
@@ -32,6 +34,7 @@ pub type City {
   claim @crews.size == station_count
   claim every tin in @tins { is_in_safe_hands(tin, @crews, @tick) }
   claim @spare_carriers >= 0 and @spare_carriers + @crews.sum(strength) == carrier_count
+  claim every crew in @crews { crew.is_on_time(@tick) }
   // Turns go by these times, so none of them may be in the future.
   claim every tin in @tins { 0 <= tin.packed <= tin.since <= @tick }
 
@@ -101,6 +104,29 @@ pub spec fn is_packed_in_turn(before: City, after: City, id: TinId) -> Bool {
   after.tins[id].trip.is_full == (is_train_in and is_called)
 }
 
+// Tins in one place stand in line by when they came there. A tie goes to the lower id.
+pub spec fn City.is_ahead_in_queue(self, other: Int, id: TinId) -> Bool {
+  rival = @tins.get(other) else return false
+  tin = @tins[id]
+  rival.place == tin.place
+    and (rival.since < tin.since or (rival.since == tin.since and other < id))
+}
+
+pub spec fn City.ahead_in_queue(self, id: TinId) -> Int {
+  range_list(0, tin_count).count(other => @is_ahead_in_queue(other, id))
+}
+
+// A crew attends to every queue, and whoever sets off takes a load of those that have waited
+// longest.
+pub spec fn is_picked_up_in_turn(before: City, after: City, id: TinId) -> Bool {
+  :queued(from) = before.tins[id].place else return true
+  Landing { station, end } = from
+  is_called = before.ahead_in_queue(id) < crew.load(station)
+  crew.attends(before.crew(station), after.crew(station), end, after.tick)
+    and (after.tins[id].place != :queued(from))
+      == (after.crew(station).has_left(end, after.tick) and is_called)
+}
+
 // The city one tick later.
 pub fn City.next(self) -> City {
   claim result.tick == @tick + 1 and result.railway == @railway.next()
@@ -113,14 +139,29 @@ pub fn City.next(self) -> City {
 
   claim every id in 0..tin_count { is_stamped(@tins[id], result.tins[id], result.tick) }
   claim every id in 0..tin_count { is_packed_in_turn(self, result, id) }
+  claim every id in 0..tin_count { is_picked_up_in_turn(self, result, id) }
+  claim every id in 0..tin_count {
+    is_let_go_on_time(@tins[id], result.tins[id].place, @crews, result.tick)
+  }
 
   (now, railway, crews) = (@tick + 1, @railway.next(), @next_crews())
+  prove every tin in @tins {
+    if tin.place is :queued(from) {
+      index = from.station.index()
+      crew.attends(@crews[index], crews[index], from.end, now)
+    }
+  }
+
   scene = Scene { now, railway, crews_before: @crews, crews }
   tins = List.filled_by(tin_count, id => @tins[id].next(scene, @is_turn_of(id)))
   City { tick: now, railway, crews, spare_carriers: @spare_carriers, tins }
 }
 
 pub fn City.queues(self, station: Station) -> Queues {
+  claim every tin in @tins {
+    if tin.place is :queued(from) and from.station == station { result.at(from.end) > 0 }
+  }
+
   Queues {
     near: @tins.count(tin => tin.place == :queued(Landing { station, end: :near })),
     far: @tins.count(tin => tin.place == :queued(Landing { station, end: :far })),
@@ -128,6 +169,15 @@ pub fn City.queues(self, station: Station) -> Queues {
 }
 
 fn City.next_crews(self) -> List<Crew> {
+  claim result.size == station_count
+  claim every index in 0..station_count {
+    every end: End {
+      if @queues(stations[index]).at(end) > 0 {
+        crew.attends(@crews[index], result[index], end, @tick + 1)
+      }
+    }
+  }
+
   var crews = List<Crew>()
   for index, before in @crews {
     station = stations[index]
@@ -142,6 +192,10 @@ fn City.next_crews(self) -> List<Crew> {
 fn City.is_turn_of(self, id: TinId) -> Bool {
   claim if @tins[id].place is :home(kitchen) {
     result == (@ahead_for_cook(id) < @crew(:kitchen(kitchen)).strength)
+  }
+
+  claim if @tins[id].place is :queued(from) {
+    result == (@ahead_in_queue(id) < crew.load(from.station))
   }
 
   place = @tins[id].place

@@ -1,5 +1,5 @@
 // The dabbawalas at one station, and when each of them sets off.
-import ./atlas { End, Station, Walk }
+import ./atlas { End, Station, Walk, longest_walk }
 import ./route { Slot, largest_crew }
 
 // A station is never left without a carrier, or its tins would be stranded.
@@ -18,7 +18,7 @@ pub data Crew {
 // How many tins are waiting for a carrier at each end.
 pub data Queues { near: Int, far: Int }
 
-fn Queues.at(self, end: End) -> Int {
+pub fn Queues.at(self, end: End) -> Int {
   if end == :near { @near } else { @far }
 }
 
@@ -27,12 +27,51 @@ pub fn load(station: Station) -> Int {
   if station is :handover(_) { 4 } else { 1 }
 }
 
+// Nobody is more than one walk away from being free.
+pub spec fn Crew.is_on_time(self, now: Int) -> Bool {
+  every slot in 0..largest_crew { @carriers[slot].due <= now + longest_walk }
+}
+
+// At most this many ticks pass before somebody sets off from an end where a tin is waiting.
+pub spec fn Crew.ticks_to_leave(self, end: End, now: Int) -> Int {
+  opaque
+
+  claim result >= 1 and (result <= 2 * longest_walk or not @is_on_time(now))
+
+  last = @strength - 1
+  min(
+    min(@carriers[0].ticks_to_leave(end, now), @carriers[min(1, last)].ticks_to_leave(end, now)),
+    min(@carriers[min(2, last)].ticks_to_leave(end, now), @carriers[last].ticks_to_leave(end, now)),
+  )
+}
+
+spec fn Carrier.ticks_to_leave(self, end: End, now: Int) -> Int {
+  max(@due - now, 1) + if @end == end { 0 } else { longest_walk }
+}
+
+// In the tick `now`, somebody sets off from this end, or else that comes a tick nearer.
+pub spec fn attends(before: Crew, after: Crew, end: End, now: Int) -> Bool {
+  after.has_left(end, now) or after.ticks_to_leave(end, now) < before.ticks_to_leave(end, now - 1)
+}
+
+pub spec fn Crew.has_left(self, end: End, now: Int) -> Bool {
+  any carrier in @carriers {
+    carrier.end != end and carrier.set_off == now and carrier.due > now
+  }
+}
+
 pub fn Crew.next(self, now: Int, queues: Queues, most: Int, walk: Walk) -> Crew {
   claim result.strength == @strength
 
   // Nobody turns back, or hurries, halfway across.
   claim every slot in 0..largest_crew {
     @carriers[slot].due <= now or result.carriers[slot] == @carriers[slot]
+  }
+
+  // No queue is ignored.
+  claim if @is_on_time(now - 1) { result.is_on_time(now) }
+  claim every end: End {
+    if @is_on_time(now - 1) and queues.at(end) > 0 { attends(self, result, end, now) }
   }
 
   var crew = self
@@ -49,6 +88,17 @@ pub fn Crew.next(self, now: Int, queues: Queues, most: Int, walk: Walk) -> Crew 
 // more tins on the other side than his mates there can take.
 fn Crew.volunteer(self, end: End, now: Int, queues: Queues, most: Int) -> Slot? {
   claim if result is some(slot) { @carriers[slot].due <= now }
+  claim if result is some(slot) { slot < @strength and @carriers[slot].end == end }
+
+  spec is_anyone_free = any slot in 0..@strength {
+    @carriers[slot].end == end and @carriers[slot].due <= now
+  }
+
+  spec are_all_here = every slot in 0..@strength { @carriers[slot].end == end }
+  claim if is_anyone_free
+      and (queues.at(end) > 0 or (queues.at(end.other()) > 0 and are_all_here)) {
+    result is not none
+  }
 
   on_duty = @carriers[..@strength]
   mates = on_duty.count(carrier => carrier.end != end)
@@ -59,6 +109,7 @@ fn Crew.volunteer(self, end: End, now: Int, queues: Queues, most: Int) -> Slot? 
 // The carrier who has just set off from this end.
 pub fn Crew.leaving(self, end: End, now: Int) -> Slot? {
   claim if result is some(slot) { @carriers[slot].end != end and @carriers[slot].due > now }
+  claim (result is not none) == @has_left(end, now)
 
   Slot.of(
     try @carriers.find_where(

@@ -4,7 +4,7 @@ import ./crew { Crew }
 import ./railway { Railway }
 import ./route { Place, Trip }
 
-const ticks_to_eat = 3
+pub const ticks_to_eat = 3
 
 // `since` is the tick that it came to its place, and `packed` the tick that it was last filled.
 pub data Tin { trip: Trip, place: Place, since: Int = 0, packed: Int = 0 }
@@ -45,6 +45,17 @@ pub spec fn is_prompt_boarding(before: Tin, after: Place, tracks: Railway) -> Bo
   }
 }
 
+// A tin is set down as soon as its carrier is due, and leaves its desk as soon as it's been eaten.
+pub spec fn is_let_go_on_time(before: Tin, after: Place, crews: [Crew], now: Int) -> Bool {
+  has_moved = after != before.place
+  match before.place {
+    :carried(to, slot) =>
+      crews.get(to.station.index()) is some(crew) and has_moved == (crew.carriers[slot].due <= now)
+    :desk(_) => has_moved == (before.since + ticks_to_eat <= now)
+    else => true
+  }
+}
+
 // A tin's two times are set when it moves and when it's packed, and at no other tick.
 pub spec fn is_stamped(before: Tin, after: Tin, now: Int) -> Bool {
   if after.place == before.place { return after == before }
@@ -57,6 +68,7 @@ pub fn Tin.next(self, scene: Scene, is_its_turn: Bool) -> Tin {
   claim if @is_on_route() { result.is_on_route() and is_progress(self, result) }
   claim if @is_on_route() { is_safe_boarding(@place, result.place, scene.railway) }
   claim is_prompt_boarding(self, result.place, scene.railway)
+  claim is_let_go_on_time(self, result.place, scene.crews_before, scene.now)
   claim is_stamped(self, result, scene.now)
 
   place = @next_place(scene, is_its_turn) else return self
