@@ -127,10 +127,21 @@ pub spec fn is_picked_up_in_turn(before: City, after: City, id: TinId) -> Bool {
       == (after.crew(station).has_left(end, after.tick) and is_called)
 }
 
+// A carrier who's walking finishes that walk on time, whatever was changed since he set off.
+pub spec fn are_walks_kept(before: City, after: City) -> Bool {
+  every index in 0..station_count {
+    every slot in 0..largest_crew {
+      carrier = before.crews[index].carriers[slot]
+      carrier.due <= after.tick or after.crews[index].carriers[slot] == carrier
+    }
+  }
+}
+
 // The city one tick later.
 pub fn City.next(self) -> City {
   claim result.tick == @tick + 1 and result.railway == @railway.next()
   claim every station: Station { result.crew(station).strength == @crew(station).strength }
+  claim are_walks_kept(self, result)
   claim every id in 0..tin_count { is_progress(@tins[id], result.tins[id]) }
   claim every id in 0..tin_count {
     is_safe_boarding(@tins[id].place, result.tins[id].place, result.railway)
