@@ -11,6 +11,8 @@ const longest_pickup = 2 * longest_walk
 const longest_wait = (tin_count + 1) * longest_pickup
 const most_moves_one_way = 18
 pub const longest_round = (2 * most_moves_one_way + 1) * longest_wait
+const longest_turn = longest_round + most_tiles
+pub const longest_stay = (tin_count + 1) * longest_turn
 
 // This is what the proof needs from the claims of `City.next`.
 pub spec fn is_tick(before: City, after: City) -> Bool {
@@ -26,6 +28,10 @@ pub spec fn is_tick(before: City, after: City) -> Bool {
         and is_picked_up_in_turn(before, after, id)
         and is_packed_in_turn(before, after, id)
     }
+}
+
+pub proof fn next_is_a_tick(city: City) {
+  claim if city.next() returns after { is_tick(city, after) }
 }
 
 spec fn ticks_to_train(tracks: Railway, platform: Landing) -> Int {
@@ -177,6 +183,100 @@ pub proof fn home_comes_nearer(before: City, after: City, id: TinId) {
   if after.tins[id] == before.tins[id] { move_comes_nearer(before, after, id) }
 }
 
-pub proof fn next_is_a_tick(city: City) {
-  claim if city.next() returns after { is_tick(city, after) }
+// The customer at the head of this one's line, looking only at the ids below a limit.
+spec fn first_for_cook(city: City, id: TinId, limit: Int) -> TinId {
+  require 0 <= limit <= tin_count
+  claim result == id or city.is_ahead_for_cook(result, id)
+  claim every other in 0..limit { not city.is_ahead_for_cook(other, result) }
+
+  if limit == 0 { return id }
+  first = first_for_cook(city, id, limit - 1)
+  if city.is_ahead_for_cook(limit - 1, first) { limit - 1 } else { first }
+}
+
+pub spec fn is_packed(before: City, after: City, id: TinId) -> Bool {
+  before.tins[id].place is :home(_) and after.tins[id].trip.is_full
+}
+
+// A customer who's passed over keeps their turn, and moves up when one who's ahead is packed for.
+pub proof fn turn_is_kept(before: City, after: City, id: TinId) {
+  require is_tick(before, after), not is_packed(before, after, id)
+  claim every other in 0..tin_count {
+    after.is_ahead_for_cook(other, id)
+      == (before.is_ahead_for_cook(other, id) and not is_packed(before, after, other))
+  }
+}
+
+proof fn line_moves_up(before: City, after: City, id: TinId) {
+  require is_tick(before, after), not is_packed(before, after, id)
+
+  spec first = first_for_cook(before, id, tin_count)
+  claim after.ahead_for_cook(id) <= before.ahead_for_cook(id)
+  claim if is_packed(before, after, first) {
+    after.ahead_for_cook(id) < before.ahead_for_cook(id)
+  } else {
+    first_for_cook(after, id, tin_count) == first
+  }
+
+  ids = range_list(0, tin_count)
+  turn_is_kept(before, after, id)
+  count_shrinks(
+    ids,
+    other => before.is_ahead_for_cook(other, id),
+    other => after.is_ahead_for_cook(other, id),
+  )
+  prove ids[first] == first
+  if not is_packed(before, after, first) {
+    turn_is_kept(before, after, first)
+    next = first_for_cook(after, id, tin_count)
+    prove not after.is_ahead_for_cook(next, first) and not after.is_ahead_for_cook(first, next)
+  }
+}
+
+// Whoever is first in line only has to wait for their tin, and then for the train.
+spec fn ticks_as_first(city: City, id: TinId) -> Int {
+  opaque
+
+  claim 1 <= result <= longest_turn
+
+  :home(kitchen) = city.tins[id].place else return ticks_to_home(city, id) + most_tiles
+  ticks_to_train(city.railway, Landing { station: :kitchen(kitchen), end: :near })
+}
+
+proof fn first_is_served(before: City, after: City, id: TinId) {
+  require is_tick(before, after), before.ahead_for_cook(id) == 0, not is_packed(before, after, id)
+  claim ticks_as_first(after, id) < ticks_as_first(before, id)
+
+  unfold ticks_as_first(before, id)
+  unfold ticks_as_first(after, id)
+  if before.tins[id].place is :home(kitchen) {
+    prove is_packed_in_turn(before, after, id) and after.tins[id] == before.tins[id]
+    train_comes_nearer(before.railway, after.railway, Landing {
+      station: :kitchen(kitchen),
+      end: :near,
+    })
+  } else {
+    home_comes_nearer(before, after, id)
+  }
+}
+
+// At most this many ticks pass before a customer's next lunch is packed, if nothing is changed.
+pub spec fn ticks_to_packing(city: City, id: TinId) -> Int {
+  opaque
+
+  claim 1 <= result <= longest_stay
+
+  city.ahead_for_cook(id) * longest_turn + ticks_as_first(city, first_for_cook(city, id, tin_count))
+}
+
+// Nobody is passed over for ever.
+pub proof fn packing_comes_nearer(before: City, after: City, id: TinId) {
+  require is_tick(before, after), not is_packed(before, after, id)
+  claim ticks_to_packing(after, id) < ticks_to_packing(before, id)
+
+  unfold ticks_to_packing(before, id)
+  unfold ticks_to_packing(after, id)
+  line_moves_up(before, after, id)
+  first = first_for_cook(before, id, tin_count)
+  if not is_packed(before, after, first) { first_is_served(before, after, first) }
 }
