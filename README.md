@@ -23,7 +23,7 @@ These are proved, for any changes in any order. The proofs are about calls that 
 
 - **No tin is lost.** There are always fifty, each with its own mark, and each somewhere on its direct route. A tin that's being carried has a carrier who is walking its way. No change of yours moves a tin.
 - **No tin goes to the wrong person.** A tin that's at a desk is full, and in the office on its lid. No two lids name the same desk.
-- **Empties travel home.** Each move takes a full tin one step nearer its desk, or an empty one step nearer its own kitchen, and it only turns round once it's there. That it doesn't wait for ever is only tested.
+- **Empties travel home.** Each move takes a full tin one step nearer its desk, or an empty one step nearer its own kitchen, and it only turns round once it's there. Once you stop changing things, every tin that's out does get home, and every customer is packed for.
 - **Predictions are exact.** At each tick until the tin is next home, a prediction has it just where it will be if nothing is changed. Its tile is set on the promised tick and no other, and it comes home on the promised tick. The page predicts again after every change. The list of legs is only tested.
 - **The mosaic records only real arrivals.** Each tick adds one tile, in its kitchen's colour, for each lunch that was handed over in that tick, and no others. Which old columns it forgets is only tested.
 - **A tin gets on or off a train only while that train is at its platform.** It never misses a train that's there, and is never taken past its stop.

@@ -1,5 +1,6 @@
 // The whole clockwork at one tick, and the changes that can be made to it.
 import ./atlas { End, Handover, Landing, Line, Site, Station, station_count, stations }
+import ./counts { count_on }
 import ./crew { Crew, Queues, Strength }
 import ./marks { TinId, customers, tin_count }
 import ./railway { Length, Railway, Track }
@@ -142,6 +143,7 @@ pub fn City.next(self) -> City {
   claim result.tick == @tick + 1 and result.railway == @railway.next()
   claim every station: Station { result.crew(station).strength == @crew(station).strength }
   claim are_walks_kept(self, result)
+  claim never panics except [count_on]
   claim every id in 0..tin_count { is_progress(@tins[id], result.tins[id]) }
   claim every id in 0..tin_count {
     is_safe_boarding(@tins[id].place, result.tins[id].place, result.railway)
@@ -155,7 +157,7 @@ pub fn City.next(self) -> City {
     is_let_go_on_time(@tins[id], result.tins[id].place, @crews, result.tick)
   }
 
-  (now, railway, crews) = (@tick + 1, @railway.next(), @next_crews())
+  (now, railway, crews) = (count_on(@tick, 1), @railway.next(), @next_crews())
   prove every tin in @tins {
     if tin.place is :queued(from) {
       index = from.station.index()
@@ -189,10 +191,11 @@ fn City.next_crews(self) -> List<Crew> {
     }
   }
 
+  now = count_on(@tick, 1)
   var crews = List<Crew>()
   for index, before in @crews {
     station = stations[index]
-    crews.push(before.next(@tick + 1, @queues(station), crew.load(station), @railway.walk(station)))
+    crews.push(before.next(now, @queues(station), crew.load(station), @railway.walk(station)))
   }
 
   crews

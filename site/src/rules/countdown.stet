@@ -10,9 +10,8 @@ import ./tin { Tin, is_let_go_on_time, is_progress, is_prompt_boarding, is_stamp
 const longest_pickup = 2 * longest_walk
 const longest_wait = (tin_count + 1) * longest_pickup
 const most_moves_one_way = 18
-pub const longest_round = (2 * most_moves_one_way + 1) * longest_wait
+const longest_round = (2 * most_moves_one_way + 1) * longest_wait
 const longest_turn = longest_round + most_tiles
-pub const longest_stay = (tin_count + 1) * longest_turn
 
 // This is what the proof needs from the claims of `City.next`.
 pub spec fn is_tick(before: City, after: City) -> Bool {
@@ -264,7 +263,7 @@ proof fn first_is_served(before: City, after: City, id: TinId) {
 pub spec fn ticks_to_packing(city: City, id: TinId) -> Int {
   opaque
 
-  claim 1 <= result <= longest_stay
+  claim result >= 1
 
   city.ahead_for_cook(id) * longest_turn + ticks_as_first(city, first_for_cook(city, id, tin_count))
 }
@@ -279,4 +278,28 @@ pub proof fn packing_comes_nearer(before: City, after: City, id: TinId) {
   line_moves_up(before, after, id)
   first = first_for_cook(before, id, tin_count)
   if not is_packed(before, after, first) { first_is_served(before, after, first) }
+}
+
+// At most this many ticks pass before a tin next comes home. One that's there has to go out first.
+pub spec fn ticks_to_homecoming(city: City, id: TinId) -> Int {
+  opaque
+
+  claim result >= 1
+
+  if city.tins[id].place is :home(_) {
+    ticks_to_packing(city, id) + longest_round
+  } else {
+    ticks_to_home(city, id)
+  }
+}
+
+pub proof fn homecoming_comes_nearer(before: City, after: City, id: TinId) {
+  require is_tick(before, after)
+  require before.tins[id].place is :home(_) or after.tins[id].place is not :home(_)
+  claim ticks_to_homecoming(after, id) < ticks_to_homecoming(before, id)
+
+  unfold ticks_to_homecoming(before, id)
+  unfold ticks_to_homecoming(after, id)
+  if before.tins[id].place is not :home(_) { home_comes_nearer(before, after, id) }
+  if not is_packed(before, after, id) { packing_comes_nearer(before, after, id) }
 }

@@ -1,9 +1,13 @@
 // The dabbawalas at one station, and when each of them sets off.
 import ./atlas { End, Station, Walk, longest_walk }
+import ./counts { count_on }
 import ./route { Slot, largest_crew }
 
 // A station is never left without a carrier, or its tins would be stranded.
 pub type Strength = Int where 1 <= it <= largest_crew
+
+// The most tins that one carrier takes.
+pub type Load = Int where 1 <= it <= 4
 
 // A carrier walks toward `end` until the tick that he's due, and then stands there.
 pub data Carrier { end: End = :near, set_off: Int = 0, due: Int = 0 }
@@ -23,7 +27,7 @@ pub fn Queues.at(self, end: End) -> Int {
 }
 
 // Tins cross a handover in a crate, but go to and from a door one at a time.
-pub fn load(station: Station) -> Int {
+pub fn load(station: Station) -> Load {
   if station is :handover(_) { 4 } else { 1 }
 }
 
@@ -60,7 +64,7 @@ pub spec fn Crew.has_left(self, end: End, now: Int) -> Bool {
   }
 }
 
-pub fn Crew.next(self, now: Int, queues: Queues, most: Int, walk: Walk) -> Crew {
+pub fn Crew.next(self, now: Int, queues: Queues, most: Load, walk: Walk) -> Crew {
   claim result.strength == @strength
 
   // Nobody turns back, or hurries, halfway across.
@@ -77,8 +81,8 @@ pub fn Crew.next(self, now: Int, queues: Queues, most: Int, walk: Walk) -> Crew 
   var crew = self
   for end in End.all {
     slot = @volunteer(end, now, queues, most) else continue
-    crew.carriers[slot] = Carrier { end: end.other(), set_off: now, due: now + walk }
-    crew.tins_carried += min(queues.at(end), most)
+    crew.carriers[slot] = Carrier { end: end.other(), set_off: now, due: count_on(now, walk) }
+    crew.tins_carried = count_on(crew.tins_carried, min(queues.at(end), most))
   }
 
   crew
@@ -86,7 +90,7 @@ pub fn Crew.next(self, now: Int, queues: Queues, most: Int, walk: Walk) -> Crew 
 
 // Carriers go in single file, so one leaves each end in a tick. He goes empty-handed if he sees
 // more tins on the other side than his mates there can take.
-fn Crew.volunteer(self, end: End, now: Int, queues: Queues, most: Int) -> Slot? {
+fn Crew.volunteer(self, end: End, now: Int, queues: Queues, most: Load) -> Slot? {
   claim if result is some(slot) { @carriers[slot].due <= now }
   claim if result is some(slot) { slot < @strength and @carriers[slot].end == end }
 

@@ -1,10 +1,9 @@
 // A tin's journey ahead. Nothing in the city is random, so running a copy of it tells the future.
 import ./city { City }
+import ./countdown { ticks_to_homecoming }
+import ./counts { count_on }
 import ./marks { TinId }
 import ./tin { Tin, is_progress, is_stamped }
-
-// Only a bug could keep a tin out this long. Tests find that every round ends within 600 ticks.
-const horizon = 5000
 
 // The city after some ticks in which nothing is changed.
 pub spec fn later(city: City, ticks: Int) -> City {
@@ -36,10 +35,16 @@ pub fn predict(city: City, id: TinId) -> Journey {
   claim result.states[result.states.size - 2].place is not :home(_)
   claim result.is_one_round()
 
+  // Every tin does come home, so there's always a prediction.
+  claim terminates
+  claim never panics except [count_on]
+
   var future = city
   var states: List<Tin> = [city.tins[id]]
-  for ticks in 0..horizon {
-    invariant identical(future, later(city, ticks)) and states.size == ticks + 1
+  loop {
+    spec ticks = states.size - 1
+
+    invariant ticks >= 0 and identical(future, later(city, ticks))
     invariant future.tick == city.tick + ticks
       and states[ticks] == future.tins[id]
       and states[0] == city.tins[id]
@@ -49,15 +54,18 @@ pub fn predict(city: City, id: TinId) -> Journey {
         and not is_homecoming(states[at - 1], states[at])
     }
 
+    decreases ticks_to_homecoming(future, id)
+
     was_home = future.tins[id].place is :home(_)
+    spec before = future
     future = future.next()
     states.push(future.tins[id])
     if future.tins[id].place is :home(_) and not was_home {
       return Journey { tin: id, start: city.tick, states }
     }
-  }
 
-  panic("a tin never came home")
+    proof countdown.homecoming_comes_nearer(before, future, id)
+  }
 }
 
 // The tick that the lunch reaches its desk, or none if the tin was already on its way home.

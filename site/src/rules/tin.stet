@@ -1,5 +1,5 @@
 // One tin, and the one move that it can make in a tick.
-import ./atlas { Landing }
+import ./atlas { Landing, station_count }
 import ./crew { Crew }
 import ./railway { Railway }
 import ./route { Place, Trip }
@@ -11,6 +11,7 @@ pub data Tin { trip: Trip, place: Place, since: Int = 0, packed: Int = 0 }
 
 // What's going on round the tins, once the trains and the crews have made their moves.
 pub data Scene { now: Int, railway: Railway, crews_before: [Crew], crews: [Crew] }
+  where now >= 0 and crews_before.size == station_count and crews.size == station_count
 
 pub spec fn Tin.is_on_route(self) -> Bool { @trip.moves_left(@place) is not none }
 
@@ -107,7 +108,7 @@ fn Tin.next_place(self, scene: Scene, is_its_turn: Bool) -> Place? {
     }
     :desk(office) => {
       door = Landing { station: :office(office), end: :far }
-      if scene.now - @since >= ticks_to_eat { return :queued(door) }
+      if @since <= scene.now - ticks_to_eat { return :queued(door) }
     }
   }
 
