@@ -42,4 +42,6 @@ test "advice still holds long after its trial" {
   if opinion is :quicker(_, ticks) { expect saving > 0.1 and (saving - ticks).abs() < 0.3 }
 }
 
-test "even the slowest railway has lunches to compare" { expect trial(slowest()).lunches > 50 }
+test "even the slowest railway has lunches to compare" {
+  expect trial(slowest(each(Site.north, :centre, :south))).lunches > 50
+}

@@ -32,14 +32,14 @@ fn does_every_tin_go_round(take city: City, ticks: Int) -> Bool {
   false
 }
 
-// The longest loops and bridges, with one carrier at each station.
-pub fn slowest() -> City {
+// The longest loops, with one carrier at each station. The south bridges are the longest.
+pub fn slowest(site: Site) -> City {
   var city = City()
   for line in Line.all {
     for _ in 0..20 { city.apply(:add_tile(line)) }
   }
 
-  for handover in Handover.all { city.apply(:move_handover(handover, :north)) }
+  for handover in Handover.all { city.apply(:move_handover(handover, site)) }
   for station in stations {
     for _ in 0..4 { city.apply(:recall(station)) }
   }
@@ -55,8 +55,71 @@ test "whatever is changed, every lunch arrives and every empty gets home" (
 }
 
 test "tins go round even on the slowest railway" {
-  city = slowest()
+  city = slowest(each(Site.north, :centre, :south))
   expect city.railway.tracks.all(track => track.length == 18) and city.spare_carriers == 11
+  expect does_every_tin_go_round(city, 600)
+}
+
+// A few meddlings stay close to the first timetable, and this reaches any other.
+data Setup { lengths: [Length; 4], sites: [Site; 3], loans: [Station; 11] }
+
+fn set_up(take city: City, setup: Setup) -> City {
+  for line in Line.all {
+    extra = setup.lengths[Int(line)] - city.railway.track(line).length
+    for _ in 0..extra.abs() {
+      city.apply(if extra > 0 { :add_tile(line) } else { :remove_tile(line) })
+    }
+  }
+
+  for handover in Handover.all {
+    city.apply(:move_handover(handover, setup.sites[Int(handover)]))
+  }
+
+  for station in stations { city.apply(:recall(station)) }
+  for station in setup.loans { city.apply(:lend(station)) }
+  city
+}
+
+test "tins go round within 600 ticks on any railway" (setup: Setup) {
+  set_time_limit(120s)
+  expect does_every_tin_go_round(set_up(run(City(), 40), setup), 600)
+}
+
+test "in a rush, carriers fill their crates but no more, and count what they take" {
+  var city = slowest(:south), fullest = 0
+  for _ in 0..3 {
+    for kitchen in [atlas.Kitchen.mulund, :thane, :vashi] { city.apply(:lend(:kitchen(kitchen))) }
+  }
+
+  for _ in 0..300 {
+    before = city
+    city = city.next()
+    for station in stations {
+      loads = city.tins.filter(tin => tin.place is :carried(to, _) and to.station == station)
+      expect city.crew(station).tins_carried - before.crew(station).tins_carried
+        == loads.count(tin => tin.since == city.tick)
+      for tin in loads {
+        held = loads.count(other => other.place == tin.place)
+        expect held <= if station is :handover(_) { 4 } else { 1 }
+        fullest = max(fullest, held)
+      }
+    }
+  }
+
+  expect fullest == 4
+}
+
+// This is why a tin is only sure to get home once the changes stop.
+test "lifting the tile under a train at every tick holds it back, until that stops" {
+  var city = run(City(), 102)  // The Island train is on its last tile.
+  riders = city.tins.filter(tin => tin.place == :riding(:island))
+  for _ in 0..100 {
+    city.apply(:remove_tile(:island))
+    city.apply(:add_tile(:island))
+    city = city.next()
+  }
+
+  expect not riders.is_empty() and riders.all(tin => city.tins.has(tin))
   expect does_every_tin_go_round(city, 600)
 }
 
