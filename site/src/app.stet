@@ -5,12 +5,16 @@ import ./help { Help }
 import ./map/map { CityMap }
 import ./mosaic { Figures, Mosaic }
 import ./rules/clockwork { Clockwork }
+import ./rules/wall { Wall }
 import ./running
 import ./transport { Transport }
 
 // No handler can change the city, or move it on, without the followed tin's promise keeping up.
 claim never uses Clockwork.apply except [running.change]
 claim never uses Clockwork.advance except [running.tick, running.opening]
+
+// Nothing but a tick sets a tile.
+claim never uses Wall.set_tiles except [Clockwork.advance]
 
 view Page() {
   <main class="clockwork light" on.keydown={help.hear_key(event)}>

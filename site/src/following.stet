@@ -25,6 +25,8 @@ pub live delivery_due: Int? = if @journey?.delivery() is some(tick) and tick > r
 }
 
 pub fn follow(id: TinId) {
+  claim @journey == forecast.predict(running.now, id)
+
   @journey = forecast.predict(running.now, id)
   @first_promise = @journey
 }

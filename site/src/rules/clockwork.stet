@@ -5,9 +5,13 @@ import ./marks { TinId }
 
 pub type Clockwork { pub readonly city: City, pub readonly wall: Wall }
   // No tile is ever set ahead of time.
-  claim every cell in @wall.cells { cell.tick <= @city.tick }
+  claim every cell in @wall.cells { 0 < cell.tick <= @city.tick }
 
-pub fn Clockwork.new() -> Clockwork { Clockwork { city: City(), wall: Wall() } }
+pub fn Clockwork.new() -> Clockwork {
+  claim result.wall.cells.is_empty() and result.wall.total == 0
+
+  Clockwork { city: City(), wall: Wall() }
+}
 
 // Runs one tick, and returns the lunches that arrived in it.
 pub fn Clockwork.advance(edit self) -> List<Delivery> {

@@ -36,6 +36,7 @@ pub spec fn are_arrivals(deliveries: [Delivery], before: City, after: City) -> B
   are_real = every delivery in deliveries {
     has_arrived(before, after, delivery.tin)
       and delivery.kitchen == customers[delivery.tin].mark.kitchen
+      and delivery.took == after.tick - after.tins[delivery.tin].packed
   }
 
   are_all_there = every id in 0..tin_count {
@@ -62,7 +63,12 @@ pub fn arrivals(before: City, after: City) -> List<Delivery> {
   deliveries
 }
 
-pub fn is_kept(cell: Cell, now: Int) -> Bool { column(now) - column(cell.tick) < kept_columns }
+pub fn is_kept(cell: Cell, now: Int) -> Bool {
+  // The wall keeps the column that's being laid, and the 119 before it.
+  claim if 0 <= cell.tick <= now { result == (cell.tick >= now - now % 12 - 119 * 12) }
+
+  column(now) - column(cell.tick) < kept_columns
+}
 
 pub fn Wall.set_tiles(edit self, now: Int, take deliveries: List<Delivery>) {
   @cells.retain(cell => is_kept(cell, now))
