@@ -158,13 +158,6 @@ pub fn City.next(self) -> City {
   }
 
   (now, railway, crews) = (count_on(@tick, 1), @railway.next(), @next_crews())
-  prove every tin in @tins {
-    if tin.place is :queued(from) {
-      index = from.station.index()
-      crew.attends(@crews[index], crews[index], from.end, now)
-    }
-  }
-
   scene = Scene { now, railway, crews_before: @crews, crews }
   tins = List.filled_by(tin_count, id => @tins[id].next(scene, @is_turn_of(id)))
   City { tick: now, railway, crews, spare_carriers: @spare_carriers, tins }

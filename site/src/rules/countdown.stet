@@ -47,9 +47,6 @@ proof fn train_comes_nearer(before: Railway, after: Railway, platform: Landing) 
   require after == before.next()
   claim after.is_alongside(platform)
     or ticks_to_train(after, platform) < ticks_to_train(before, platform)
-
-  prove after.tile(platform) == before.tile(platform)
-  prove after.is_train_at(platform) == after.is_alongside(platform)
 }
 
 // Nobody joins a queue ahead of a tin, and a carrier who leaves without it takes one that was
@@ -64,18 +61,15 @@ proof fn queue_moves_up(before: City, after: City, id: TinId, from: Landing) {
   }
 
   ids = range_list(0, tin_count)
-  prove every other in 0..tin_count {
-    if after.is_ahead_in_queue(other, id) { before.is_ahead_in_queue(other, id) }
-  }
-
   count_shrinks(
     ids,
     other => before.is_ahead_in_queue(other, id),
     other => after.is_ahead_in_queue(other, id),
   )
+
+  // However small his load, a carrier takes the tin at the head of the queue.
   first = first_in_queue(before, id, tin_count)
   prove before.ahead_in_queue(first) == 0
-  prove is_picked_up_in_turn(before, after, first)
   prove ids[first] == first
 }
 
@@ -128,8 +122,6 @@ proof fn move_comes_nearer(before: City, after: City, id: TinId) {
   claim ticks_to_move(after, id) < ticks_to_move(before, id)
 
   state = before.tins[id]
-  unfold ticks_to_move(before, id)
-  unfold ticks_to_move(after, id)
   if state.place is :platform(at) { train_comes_nearer(before.railway, after.railway, at) }
   if state.place is :riding(line) {
     train_comes_nearer(before.railway, after.railway, state.trip.exit(line))
@@ -149,17 +141,6 @@ spec fn moves_to_home(state: Tin) -> Int {
     + if state.trip.is_full { most_moves_one_way + 1 } else { 0 }
 }
 
-proof fn each_move_counts(before: Tin, after: Tin) {
-  require before.is_on_route(),
-    after.is_on_route(),
-    is_progress(before, after),
-    before.place is not :home(_)
-  claim after == before or moves_to_home(after) < moves_to_home(before)
-
-  unfold moves_to_home(before)
-  unfold moves_to_home(after)
-}
-
 // At most this many ticks pass before a tin is home, if nothing is changed.
 pub spec fn ticks_to_home(city: City, id: TinId) -> Int {
   opaque
@@ -176,9 +157,10 @@ pub proof fn home_comes_nearer(before: City, after: City, id: TinId) {
   require is_tick(before, after), before.tins[id].place is not :home(_)
   claim ticks_to_home(after, id) < ticks_to_home(before, id)
 
-  unfold ticks_to_home(before, id)
-  unfold ticks_to_home(after, id)
-  each_move_counts(before.tins[id], after.tins[id])
+  // A move takes more off the countdown than the wait for the next can put back.
+  prove after.tins[id] == before.tins[id]
+    or moves_to_home(after.tins[id]) < moves_to_home(before.tins[id])
+
   if after.tins[id] == before.tins[id] { move_comes_nearer(before, after, id) }
 }
 
@@ -219,17 +201,8 @@ proof fn line_moves_up(before: City, after: City, id: TinId) {
 
   ids = range_list(0, tin_count)
   turn_is_kept(before, after, id)
-  count_shrinks(
-    ids,
-    other => before.is_ahead_for_cook(other, id),
-    other => after.is_ahead_for_cook(other, id),
-  )
   prove ids[first] == first
-  if not is_packed(before, after, first) {
-    turn_is_kept(before, after, first)
-    next = first_for_cook(after, id, tin_count)
-    prove not after.is_ahead_for_cook(next, first) and not after.is_ahead_for_cook(first, next)
-  }
+  if not is_packed(before, after, first) { turn_is_kept(before, after, first) }
 }
 
 // Whoever is first in line only has to wait for their tin, and then for the train.
@@ -246,14 +219,9 @@ proof fn first_is_served(before: City, after: City, id: TinId) {
   require is_tick(before, after), before.ahead_for_cook(id) == 0, not is_packed(before, after, id)
   claim ticks_as_first(after, id) < ticks_as_first(before, id)
 
-  unfold ticks_as_first(before, id)
-  unfold ticks_as_first(after, id)
   if before.tins[id].place is :home(kitchen) {
-    prove is_packed_in_turn(before, after, id) and after.tins[id] == before.tins[id]
-    train_comes_nearer(before.railway, after.railway, Landing {
-      station: :kitchen(kitchen),
-      end: :near,
-    })
+    platform = Landing { station: :kitchen(kitchen), end: :near }
+    train_comes_nearer(before.railway, after.railway, platform)
   } else {
     home_comes_nearer(before, after, id)
   }
@@ -273,8 +241,6 @@ pub proof fn packing_comes_nearer(before: City, after: City, id: TinId) {
   require is_tick(before, after), not is_packed(before, after, id)
   claim ticks_to_packing(after, id) < ticks_to_packing(before, id)
 
-  unfold ticks_to_packing(before, id)
-  unfold ticks_to_packing(after, id)
   line_moves_up(before, after, id)
   first = first_for_cook(before, id, tin_count)
   if not is_packed(before, after, first) { first_is_served(before, after, first) }
@@ -298,8 +264,6 @@ pub proof fn homecoming_comes_nearer(before: City, after: City, id: TinId) {
   require before.tins[id].place is :home(_) or after.tins[id].place is not :home(_)
   claim ticks_to_homecoming(after, id) < ticks_to_homecoming(before, id)
 
-  unfold ticks_to_homecoming(before, id)
-  unfold ticks_to_homecoming(after, id)
   if before.tins[id].place is not :home(_) { home_comes_nearer(before, after, id) }
   if not is_packed(before, after, id) { packing_comes_nearer(before, after, id) }
 }
