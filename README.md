@@ -19,28 +19,41 @@ It's a page of HTML and SVG, written in Stet. Stet's pages are experimental, and
 
 ## Its rules
 
-These are proved, for any changes in any order. The proofs are about calls that return, and about the model in site/src/rules. They don't cover what the page draws.
+### Proved
 
-- **No tin is lost.** There are always fifty, each with its own mark, and each somewhere on its direct route. A tin that's being carried has a carrier who is walking its way. No change of yours moves a tin.
+These hold after any changes in any order. The proofs are about the model in site/src/rules, and don't cover what the page draws.
+
+- **No tin is lost.** There are always fifty, each with its own mark, and each somewhere on its direct route. A tin that's being carried has a carrier who is walking its way, and he finishes that walk on time. No change of yours takes a tin from its station, carrier or train.
 - **No tin goes to the wrong person.** A tin that's at a desk is full, and in the office on its lid. No two lids name the same desk.
-- **Empties travel home.** Each move takes a full tin one step nearer its desk, or an empty one step nearer its own kitchen, and it only turns round once it's there. Once you stop changing things, every tin that's out does get home, and every customer is packed for.
-- **Predictions are exact.** At each tick until the tin is next home, a prediction has it just where it will be if nothing is changed. Its tile is set on the promised tick and no other, and it comes home on the promised tick. The page predicts again after every change. The list of legs is only tested.
-- **The mosaic records only real arrivals.** Each tick adds one tile, in its kitchen's colour, for each lunch that was handed over in that tick, and no others. Which old columns it forgets is only tested.
-- **A tin gets on or off a train only while that train is at its platform.** It never misses a train that's there, and is never taken past its stop.
+- **Every lunch arrives, and every empty gets home,** once you stop changing things. Each move takes a full tin one step nearer its desk, or an empty one step nearer its own kitchen, and no wait lasts for ever. How long that takes is only tested. Changes that never stop can hold a tin back, as when you lift the tile under its train at every tick.
 - **Cooks pack in turn.** A kitchen's customers stand in line by when they were last packed for. As the train goes by, a cook with N carriers packs for those of the first N whose tins are home, and for nobody else.
-- **Carriers take what has waited longest,** and one sets off from any queue within eight ticks.
+- **Nobody is passed over for ever.** A customer whose tin is out keeps their place in line, and once you stop changing things, every customer is packed for in the end.
+- **Carriers take what has waited longest** at their end of a station. While nothing is changed, one sets off from any queue within eight ticks.
+- **A tin gets on or off a train only while that train is at its platform.** One that's waiting there gets on when the train comes, and none is taken past its stop.
+- **Predictions are exact.** At each tick until the tin is next home, a prediction has it just where it will be if nothing is changed. Every lunch that's still to arrive is given a time, and its tile is set on that tick and no other. The tin comes home on the promised tick too. The list of legs is only tested.
+- **There's always a prediction.** Making one always ends. Neither that nor the city's tick can panic, unless the clock or a tally overflows, which would take millions of years.
+- **The mosaic records only real arrivals.** It starts bare, and each tick adds one tile, in its kitchen's colour, for each lunch that was handed over in that tick, and no others. It forgets just the columns before its last 120.
 - **A change does just what it says.** It's refused only if it would pass a limit or do nothing. Otherwise it alters that one loop, handover or crew and nothing else, except that a carrier comes from or goes to the spares, and a train backs up a tile if its own is lifted. No tick undoes it.
 - **Each train advances one tile a tick,** and the carriers on duty and spare always add up to 27.
 
-These are only tested.
+Two things are proved of the page's handlers too, by Stet's experimental model of a page. Every change goes through one function, which makes it and then predicts the followed tin's journey again. And nothing but a tick sets a tile.
 
-- Every tin is delivered and gets home within 600 ticks, after generated runs of changes, and with the longest loops and the fewest carriers.
+### Only tested
+
+- Every tin is delivered and gets home within 600 ticks, after generated runs of changes, on generated railways, and with the longest loops and the fewest carriers.
+- The page shows the promised times, and they come true after each kind of change. It goes on to a tin's next round once it's home, and drops the promise when you start again. After every event in a page test, the followed journey has to have its tin where it really is.
+- The wall draws each arrival in its own cell and colour, in shared cells too, and no two kitchens have the same paint. The tests read classes and the style sheet, and not pixels.
 - The first timetable makes stripes, and a thirteenth Island tile makes diagonals.
-- No carrier is overloaded, and the times to change trains match what a tin does.
+- No carrier is overloaded, a crew's tally counts what it took, and the times to change trains match what a tin does.
+- Which loop each station is on, where it stands and how long its walk takes. The proofs take those as given.
 - On four railways, a head carrier's advice is borne out by a longer run. It's an estimate from a trial, and says "about".
-- The page's controls, figures, lists and drawings.
+- The page's controls, figures, lists, labels and drawings.
 
 No test listens to the chimes.
+
+### Checked as it runs
+
+No rule above rests on a check at run time. Outside the city's tick and the prediction, an index or a sum that the compiler couldn't prove safe is checked, and would panic.
 
 ## Choices that the brief left open
 
@@ -55,6 +68,6 @@ No test listens to the chimes.
 
 ## The code
 
-In site/src, rules/ is the model, with no vars or views. Start at tin.stet and city.stet. running.stet and following.stet hold the page's state. map/ draws the city, mosaic.stet the wall, and desk/ the side panel.
+In site/src, rules/ is the model, with no vars or views. Start at tin.stet and city.stet. Two of its files are just proofs: countdown.stet that nothing waits for ever, and promises.stet that the promised times are the real ones. running.stet and following.stet hold the page's state. map/ draws the city, mosaic.stet the wall, and desk/ the side panel.
 
 The page uses Stet's look, icons, tabs, dialog, tooltips, shortcuts and extra/zoomable. It leaves out toasts, since each change shows at once on the map, and extra/data_table, since a journey is a timeline that would mean nothing sorted or filtered.
