@@ -109,6 +109,16 @@ test "in a rush, carriers fill their crates but no more, and count what they tak
   expect fullest == 4
 }
 
+test "a lunch that's a tick from its stop still gets off there when a tile is lifted" {
+  jyoti = 8
+  off_the_train = route.Place.queued(Landing { station: :office(:nariman_point), end: :near })
+  var city = run(City(), 457)
+  expect city.tins[jyoti].place == :riding(:island)
+  expect city.next().tins[jyoti].place == off_the_train
+  city.apply(:remove_tile(:island))
+  expect city.next().tins[jyoti].place == off_the_train
+}
+
 // This is why a tin is only sure to get home once the changes stop.
 test "lifting the tile under a train at every tick holds it back, until that stops" {
   var city = run(City(), 102)  // The Island train is on its last tile.
