@@ -3,7 +3,7 @@ import ./atlas { End, Handover, Landing, Line, Site, Station, station_count, sta
 import ./counts { count_on }
 import ./crew { Crew, Queues, Strength }
 import ./marks { TinId, customers, tin_count }
-import ./railway { Length, Railway, Track }
+import ./railway { Length, Railway, Track, ticks_to_train }
 import ./route { Trip, largest_crew }
 import ./tin {
   Scene, Tin, is_let_go_on_time, is_progress, is_prompt_boarding, is_safe_boarding, is_stamped,
@@ -244,6 +244,10 @@ spec fn Change.extra_carriers(self, station: Station) -> Int {
   Int(self == :lend(station)) - Int(self == :recall(station))
 }
 
+spec fn Change.moves(self, station: Station) -> Bool {
+  self is :move_handover(handover, _) and station == :handover(handover)
+}
+
 // The change has taken effect, and nothing else is different, except that a train backs up if its
 // tile was lifted. The spares follow from the crews, since their total is fixed.
 pub spec fn Change.is_made(self, before: City, after: City) -> Bool {
@@ -297,6 +301,12 @@ pub fn City.allows(self, change: Change) -> Bool {
 pub fn City.apply(edit self, change: Change) {
   claim @tins == old @tins and @tick == old @tick
   claim if old @allows(change) { change.is_made(old self, self) } else { self == old self }
+
+  // No change makes a train miss a stop that wasn't moved. That would cost at least five ticks.
+  claim every stop: Landing {
+    change.moves(stop.station)
+      or ticks_to_train(@railway, stop) <= ticks_to_train(old @railway, stop) + 2
+  }
 
   if not @allows(change) { return }
   match change {

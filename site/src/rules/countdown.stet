@@ -3,7 +3,7 @@
 import ./atlas { Landing, longest_walk }
 import ./city { City, are_walks_kept, is_packed_in_turn, is_picked_up_in_turn }
 import ./marks { TinId, tin_count }
-import ./railway { Railway, most_tiles }
+import ./railway { most_tiles, ticks_to_train, train_comes_nearer }
 import ./tin { Tin, is_let_go_on_time, is_progress, is_prompt_boarding, is_stamped, ticks_to_eat }
 
 // These limits are generous. The longest wait, for instance, is behind every other tin in the city.
@@ -31,22 +31,6 @@ pub spec fn is_tick(before: City, after: City) -> Bool {
 
 pub proof fn next_is_a_tick(city: City) {
   claim if city.next() returns after { is_tick(city, after) }
-}
-
-spec fn ticks_to_train(tracks: Railway, platform: Landing) -> Int {
-  opaque
-
-  claim 1 <= result <= most_tiles
-
-  track = tracks.track(platform.line())
-  gap = tracks.tile(platform) - track.train
-  if gap > 0 { gap } else { gap + track.length }
-}
-
-proof fn train_comes_nearer(before: Railway, after: Railway, platform: Landing) {
-  require after == before.next()
-  claim after.is_alongside(platform)
-    or ticks_to_train(after, platform) < ticks_to_train(before, platform)
 }
 
 // Nobody joins a queue ahead of a tin, and a carrier who leaves without it takes one that was

@@ -86,6 +86,23 @@ pub fn Railway.is_train_at(self, landing: Landing) -> Bool {
   @track(landing.line()).train == @tile(landing)
 }
 
+// The ticks until the train's next call. If it's there now, that's a whole lap.
+pub spec fn ticks_to_train(tracks: Railway, platform: Landing) -> Int {
+  opaque
+
+  claim 1 <= result <= most_tiles
+
+  track = tracks.track(platform.line())
+  gap = tracks.tile(platform) - track.train
+  if gap > 0 { gap } else { gap + track.length }
+}
+
+pub proof fn train_comes_nearer(before: Railway, after: Railway, platform: Landing) {
+  require after == before.next()
+  claim after.is_alongside(platform)
+    or ticks_to_train(after, platform) < ticks_to_train(before, platform)
+}
+
 pub fn Railway.walk(self, station: Station) -> Walk {
   if station is :handover(handover) { @bridge(handover).walk } else { walk_to_a_door }
 }
