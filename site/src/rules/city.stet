@@ -248,12 +248,23 @@ spec fn Change.moves(self, station: Station) -> Bool {
   self is :move_handover(handover, _) and station == :handover(handover)
 }
 
+// The train has gone back one tile, and so the stop that was a tick away still is.
+spec fn has_backed_up_for_a_stop(before: Railway, after: Railway, line: Line) -> Bool {
+  after.track(line).next().train == before.track(line).train and any stop: Landing {
+    stop.line() == line and ticks_to_train(before, stop) == 1 and ticks_to_train(after, stop) == 1
+  }
+}
+
 // The change has taken effect, and nothing else is different, except that a train backs up if its
-// tile was lifted. The spares follow from the crews, since their total is fixed.
+// tile was lifted, or to keep a stop ahead of it. The spares follow from the crews, since their
+// total is fixed.
 pub spec fn Change.is_made(self, before: City, after: City) -> Bool {
   are_loops_right = every line: Line {
     (was, now) = (before.railway.track(line), after.railway.track(line))
-    now.length == was.length + @extra_tiles(line) and now.train == min(was.train, now.length - 1)
+    is_train_right = now.train == min(was.train, now.length - 1)
+      or (self == :remove_tile(line)
+        and has_backed_up_for_a_stop(before.railway, after.railway, line))
+    now.length == was.length + @extra_tiles(line) and is_train_right
   }
 
   are_handovers_right = every handover: Handover {
@@ -310,8 +321,8 @@ pub fn City.apply(edit self, change: Change) {
 
   if not @allows(change) { return }
   match change {
-    :add_tile(line) => @railway.resize(line, @railway.track(line).length + 1)
-    :remove_tile(line) => @railway.resize(line, @railway.track(line).length - 1)
+    :add_tile(line) => @railway.lay_tile(line)
+    :remove_tile(line) => @railway.lift_tile(line)
     :move_handover(handover, site) => @railway.move_handover(handover, site)
     :lend(station) => {
       @crews[station.index()].strength += 1

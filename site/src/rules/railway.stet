@@ -1,5 +1,5 @@
 // The four loops of track, their trains, and where the handovers stand.
-import ./atlas { Bearing, Bridge, Handover, Landing, Line, Site, Station, Walk }
+import ./atlas { Bearing, Bridge, End, Handover, Landing, Line, Site, Station, Walk, stations }
 
 pub const fewest_tiles = 6
 pub const most_tiles = 18
@@ -41,12 +41,33 @@ pub fn Railway.next(self) -> Railway {
   }
 }
 
-// Tiles are laid and lifted at the end of the lap. A train whose tile is lifted backs up.
-pub fn Railway.resize(edit self, line: Line, length: Length) {
-  claim @track(line).length == length
+// Tiles are laid and lifted at the end of the lap. The rest are cut to fit, so a platform may end
+// up beside the next tile or the one before.
+pub fn Railway.lay_tile(edit self, line: Line) {
+  claim @track(line).length == old @track(line).length + 1
   claim every other: Line { other == line or @track(other) == old @track(other) }
 
-  @tracks[Int(line)] = Track { length, train: min(@track(line).train, length - 1) }
+  @tracks[Int(line)].length += 1
+}
+
+// The train backs up if its own tile is lifted, or if it would otherwise miss its next stop.
+pub fn Railway.lift_tile(edit self, line: Line) {
+  claim @track(line).length == old @track(line).length - 1
+  claim every other: Line { other == line or @track(other) == old @track(other) }
+
+  (length, train) = (@track(line).length - 1, @track(line).train)
+  is_backing_up = train == length or stations.any(station => @slides_under_train(line, station))
+  behind = if train == 0 { length - 1 } else { train - 1 }
+  @tracks[Int(line)] = Track { length, train: if is_backing_up { behind } else { train } }
+}
+
+// Whether lifting a tile brings a station from the tile ahead of the train to the one it's leaving.
+fn Railway.slides_under_train(self, line: Line, station: Station) -> Bool {
+  Track { length, train } = @track(line)
+  End.all.any(end => {
+    stop = Landing { station, end }
+    stop.line() == line and @tile(stop) == train + 1 and @tile_among(length - 1, stop) == train
+  })
 }
 
 pub fn Railway.move_handover(edit self, handover: Handover, site: Site) {
@@ -66,9 +87,12 @@ pub fn Railway.bearing(self, landing: Landing) -> Bearing {
 pub fn Railway.tile(self, landing: Landing) -> Int {
   claim 0 <= result < @track(landing.line()).length
 
-  line = landing.line()
-  degrees = if line.is_clockwise { @bearing(landing) } else { 359 - @bearing(landing) }
-  degrees * @track(line).length / 360
+  @tile_among(@track(landing.line()).length, landing)
+}
+
+fn Railway.tile_among(self, length: Length, landing: Landing) -> Int {
+  degrees = if landing.line().is_clockwise { @bearing(landing) } else { 359 - @bearing(landing) }
+  degrees * length / 360
 }
 
 // Whether the platform lies within the arc of the tile that the train is on. It's worked out

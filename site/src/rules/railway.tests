@@ -21,15 +21,27 @@ test "a train calls once a lap, whichever way it runs" {
 
 test "an extra tile makes the lap a tick longer" {
   var railway = sample()
-  railway.resize(:island, 13)
+  railway.lay_tile(:island)
   expect calls(railway, Landing { station: :office(:colaba), end: :near }) == [6, 19]
 }
 
 test "a train backs up when its tile is lifted" {
   var railway = sample()
   for _ in 0..7 { railway = railway.next() }
-  railway.resize(:western, 7)
+  railway.lift_tile(:western)
   expect railway.track(:western).train == 6
+}
+
+test "a train backs up for a stop that would slide under it, and otherwise stays on its tile" {
+  // From eight tiles to seven, Powai goes from tile 1 to 0, Mankhurd from 5 to 4, and Thane from 7
+  // to 6.
+  var railway = sample()
+  for expected in [6, 1, 2, 3, 3, 5, 5, 6] {
+    var shorter = copy railway
+    shorter.lift_tile(:central)
+    expect shorter.track(:central).train == expected
+    railway = railway.next()
+  }
 }
 
 test "moving a handover changes its tiles and its walk" {
