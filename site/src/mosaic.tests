@@ -1,4 +1,4 @@
-import test_tabs { BrowserTab, becomes_true, css, open_tab }
+import test_tabs { BrowserTab, becomes_true, css, open_tab, role, wait }
 import ./desk/tins { step }
 import ./rules/atlas { Kitchen }
 import ./rules/city { City, run }
@@ -83,6 +83,17 @@ test "the wall draws just the lunches that reach their desks, each in its kitche
   }
 
   expect most_shared == 3
+}
+
+test "the keyboard can read the newest tile, and follow its tin" {
+  tab = open_tab("/")
+  tab.click("Pause")
+  tab.press_in("Wind on", "tab")
+  tab.press("up")
+  wait(500ms)
+  expect tab.texts(role(:tooltip)) == ["Tick 454: Charu’s lunch, 17 ticks from Nerul"]
+  tab.press(each("enter", "space"))
+  expect tab.texts(css(".portrait h2")) == ["Charu’s tin"]
 }
 
 const style_sheet: [u8] = embed "../style.css"
