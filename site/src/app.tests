@@ -73,6 +73,15 @@ test "the keys do what the help sheet says" {
   expect not tab.is_visible("Step one tick")
 }
 
+test "whatever has a tooltip can take the keyboard's focus" {
+  tab = open_tab("/")
+  for control in ["Timetable", "Crews", "Tins", "Follow Asha’s tin, NP 1"] {
+    tab.click(control)
+    expect tab.count(css("[data-tip]")) > 0
+    expect tab.count(css("[data-tip]:not([tabindex]):not(button)")) == 0
+  }
+}
+
 test "starting again, even in the middle of winding on, puts everything back" {
   tab = open_tab("/")
   tab.click("Lattice")

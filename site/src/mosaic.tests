@@ -96,6 +96,23 @@ test "the keyboard can read the newest tile, and follow its tin" {
   expect tab.texts(css(".portrait h2")) == ["Charu’s tin"]
 }
 
+test "the arrow keys reach every tile that's drawn, in shared cells too" {
+  set_time_limit(120s)
+  tab = open_tab("/")
+  tab.click("Add a tile to the Island loop")
+  step(tab, 12)
+  tiles = tab.count(css(".tessera"))
+  expect tiles > tab.count(css(".cell"))
+  tab.press_in("Wind on", "tab")
+  var tips = Set<Text?>()
+  for _ in 0..tiles {
+    tab.press("up")
+    tips.add(tab.attribute(css(".tessera:focus"), "data-tip"))
+  }
+
+  expect tips.size == tiles
+}
+
 const style_sheet: [u8] = embed "../style.css"
 
 test "no two kitchens have the same paint" {
