@@ -12,7 +12,7 @@ It's a page of HTML and SVG, written in Stet. Stet's pages are experimental, and
 
 - **Lay or lift a tile** with + and − in the middle of a loop. To see the idea at once, press **One more**.
 - **Read the wall.** Time runs down each column, twelve ticks to a column. So offices on a loop of twelve draw stripes, and on a loop of thirteen they draw diagonals. **Wind on** hurries through sixteen columns.
-- **Touch a tin,** or a tile of the wall, to see that tin's journey ahead and its arrival time. The Tins tab lists them all, for the keyboard.
+- **Touch a tin,** or a tile of the wall, to see that tin's journey ahead and its arrival time. With a keyboard, use the Tins tab, or Tab to the wall, move over its tiles with the arrow keys and press Enter.
 - **Move a handover** by pressing a dashed ring.
 - **Press a station's name** to meet its crew, hear its head carrier's advice, and lend it a carrier.
 - **Chimes** plays the timetable as a tune, and **How it works** lists the keys.

@@ -54,7 +54,8 @@ pub view Help() {
       <b>"The wall is a clock. "</b>
       "Time runs down each column, twelve ticks to a column, and each lunch sets a tile in its "
       "kitchen’s colour as it arrives. A loop of twelve delivers at the same height every lap. "
-      "A loop of thirteen delivers one cell lower each time."
+      "A loop of thirteen delivers one cell lower each time. To read a tile, point at it, or Tab to "
+      "the wall and use the arrow keys. Enter follows its tin."
     </p>
     <p>
       <b>"Promises are kept. "</b>

@@ -1,6 +1,8 @@
 #mosaic { display: block; width: 100%; user-select: none; }
+#mosaic:focus:not(:focus-visible) { outline: none; }
 .socket { fill: #222f49; }
-.tessera { fill: var(--paint); cursor: pointer; }
+.tessera { fill: var(--paint); cursor: pointer; outline: none; }
+.tessera:focus-visible { stroke: white; stroke-width: 0.2; }
 
 .glaze {
   fill: none;

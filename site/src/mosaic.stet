@@ -22,6 +22,8 @@ live last_column =
 live first_column =
   min(max(first_steady_column, @last_column + 1 - @columns), column(running.now.tick))
 
+live shown = running.works.wall.cells.filter(cell => column(cell.tick) >= @first_column)
+
 // A wider window gets more columns, so that the wall stays about a fifth of its height.
 fn columns_that_fit() -> Int {
   (width, height) = Window.size()
@@ -35,14 +37,30 @@ task fit_the_window {
   }
 }
 
-pub view Mosaic() {
-  live shown = running.works.wall.cells.filter(cell => column(cell.tick) >= @first_column)
+// A tile is known by its tick, and its place among those that share the cell.
+fn move_focus(event: KeyEvent, from: (Int, Int)) {
+  tiles = @shown.flat_map(cell => List.filled_by(cell.deliveries.size, at => (cell.tick, Int(at))))
+  next = match event.key {
+    "ArrowUp" => tiles.last_where(tile => tile < from) else tiles.first()
+    "ArrowDown" => tiles.first_where(tile => tile > from) else tiles.last()
+    "ArrowLeft" => tiles.last_where(tile => tile.0 <= from.0 - rows) else tiles.first()
+    "ArrowRight" => tiles.first_where(tile => tile.0 >= from.0 + rows) else tiles.last()
+    else => return
+  }
 
+  event.prevent_default()
+  if next is some((tick, index)) { Window.focus("tile-{tick}-{index}") }
+}
+
+// The wall is one stop for Tab, and the arrow keys go on from there to its tiles.
+pub view Mosaic() {
   <svg
     id="mosaic"
     viewBox="-0.1 -1.4 {F64(@columns) + 0.2} {F64(rows) + 1.5}"
-    role="img"
-    aria-label="The mosaic, with a tile for each lunch delivered"
+    role="group"
+    aria-label="The mosaic, with a tile for each lunch delivered. The arrow keys read them."
+    tabindex="0"
+    on.keydown={if event.target_is_self { move_focus(event, (running.now.tick + 1, 0)) }}
   >
     <pattern id="plaster" width="1" height="1" patternUnits="userSpaceOnUse">
       <rect class="socket" x="0.05" y="0.05" width="0.9" height="0.9" rx="0.14"/>
@@ -72,11 +90,20 @@ view Tiles(cell: Cell) {
 
   <g class="cell" transform="translate({column(cell.tick)} {row(cell.tick)})">
     for index, delivery in cell.deliveries key index {
+      name = customers[delivery.tin].name
+      label =
+        "Tick {cell.tick}: {name}’s lunch, {delivery.took} ticks from {delivery.kitchen.title}"
       <rect
+        id="tile-{cell.tick}-{index}"
         class="tessera kitchen-{delivery.kitchen.name}"
-        data-tip="Tick {cell.tick}: {customers[delivery.tin].name}’s lunch, {delivery.took} ticks from {delivery.kitchen.title}"
-        role="presentation"
+        role="button"
+        tabindex="-1"
+        aria-label={label}
+        data-tip={label}
         on.click={desk.show_tin(delivery.tin)}
+        on.keydown.enter={desk.show_tin(delivery.tin)}
+        on.keydown.space.prevent={desk.show_tin(delivery.tin)}
+        on.keydown={move_focus(event, (cell.tick, index))}
         x="0.05"
         y={0.05 + share * F64(index)}
         width="0.9"

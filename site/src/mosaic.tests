@@ -113,6 +113,17 @@ test "the arrow keys reach every tile that's drawn, in shared cells too" {
   expect tips.size == tiles
 }
 
+test "the arrow keys go a tile up or down, or a column across, and stop at the newest" {
+  tab = open_tab("/")
+  tab.press_in("Wind on", "tab")
+  for (key, tick) in [
+    ("down", 454), ("left", 442), ("down", 445), ("up", 442), ("right", 454), ("right", 454),
+  ] {
+    tab.press(key)
+    expect tab.is_focused(css(".tessera[data-tip^='Tick {tick}:']"))
+  }
+}
+
 const style_sheet: [u8] = embed "../style.css"
 
 test "no two kitchens have the same paint" {
@@ -155,6 +166,15 @@ test "a narrow wall slides along as it fills" {
   for _ in 0..5 * 12 { tab.click("Step") }
   expect tile_at(tab, 17, 1) is none and tile_at(tab, 18, 1) == "juhu"
   expect tab.attribute(css("#mosaic > g"), "transform") == "translate(-18 0)"
+}
+
+test "the wall takes the focus from a tile that slides out of sight" {
+  set_time_limit(120s)
+  tab = open_tab("/")
+  tab.resize(324, 700)
+  tab.focus(css(".cell[transform='translate(16 1)'] .tessera"))
+  for _ in 0..4 * 12 { tab.press("s") }
+  expect tab.is_focused(css("#mosaic"))
 }
 
 test "the wall makes room for a promise that's far ahead" {
