@@ -28,3 +28,21 @@ test "a tin comes home when promised, whatever was changed before" (
   arrived = run(start, journey.homecoming() - start.tick).tins[id]
   expect arrived.place is :home(_) and arrived.since == journey.homecoming()
 }
+
+test "the legs and their waits account for every tick of a journey" (
+  meddlings: List<Meddling>,
+  id: TinId,
+) {
+  journey = predict(meddled(meddlings), id)
+  legs = journey.legs()
+  for ticks, state in journey.states {
+    tick = journey.start + ticks
+    moving = legs.filter(leg => leg.tick <= tick < leg.until).map(leg => leg.state)
+    waits = legs.count(leg => leg.tick - leg.wait <= tick < leg.tick)
+    if state.place is :queued(_) | :platform(_) {
+      expect moving.is_empty() and waits == 1
+    } else {
+      expect moving == [state] and waits == 0
+    }
+  }
+}
