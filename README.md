@@ -8,6 +8,14 @@ It's a page of HTML and SVG, written in Stet. Stet's pages are experimental, and
     stet prove --thorough
     stet test --thorough --scripts    # some of these need Chromium
 
+## Questions for the owner
+
+1. **Should the wall and the timetable outlast a reload?** Nothing is saved, and there's no warning. Nor can you get back to columns that have slid off the wall, which on a phone is all but the last 26. The page could save the city, and the wall could scroll.
+2. **On a phone, should touching a tin or a station scroll to its panel?** The page stays on the map, so the times and the crew are below the screen, and the map's flag is too small to read without zooming. Scrolling would hide part of the trail.
+3. **Is a head carrier's advice good enough?** It comes from a 360-tick trial. On 400 random railways, 15 of 242 requests gained next to nothing in the long run, or did harm. The worst promised 3% more lunches, and gave 2% fewer. Trials four times as long cut that to 5, but would hold up the page four times as long.
+4. **Should + and then − put a loop back exactly?** About a quarter of the time it leaves the train a tile behind, and doing that at every tick holds the train still. A train could instead keep its place on the map through any change, but it would then stop between tiles.
+5. **Should a carrier who's called back finish his walk before he can be lent again?** He's spare at once, so for up to four ticks more than 27 can be at work. Otherwise Lend would sometimes have to wait.
+
 ## Using it
 
 - **Lay or lift a tile** with + and − in the middle of a loop. To see the idea at once, press **One more**.
@@ -25,7 +33,7 @@ These hold after any changes in any order. The proofs are about the model in sit
 
 - **No tin is lost.** There are always fifty, each with its own mark, and each somewhere on its direct route. A tin that's being carried has a carrier who is walking its way, and he finishes that walk on time. No change of yours takes a tin from its station, carrier or train.
 - **No tin goes to the wrong person.** A tin that's at a desk is full, and in the office on its lid. No two lids name the same desk.
-- **Every lunch arrives, and every empty gets home,** once you stop changing things. Each move takes a full tin one step nearer its desk, or an empty one step nearer its own kitchen, and no wait lasts for ever. How long that takes is only tested. Changes that never stop can hold a tin back, as when you lift the tile under its train at every tick.
+- **Every lunch arrives, and every empty gets home,** once you stop changing things. Each move takes a full tin one step nearer its desk, or an empty one step nearer its own kitchen, and no wait lasts for ever. How long that takes is only tested. Changes that never stop can hold a tin back, as when you lift and lay a tile of its loop at every tick.
 - **Cooks pack in turn.** A kitchen's customers stand in line by when they were last packed for. As the train goes by, a cook with N carriers packs for those of the first N whose tins are home, and for nobody else.
 - **Nobody is passed over for ever.** A customer whose tin is out keeps their place in line, and once you stop changing things, every customer is packed for in the end.
 - **Carriers take what has waited longest** at their end of a station. While nothing is changed, one sets off from any queue within eight ticks.
@@ -35,7 +43,7 @@ These hold after any changes in any order. The proofs are about the model in sit
 - **There's always a prediction.** Making one always ends. Neither that nor the city's tick can panic, unless the clock or a tally overflows, which would take millions of years.
 - **The mosaic records only real arrivals.** It starts bare, and each tick adds one tile, in its kitchen's colour, for each lunch that was handed over in that tick, and no others. It forgets just the columns before its last 120.
 - **A change does just what it says.** It's refused only if it would pass a limit or do nothing. Otherwise it alters that one loop, handover or crew and nothing else, except that a carrier comes from or goes to the spares, and a train backs up a tile if its own is lifted, or if a lift would slide its next stop under it. No tick undoes it.
-- **Each train advances one tile a tick,** and the carriers on duty and spare always add up to 27.
+- **Each train advances one tile a tick,** and the carriers on duty and spare always add up to 27. That doesn't count one who's finishing a walk after being called back.
 
 Two things are proved of the page's handlers too, by Stet's experimental model of a page. Every change goes through one function, which makes it and then predicts the followed tin's journey again. And nothing but a tick sets a tile.
 
@@ -44,10 +52,12 @@ Two things are proved of the page's handlers too, by Stet's experimental model o
 - Every tin is delivered and gets home within 600 ticks, after generated runs of changes, on generated railways, and with the longest loops and the fewest carriers.
 - The page shows the promised times, and they come true after each kind of change. It goes on to a tin's next round once it's home, and drops the promise when you start again. After every event in a page test, the followed journey has to have its tin where it really is.
 - The wall draws each arrival in its own cell and colour, in shared cells too, and no two kitchens have the same paint. The tests read classes and the style sheet, and not pixels.
+- A journey's legs and waits account for each of its ticks, on generated journeys.
+- The keyboard reaches every tile of the wall, and whatever has a tooltip can take the focus.
 - The first timetable makes stripes, and a thirteenth Island tile makes diagonals.
 - No carrier is overloaded, a crew's tally counts what it took, and the times to change trains match what a tin does.
 - Which loop each station is on, where it stands and how long its walk takes. The proofs take those as given.
-- On four railways, a head carrier's advice is borne out by a longer run. It's an estimate from a trial, and says "about".
+- On four railways, a head carrier's advice is borne out by a longer run. It's an estimate from a trial, and on others it's sometimes wrong (question 3).
 - The page's controls, figures, lists, labels and drawings.
 
 No test listens to the chimes.
@@ -62,7 +72,7 @@ No rule above rests on a check at run time. Outside the city's tick and the pred
 - A handover has three sites, which take 2, 3 or 4 ticks to cross. A station has 1 to 4 carriers, and six start out spare. A carrier who's walking when something changes finishes that walk on time.
 - A cook with one carrier packs in strict rotation. With more, a customer whose tin is still out can be overtaken, since waiting for it would make a lent carrier cost lunches.
 - Trains have room for every tin.
-- Lunches that arrive on the same tick share a cell. The wall keeps its last 120 columns.
+- Lunches that arrive on the same tick share a cell. The wall keeps its last 120 columns, and shows the newest that fit.
 - Each column in which you changed something gets one pin, labelled with only the last change made in it. A label loses its words if they'd run into the next.
 - The page opens at tick 456, having really run those ticks. The wall leaves out the first sixteen columns, from before the pattern settled.
 - It opens paused for someone who prefers reduced motion. Nothing is saved.
