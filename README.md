@@ -38,7 +38,7 @@ These hold after any changes in any order. The proofs are about the model in sit
 - **Nobody is passed over for ever.** A customer whose tin is out keeps their place in line, and once you stop changing things, every customer is packed for in the end.
 - **Carriers take what has waited longest** at their end of a station. While nothing is changed, one sets off from any queue within eight ticks.
 - **A tin gets on or off a train only while that train is at its platform.** One that's waiting there gets on when the train comes, and none is taken past its stop.
-- **No change makes a train miss a stop,** or puts off its next call there by more than two ticks, unless you move that stop. A handover that you move beside or behind a train has to wait for its next lap.
+- **No change makes a train miss a stop,** or puts off its next call there by more than two ticks for each tile laid or lifted, unless you move that stop. A handover that you move beside or behind a train has to wait for its next lap.
 - **Predictions are exact.** At each tick until the tin is next home, a prediction has it just where it will be if nothing is changed. Every lunch that's still to arrive is given a time, and its tile is set on that tick and no other. The tin comes home on the promised tick too. The list of legs is only tested.
 - **There's always a prediction.** Making one always ends. Neither that nor the city's tick can panic, unless the clock or a tally overflows, which would take millions of years.
 - **The mosaic records only real arrivals.** It starts bare, and each tick adds one tile, in its kitchen's colour, for each lunch that was handed over in that tick, and no others. It forgets just the columns before its last 120.
