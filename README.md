@@ -8,14 +8,6 @@ It's a page of HTML and SVG, written in Stet. Stet's pages are experimental, and
     stet prove --thorough
     stet test --thorough --scripts    # some of these need Chromium
 
-## Questions for the owner
-
-1. **Should the wall and the timetable outlast a reload?** Nothing is saved, and there's no warning. Nor can you get back to columns that have slid off the wall, which on a phone is all but the last 26. The page could save the city, and the wall could scroll.
-2. **On a phone, should touching a tin or a station scroll to its panel?** The page stays on the map, so the times and the crew are below the screen, and the map's flag is too small to read without zooming. Scrolling would hide part of the trail.
-3. **Is a head carrier's advice good enough?** It comes from a 360-tick trial. On 400 random railways, 15 of 242 requests gained next to nothing in the long run, or did harm. The worst promised 3% more lunches, and gave 2% fewer. Trials four times as long cut that to 5, but would hold up the page four times as long.
-4. **Should + and then − put a loop back exactly?** About a quarter of the time it leaves the train a tile behind, and doing that at every tick holds the train still. A train could instead keep its place on the map through any change, but it would then stop between tiles.
-5. **Should a carrier who's called back finish his walk before he can be lent again?** He's spare at once, so for up to four ticks more than 27 can be at work. Otherwise Lend would sometimes have to wait.
-
 ## Using it
 
 - **Lay or lift a tile** with + and − in the middle of a loop. To see the idea at once, press **One more**.
@@ -57,7 +49,7 @@ Two things are proved of the page's handlers too, by Stet's experimental model o
 - The first timetable makes stripes, and a thirteenth Island tile makes diagonals.
 - No carrier is overloaded, a crew's tally counts what it took, and the times to change trains match what a tin does.
 - Which loop each station is on, where it stands and how long its walk takes. The proofs take those as given.
-- On four railways, a head carrier's advice is borne out by a longer run. It's an estimate from a trial, and on others it's sometimes wrong (question 3).
+- On four railways, a head carrier's advice is borne out by a longer run. It's an estimate from a trial, and on others it's sometimes wrong.
 - The page's controls, figures, lists, labels and drawings.
 
 No test listens to the chimes.
@@ -69,13 +61,16 @@ No rule above rests on a check at run time. Outside the city's tick and the pred
 ## Choices that the brief left open
 
 - A loop has 6 to 18 tiles. It keeps its size on the map, and its tiles are cut to fit.
+- Pressing + and then − can leave a train a tile behind where it was. Never missing a stop matters more than their cancelling exactly.
 - A handover has three sites, which take 2, 3 or 4 ticks to cross. A station has 1 to 4 carriers, and six start out spare. A carrier who's walking when something changes finishes that walk on time.
+- A carrier who's called back is spare at once. So for the few ticks that he takes to finish his walk, more than 27 can be at work.
 - A cook with one carrier packs in strict rotation. With more, a customer whose tin is still out can be overtaken, since waiting for it would make a lent carrier cost lunches.
 - Trains have room for every tin.
-- Lunches that arrive on the same tick share a cell. The wall keeps its last 120 columns, and shows the newest that fit.
+- Lunches that arrive on the same tick share a cell. The wall keeps its last 120 columns, and shows the newest that fit. You can't go back to those that have slid off.
 - Each column in which you changed something gets one pin, labelled with only the last change made in it. A label loses its words if they'd run into the next.
 - The page opens at tick 456, having really run those ticks. The wall leaves out the first sixteen columns, from before the pattern settled.
-- It opens paused for someone who prefers reduced motion. Nothing is saved.
+- It opens paused for someone who prefers reduced motion.
+- Nothing is saved, for now, so a reload loses the wall and the timetable.
 
 ## The code
 
