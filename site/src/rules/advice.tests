@@ -1,3 +1,4 @@
+import ./atlas { Handover, Line }
 import ./city { run, slowest }
 import ./clockwork { Clockwork }
 
@@ -44,4 +45,19 @@ test "advice still holds long after its trial" {
 
 test "even the slowest railway has lunches to compare" {
   expect trial(slowest(each(Site.north, :centre, :south))).lunches > 50
+}
+
+// The city as the page opens, with some tiles then laid on one loop, or lifted if that's negative.
+fn retiled(line: Line, extra: Int) -> City {
+  var city = run(City(), 456)
+  for _ in 0..extra.abs() {
+    city.apply(if extra > 0 { :add_tile(line) } else { :remove_tile(line) })
+  }
+
+  city
+}
+
+test "on a longer Island loop, nobody asks for a change that would cost lunches" {
+  (extra, handover) = each((3, Handover.east), (4, Handover.west))
+  expect advise(retiled(:island, extra), :handover(handover)) == :leave_it
 }
