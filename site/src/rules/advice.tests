@@ -1,5 +1,5 @@
 import ./atlas { Handover, Line }
-import ./city { run, slowest }
+import ./city { Setup, run, slowest }
 import ./clockwork { Clockwork }
 
 test "on the first timetable, the crews at offices and handovers are content" {
@@ -60,4 +60,57 @@ fn retiled(line: Line, extra: Int) -> City {
 test "on a longer Island loop, nobody asks for a change that would cost lunches" {
   (extra, handover) = each((3, Handover.east), (4, Handover.west))
   expect advise(retiled(:island, extra), :handover(handover)) == :leave_it
+}
+
+// The lunches that a real wall gets in 1,440 ticks, once 120 have passed, and their average trip.
+fn read_off_the_wall(take works: Clockwork) -> (Int, F64) {
+  works.run(120)
+  (before, start) = (works.wall.total, works.city.tick)
+  var ticks = 0
+  while works.city.tick < start + 1440 { ticks += works.advance().sum(lunch => lunch.took) }
+  lunches = works.wall.total - before
+  (lunches, F64(ticks) / F64(lunches))
+}
+
+const rounding_error = 1e-10
+
+// The owner's rule, worked out plainly.
+fn expected_advice(works: Clockwork, station: Station) -> Advice {
+  var wishes: List<Change> = [:lend(station)]
+  if station is :handover(handover) {
+    wishes.append(Site.all.map(site => Change.move_handover(handover, site)))
+  }
+
+  (usual, usual_trip) = read_off_the_wall(copy works)
+  var expected = Advice.leave_it, most = 0, quickest = 0.0
+  for wish in wishes {
+    if not works.city.allows(wish) { continue }
+    var granted = copy works
+    granted.apply(wish)
+    (lunches, trip) = read_off_the_wall(granted)
+    if lunches < most or (lunches == most and trip >= quickest) { continue }
+    most = lunches
+    quickest = trip
+    percent = F64(lunches - usual) * 100.0 / F64(usual)
+    expected = if percent >= 1.0 {
+      :more_lunches(wish, percent.round().to_int_clamped())
+    } else if lunches >= usual and usual_trip - trip > 0.25 - rounding_error {
+      :quicker(wish, usual_trip - trip)
+    } else {
+      :leave_it
+    }
+  }
+
+  expected
+}
+
+test "on any railway, advice follows the rule, by the lunches that really reach the wall" (
+  setup: Setup,
+  station: Station,
+) {
+  set_time_limit(300s)
+  var works = Clockwork()
+  works.run(456)
+  for change in setup.changes(works.city) { works.apply(change) }
+  expect advise(works.city, station) == expected_advice(works, station)
 }

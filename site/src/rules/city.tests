@@ -61,22 +61,28 @@ test "tins go round even on the slowest railway" {
 }
 
 // A few meddlings stay close to the first timetable, and this reaches any other.
-data Setup { lengths: [Length; 4], sites: [Site; 3], loans: [Station; 11] }
+pub data Setup { lengths: [Length; 4], sites: [Site; 3], loans: [Station; 11] }
 
-fn set_up(take city: City, setup: Setup) -> City {
+pub fn Setup.changes(self, city: City) -> List<Change> {
+  var changes = List<Change>()
   for line in Line.all {
-    extra = setup.lengths[Int(line)] - city.railway.track(line).length
+    extra = @lengths[Int(line)] - city.railway.track(line).length
     for _ in 0..extra.abs() {
-      city.apply(if extra > 0 { :add_tile(line) } else { :remove_tile(line) })
+      changes.push(if extra > 0 { :add_tile(line) } else { :remove_tile(line) })
     }
   }
 
   for handover in Handover.all {
-    city.apply(:move_handover(handover, setup.sites[Int(handover)]))
+    changes.push(:move_handover(handover, @sites[Int(handover)]))
   }
 
-  for station in stations { city.apply(:recall(station)) }
-  for station in setup.loans { city.apply(:lend(station)) }
+  for station in stations { changes.push(:recall(station)) }
+  for station in @loans { changes.push(:lend(station)) }
+  changes
+}
+
+fn set_up(take city: City, setup: Setup) -> City {
+  for change in setup.changes(city) { city.apply(change) }
   city
 }
 
