@@ -36,6 +36,7 @@ These hold after any changes in any order. The proofs are about the model in sit
 - **The mosaic records only real arrivals.** It starts bare, and each tick adds one tile, in its kitchen's colour, for each lunch that was handed over in that tick, and no others. It forgets just the columns before its last 120.
 - **A change does just what it says.** It's refused only if it would pass a limit or do nothing. Otherwise it alters that one loop, handover or crew and nothing else, except that a carrier comes from or goes to the spares, and a train backs up a tile if its own is lifted, or if a lift would slide its next stop under it. No tick undoes it.
 - **Each train advances one tile a tick,** and the carriers on duty and spare always add up to 27. That doesn't count one who's finishing a walk after being called back.
+- **A head carrier never asks for what lost lunches in its trial,** or gained nothing. Given the counts for his best choice, he asks for it just when the rule below says to. Counting, and picking the best, are only tested.
 
 Two things are proved of the page's handlers too, by Stet's experimental model of a page. Every change goes through one function, which makes it and then predicts the followed tin's journey again. And nothing but a tick sets a tile.
 
@@ -49,7 +50,8 @@ Two things are proved of the page's handlers too, by Stet's experimental model o
 - The first timetable makes stripes, and a thirteenth Island tile makes diagonals.
 - No carrier is overloaded, a crew's tally counts what it took, and the times to change trains match what a tin does.
 - Which loop each station is on, where it stands and how long its walk takes. The proofs take those as given.
-- On four railways, a head carrier's advice is borne out by a longer run. It's an estimate from a trial, and on others it's sometimes wrong.
+- A trial's counts, the pick of the best choice and the figure that's quoted agree with the lunches that reach a real wall, on generated railways.
+- A change, or choosing another station, drops a count that's under way. The trains and the buttons work during a count, and it changes nothing in the city.
 - The page's controls, figures, lists, labels and drawings.
 
 No test listens to the chimes.
@@ -65,6 +67,7 @@ No rule above rests on a check at run time. Outside the city's tick and the pred
 - A handover has three sites, which take 2, 3 or 4 ticks to cross. A station has 1 to 4 carriers, and six start out spare. A carrier who's walking when something changes finishes that walk on time.
 - A carrier who's called back is spare at once. So for the few ticks that he takes to finish his walk, more than 27 can be at work.
 - A cook with one carrier packs in strict rotation. With more, a customer whose tin is still out can be overtaken, since waiting for it would make a lent carrier cost lunches.
+- A head carrier tries one more carrier, and at a handover each other site, on a copy of the city. A trial lets 120 ticks pass and counts the next 1,440. The best choice has the most lunches, and then the quickest average trip. He asks for it if it brings at least 1% more lunches, or else if it brings no fewer and saves at least a quarter of a tick. **His advice can still be wrong beyond that trial.**
 - Trains have room for every tin.
 - Lunches that arrive on the same tick share a cell. The wall keeps its last 120 columns, and shows the newest that fit. You can't go back to those that have slid off.
 - Each column in which you changed something gets one pin, labelled with only the last change made in it. A label loses its words if they'd run into the next.

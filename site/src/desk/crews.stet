@@ -31,7 +31,9 @@ view Leader(station: Station) {
 
     @opinion = none
     await sleep(450ms)
-    @opinion = advice.advise(running.now, station)
+
+    // Each rest lets the page draw a frame and hear its buttons.
+    @opinion = await advice.advise(running.now, station, rest: () => await sleep(1ms))
   }
 
   leader = mukadam(station)
@@ -48,6 +50,7 @@ view Leader(station: Station) {
   <p class="advice" role="status">
     if @opinion is some(opinion) { "“{say(opinion)}”" } else { "He’s counting the trains…" }
   </p>
+  <small>"His advice rests on a {advice.trial_ticks.with_commas()}-tick trial."</small>
 }
 
 fn say(opinion: Advice) -> Text {

@@ -1,4 +1,4 @@
-import test_tabs { css, open_tab, wait }
+import test_tabs { BrowserTab, css, open_tab, wait }
 
 with test_tabs
 
@@ -51,4 +51,48 @@ test "the head carrier notices a bad move, and says how to mend it" {
   wait(1s)
   expect tab.is_visible("Tukaram’s crew at Mahim")
     and tab.has_text(css(".advice"), "Move us to Bandra")
+}
+
+const counting = "He’s counting the trains…"
+const content = "“We have it in hand. Leave us as we are.”"
+const vashi_request = "“Lend us one more carrier, and the city gets about 2% more lunches.”"
+
+// A count begins after 450 ms, and each of its rests takes a millisecond.
+fn halfway_through_vashis_count() -> BrowserTab {
+  tab = open_tab("/")
+  tab.click("Pause")
+  tab.click("Meet the crew at Vashi")
+  wait(475ms)
+  expect tab.texts(css(".advice")) == [counting]
+  tab
+}
+
+test "advice says how long its trial was, and working it out changes nothing" {
+  tab = halfway_through_vashis_count()
+  before = tab.screen()
+  wait(1s)
+  expect tab.is_visible(vashi_request) and tab.is_visible("His advice rests on a 1,440-tick trial.")
+  expect tab.screen() == before.replace(counting, vashi_request) and tab.is_visible("Tick 456")
+}
+
+test "the buttons work and the trains move during a count, without upsetting it" {
+  tab = halfway_through_vashis_count()
+  for _ in 0..3 { tab.click("Step") }
+  expect tab.is_visible("Tick 459") and tab.texts(css(".advice")) == [counting]
+  wait(100ms)
+  expect tab.texts(css(".advice")) == [vashi_request]
+}
+
+test "a change or another station drops a count, and any advice that was already given" {
+  tab = halfway_through_vashis_count()
+  wait(each(0ms, 1s))
+  control = each("Lend a carrier", "Meet the crew at Nerul")
+  chosen = css(".roster [aria-pressed='true']")
+  always(
+    () => tab.texts(chosen) == ["Vashi 1"] or not tab.is_visible(vashi_request),
+    () => tab.click(control),
+  )
+  expect tab.texts(css(".advice")) == [counting]
+  always(() => not tab.is_visible(vashi_request), () => wait(1s))
+  expect tab.texts(css(".advice")) == [content]
 }

@@ -2,11 +2,18 @@ import ./atlas { Handover, Line }
 import ./city { Setup, run, slowest }
 import ./clockwork { Clockwork }
 
-test "on the first timetable, the crews at offices and handovers are content" {
+test "on the first timetable, Vashi asks for a carrier, and the other fifteen for nothing" {
   settled = run(City(), 456)
+  vashi = Station.kitchen(:vashi)
+  expect lunches_with_and_without(settled, :lend(vashi)) == (975, 960)
   for station in atlas.stations {
-    expect station is :kitchen(_) or advise(settled, station) == :leave_it
+    expect advise(settled, station)
+      == if station == vashi { :more_lunches(:lend(vashi), 2) } else { :leave_it }
   }
+}
+
+fn lunches_with_and_without(city: City, change: Change) -> (Int, Int) {
+  (trial(changed(copy city, change), work_on).lunches, trial(city, work_on).lunches)
 }
 
 test "an office that's a carrier short asks for him back" {
@@ -32,8 +39,8 @@ test "advice still holds long after its trial" {
     :more_lunches(change, _) | :quicker(change, _) => heeded.apply(change)
   }
 
-  ignored.run(1400)
-  heeded.run(1400)
+  ignored.run(6000)
+  heeded.run(6000)
   gain = F64(heeded.wall.total - ignored.wall.total) * 100.0 / F64(ignored.wall.total - 281)
   saving = (ignored.wall.mean_trip(456) else 0.0) - (heeded.wall.mean_trip(456) else 0.0)
   if opinion is :more_lunches(_, percent) {
@@ -44,7 +51,7 @@ test "advice still holds long after its trial" {
 }
 
 test "even the slowest railway has lunches to compare" {
-  expect trial(slowest(each(Site.north, :centre, :south))).lunches > 50
+  expect trial(slowest(each(Site.north, :centre, :south)), work_on).lunches > 50
 }
 
 // The city as the page opens, with some tiles then laid on one loop, or lifted if that's negative.
@@ -60,6 +67,42 @@ fn retiled(line: Line, extra: Int) -> City {
 test "on a longer Island loop, nobody asks for a change that would cost lunches" {
   (extra, handover) = each((3, Handover.east), (4, Handover.west))
   expect advise(retiled(:island, extra), :handover(handover)) == :leave_it
+}
+
+test "those changes gain under 1% in a full trial, or lose" {
+  expect lunches_with_and_without(retiled(:island, 3), :move_handover(:east, :centre)) == (880, 876)
+  longer = retiled(:island, 4)
+  counts = choices(longer, :handover(:west)).map(change => lunches_with_and_without(longer, change))
+  expect counts.max() == some((837, 840))
+}
+
+test "with two Western tiles lifted, Bandra asks for a carrier" {
+  (shorter, bandra) = (retiled(:western, -2), Station.handover(:west))
+  expect lunches_with_and_without(shorter, :lend(bandra)) == (1032, 961)
+  expect advise(shorter, bandra) == :more_lunches(:lend(bandra), 7)
+}
+
+test "with four Harbour tiles lifted, Airoli asks to move to Mankhurd, which is quicker" {
+  (shorter, move) = (retiled(:harbour, -4), Change.move_handover(:east, :centre))
+  expect lunches_with_and_without(shorter, move) == (984, 984)
+  expect advise(shorter, :handover(:east)) is :quicker(asked, ticks)
+    and asked == move
+    and ticks.to_fixed(1) == "1.0"
+}
+
+test "exactly 1% or a quarter of a tick is enough, and any less isn't" {
+  (change, usual) = (Change.lend(:kitchen(:juhu)), Trial { lunches: 1000, ticks: 32010 })
+  expect judge(change, Trial { lunches: 1010, ticks: 90000 }, usual) == :more_lunches(change, 1)
+  expect judge(change, Trial { lunches: 1009, ticks: 90000 }, usual) == :leave_it
+  expect judge(change, Trial { lunches: 1000, ticks: 31760 }, usual) is :quicker(_, _)
+  expect judge(change, Trial { lunches: 1000, ticks: 31761 }, usual) == :leave_it
+  expect judge(change, Trial { lunches: 999, ticks: 10000 }, usual) == :leave_it
+}
+
+test "a handover's four trials rest every sixty ticks" {
+  var rests = 0
+  _ = advise(run(City(), 456), :handover(:west), rest: () => { rests += 1 })
+  expect rests == 4 * (120 + 1440) / 60
 }
 
 // The lunches that a real wall gets in 1,440 ticks, once 120 have passed, and their average trip.
