@@ -107,3 +107,11 @@ test "a tin that's in front of its kitchen gets the touch, and the kitchen doesn
   touch(tab, 1066.0, 236.0)
   expect tab.is_visible("Vashi to Film City, desk 4")
 }
+
+test "the flag at Film City leaves its name clear" {
+  set_time_limit(120s)
+  tab = open_tab("/")
+  for control in ["Pause", "Tins", "Follow Umesh’s tin, FC 3"] { tab.click(control) }
+  name = tab.bounding_box("Meet the crew at Film City")
+  expect not tab.bounding_box(css(".flag rect")).overlaps(name)
+}
