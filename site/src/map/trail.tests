@@ -1,5 +1,7 @@
-import test_tabs { BrowserTab, css, open_tab }
+import test_tabs { BoundingBox, BrowserTab, css, open_tab }
 import ../desk/tins { follow_ekta, step }
+import ../rules/atlas { Station }
+import ../rules/city { City, run }
 
 with test_tabs
 
@@ -114,4 +116,33 @@ test "the flag at Film City leaves its name clear" {
   for control in ["Pause", "Tins", "Follow Umesh’s tin, FC 3"] { tab.click(control) }
   name = tab.bounding_box("Meet the crew at Film City")
   expect not tab.bounding_box(css(".flag rect")).overlaps(name)
+}
+
+// A tin whose flag stands at this kitchen or office.
+fn bound_for(station: Station, city: City) -> Int? {
+  city.tins.find_where(
+    tin => tin.place is not :home(_) | :desk(_) and tin.trip.goal().station == station
+  )
+}
+
+test "the flag covers no name at any office or kitchen, even when ticks have seven digits" {
+  set_time_limit(300s)
+  tab = open_tab("/")
+  for control in ["Pause", "Tins"] { tab.click(control) }
+  names = tab.bounding_boxes(css(".nameplate, .hub .name"))
+  opening = run(City(), 456)
+  var covering = List<Station>()
+  for station in atlas.stations {
+    if station is :handover(_) { continue }
+    customer = customers[bound_for(station, opening) else panic("no tin is on its way there")]
+    tab.click("Follow {customer.name}’s tin, {customer.mark.code()}")
+
+    // Four more digits make it under a quarter wider.
+    flag = tab.bounding_box(css(".flag rect"))
+    widest = BoundingBox { ..flag, x: flag.x - flag.width / 8.0, width: flag.width * 1.25 }
+    if names.any(name => name.overlaps(widest)) { covering.push(station) }
+    tab.click("Stop following")
+  }
+
+  expect covering == []
 }
