@@ -111,19 +111,19 @@ pub fn seat(line: Line, train_bearing: F64, rank: Int, count: Int) -> Point {
   beside(line, bearing, if rank % 2 == 0 { 8.0 } else { -8.0 })
 }
 
-// These were placed by eye, clear of the shelves and the gears.
+// These were placed by eye, clear of the shelves, the gears and the "Due at" flags.
 pub fn nameplate(station: Station, ends: Walkway) -> Point {
   match station {
-    :kitchen(:borivali) => ends.far.shifted(78.0, -48.0)
+    :kitchen(:borivali) => ends.far.shifted(-98.0, -24.0)
     :kitchen(:juhu) => ends.far.shifted(-30.0, -58.0)
     :kitchen(:mulund) => ends.far.shifted(-3.0, -94.0)
     :kitchen(:thane) => ends.far.shifted(20.0, -87.0)
     :kitchen(:vashi) => ends.far.shifted(14.0, -91.0)
-    :kitchen(:nerul) => ends.far.shifted(30.0, 48.0)
-    :office(:film_city) => ends.far.shifted(112.0, -40.0)
+    :kitchen(:nerul) => ends.far.shifted(30.0, -48.0)
+    :office(:film_city) => ends.far.shifted(112.0, -22.0)
     :office(:worli) => ends.far.shifted(-34.0, 61.0)
     :office(:nariman_point) => ends.far.shifted(-30.0, 86.0)
-    :office(:colaba) => ends.far.shifted(86.0, 48.0)
+    :office(:colaba) => ends.far.shifted(86.0, 32.0)
     :office(:ballard_estate) => ends.far.shifted(44.0, 77.0)
     :office(:powai) => ends.far.shifted(-24.0, -83.0)
     :office(:belapur) => ends.far.shifted(14.0, 91.0)
