@@ -17,3 +17,31 @@ test "in a small window, the zoom buttons leave Belapur's name clear" {
   tab = open_at(960, 560)
   expect not tab.bounding_box("Zoom in").overlaps(tab.bounding_box("Meet the crew at Belapur"))
 }
+
+// Phones each way up, tablets, and windows on each side of where the layout changes.
+pub const sizes_with_panel_below: List<(Int, Int)> = [
+  (320, 568), (375, 553), (360, 740), (430, 932), (768, 1024), (500, 500), (740, 600), (959, 780),
+  (568, 320), (640, 360), (740, 360), (932, 430), (750, 600), (959, 560), (1440, 559),
+]
+
+const sizes_with_panel_beside: List<(Int, Int)> = [
+  (960, 560), (960, 1200), (1024, 600), (1280, 800), (1440, 900), (1700, 560), (1920, 1080),
+]
+
+// Every station, with its name and the sites that it could move to, and every track.
+pub fn landmarks(tab: BrowserTab) -> List<BoundingBox> {
+  tab.bounding_boxes(css(".building circle, .shelf, .kerb, .nameplate, .site, .ring"))
+}
+
+test "at any size, the zoom buttons cover no station, name or track" {
+  set_time_limit(300s)
+  tab = open_at(360, 740, has_touch: each(false, true))
+  var covering = List<(Int, Int)>()
+  for (width, height) in sizes_with_panel_below + sizes_with_panel_beside {
+    tab.resize(width, height)
+    buttons = tab.bounding_box(css(".zoomable-buttons"))
+    if landmarks(tab).any(box => box.overlaps(buttons)) { covering.push((width, height)) }
+  }
+
+  expect covering == []
+}
