@@ -1,4 +1,4 @@
-import test_tabs { BoundingBox, BrowserTab, css, open_blank_tab }
+import test_tabs { BoundingBox, BrowserTab, css, open_blank_tab, role, wait }
 
 with test_tabs
 
@@ -44,4 +44,23 @@ test "at any size, the zoom buttons cover no station, name or track" {
   }
 
   expect covering == []
+}
+
+// Half a pixel is allowed for, since a page scrolls by whole ones.
+pub fn is_within(box: BoundingBox, frame: BoundingBox) -> Bool {
+  box.x >= frame.x - 0.5
+    and box.y >= frame.y - 0.5
+    and box.x + box.width <= frame.x + frame.width + 0.5
+    and box.y + box.height <= frame.y + frame.height + 0.5
+}
+
+test "on a zoomed map, Tab brings Borivali's name into view" {
+  set_time_limit(120s)
+  (tab, name) = (open_at(1440, 900), role(:button, "Meet the crew at Borivali"))
+  for _ in 0..2 { tab.click("Zoom in") }
+  expect not is_within(tab.bounding_box(name), tab.bounding_box(css(".map")))
+  tab.focus(css(".zoomable-frame"))
+  for _ in 0..9 { tab.press("tab") }
+  wait(500ms)
+  expect tab.is_focused(name) and is_within(tab.bounding_box(name), tab.bounding_box(css(".map")))
 }
