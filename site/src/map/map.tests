@@ -64,3 +64,35 @@ test "on a zoomed map, Tab brings Borivali's name into view" {
   wait(500ms)
   expect tab.is_focused(name) and is_within(tab.bounding_box(name), tab.bounding_box(css(".map")))
 }
+
+pub fn window_of(width: Int, height: Int) -> BoundingBox {
+  BoundingBox { x: 0.0, y: 0.0, width: F64(width), height: F64(height) }
+}
+
+// Tabs through the map's buttons, and names those that are then cut off, or under one of `covers`.
+pub fn hidden_when_focused(tab: BrowserTab, window: BoundingBox, covers: Str) -> List<Text> {
+  focused = css(".map-button:focus")
+  var hidden = List<Text>()
+  tab.focus(css(".zoomable-frame"))
+  for _ in 0..tab.count(css("#map [tabindex='0']")) {
+    tab.press("tab")
+    wait(300ms)
+    box = tab.bounding_box(focused)
+    is_in_view = is_within(box, tab.bounding_box(css(".map"))) and is_within(box, window)
+    if not is_in_view or tab.bounding_boxes(covers).any(cover => cover.overlaps(box)) {
+      hidden.push(tab.name_of(focused))
+    }
+  }
+
+  hidden
+}
+
+test "every button of a zoomed map is in view while it has the focus, at the same scale" {
+  set_time_limit(300s)
+  (width, height, zooms) = each((1440, 900, 2), (960, 560, 1), (740, 360, 2))
+  tab = open_at(width, height)
+  whole = tab.bounding_box(css("#map"))
+  for _ in 0..zooms { tab.click("Zoom in") }
+  expect hidden_when_focused(tab, window_of(width, height), css(".zoomable-buttons")) == []
+  expect tab.bounding_box(css("#map")).width.is_near(whole.width * F64(2 * zooms), 1.0)
+}
