@@ -46,7 +46,7 @@ Two things are proved of the page's handlers too, by Stet's experimental model o
 - The page shows the promised times, and they come true after each kind of change. It goes on to a tin's next round once it's home, and drops the promise when you start again. After every event in a page test, the followed journey has to have its tin where it really is.
 - The wall draws each arrival in its own cell and colour, in shared cells too, and no two kitchens have the same paint. The tests read classes and the style sheet, and not pixels.
 - A journey's legs and waits account for each of its ticks, on generated journeys.
-- The keyboard reaches every tile of the wall, and whatever has a tooltip can take the focus.
+- The keyboard reaches every tile of the wall, and whatever has a tooltip can take the focus. On a zoomed map, each button that Tab reaches comes into view.
 - The "Due at" flag covers no name, at any office or kitchen. Nor do the zoom buttons cover a station, name or track of the unzoomed map, at 22 sizes from 320×568 up.
 - The first timetable makes stripes, and a thirteenth Island tile makes diagonals.
 - No carrier is overloaded, a crew's tally counts what it took, and the times to change trains match what a tin does.

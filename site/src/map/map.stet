@@ -1,5 +1,6 @@
 // The map, in layers from the ground up.
-import extra/zoomable { Zoomable }
+import page { Rect }
+import extra/zoomable { Zoom, Zoomable }
 import ../desk/desk
 import ../following
 import ../rules/atlas { Handover, Line, stations }
@@ -50,9 +51,35 @@ fn tin_near(event: PointerEvent) -> TinId? {
   if nearest <= reach_pixels { TinId.of(try distances.find(nearest)) } else { none }
 }
 
+var zoom = Zoom()
+
+// Pans to the button that the keyboard has reached, unless it's in view already. One that a pointer
+// has pressed must stay where it is, or it would slide out from under the click.
+fn reveal_focus() {
+  button = page.rect(".map-button:focus-visible") else return
+  picture = page.rect(".zoomable-picture") else return
+  if is_in_view(button) { return }
+  @zoom = Zoom(
+    scale: @zoom.scale,
+    x: (button.x + button.width / 2.0 - picture.x) / picture.width,
+    y: (button.y + button.height / 2.0 - picture.y) / picture.height,
+  )
+
+  // The browser scrolls the page toward where the button was.
+  Window.scroll_into_view("map-frame")
+}
+
+fn is_in_view(button: Rect) -> Bool {
+  frame = page.rect(".map") else return false
+  is_covered = page.rect(".zoomable-buttons") is some(cover) and cover.overlaps(button)
+  not is_covered
+    and frame.x <= button.x <= frame.x + frame.width - button.width
+    and frame.y <= button.y <= frame.y + frame.height - button.height
+}
+
 pub view CityMap() {
-  <div class="map" on.pointerup={release(event)} on.pointercancel={@touch = none}>
-    <Zoomable label="Map of Mumbai" fills most={4.0}>
+  <div id="map-frame" class="map" on.pointerup={release(event)} on.pointercancel={@touch = none}>
+    <Zoomable label="Map of Mumbai" zoom={edit @zoom} fills most={4.0} on.focusin={reveal_focus()}>
       <svg
         id="map"
         viewBox="0 0 {layout.width} {layout.height}"

@@ -96,3 +96,22 @@ test "every button of a zoomed map is in view while it has the focus, at the sam
   expect hidden_when_focused(tab, window_of(width, height), css(".zoomable-buttons")) == []
   expect tab.bounding_box(css("#map")).width.is_near(whole.width * F64(2 * zooms), 1.0)
 }
+
+test "the map stays still for a button that's in view, and for one that's pressed at its edge" {
+  set_time_limit(120s)
+  tab = open_at(1440, 900)
+  tab.click("Zoom in")
+  wait(500ms)
+  before = tab.bounding_box(css("#map"))
+  tab.press_in(role(:button, "Remove a tile from the Central loop"), "tab")
+  expect not is_within(
+    tab.bounding_box(role(:button, "Remove a tile from the Harbour loop")),
+    tab.bounding_box(css(".map")),
+  )
+  tab.point_at(css("#map"), 950.0, 444.0)
+  tab.pointer_down()
+  tab.pointer_up()
+  wait(500ms)
+  expect tab.texts(css(".hub.line-harbour .length")) == ["11"]
+  expect tab.bounding_box(css("#map")) == before
+}
