@@ -6,10 +6,12 @@ import ../rules/atlas { Handover, Site, Station, stations }
 import ../rules/city { Change }
 import ../rules/words
 import ../running
+import ./counting
 import ./mukadams { mukadam }
 
 pub view Crews(station: Station, on.choose: Station) {
   <Leader station={station}/>
+  <Opinion/>
   <Staffing station={station}/>
   if station is :handover(handover) { <SiteChoice handover={handover}/> }
   <div class="roster" role="group" aria-label="Stations">
@@ -23,19 +25,6 @@ pub view Crews(station: Station, on.choose: Station) {
 }
 
 view Leader(station: Station) {
-  var opinion: Advice? = none
-
-  // Trials take a moment, so they wait for a run of changes to end.
-  task think {
-    restart on station, running.changes_made
-
-    @opinion = none
-    await sleep(450ms)
-
-    // Each rest lets the page draw a frame and hear its buttons.
-    @opinion = await advice.advise(running.now, station, rest: () => await sleep(1ms))
-  }
-
   leader = mukadam(station)
 
   <div class="portrait">
@@ -43,12 +32,19 @@ view Leader(station: Station) {
       <Figure stride={0.0} has_crate={true}/>
     </svg>
     <div>
-      <h2>"{leader.name}’s crew at {words.station_title(running.now.railway, station)}"</h2>
+      <CrewTitle station={station}/>
       <small>"{leader.years} years a dabbawala. {leader.knack}"</small>
     </div>
   </div>
+}
+
+pub view CrewTitle(station: Station) {
+  <h2>"{mukadam(station).name}’s crew at {words.station_title(running.now.railway, station)}"</h2>
+}
+
+pub view Opinion() {
   <p class="advice" role="status">
-    if @opinion is some(opinion) { "“{say(opinion)}”" } else { "He’s counting the trains…" }
+    if counting.opinion is some(opinion) { "“{say(opinion)}”" } else { "He’s counting the trains…" }
   </p>
   <small>"His advice rests on a {advice.trial_ticks.with_commas()}-tick trial."</small>
 }
@@ -86,22 +82,26 @@ view Staffing(station: Station) {
     <div><dt>"tins carried"</dt><dd>{@crew.tins_carried.with_commas()}</dd></div>
   </dl>
   <div class="row lending">
-    <button
-      class="primary"
-      disabled={not running.now.allows(:lend(station))}
-      on.click={running.change(:lend(station))}
-    >
-      <Icon name={icons.user_plus}/>"Lend a carrier"
-    </button>
-    <button
-      disabled={not running.now.allows(:recall(station))}
-      on.click={running.change(:recall(station))}
-    >
-      "Call one back"
-    </button>
+    <Lending station={station}/>
     <small>"{running.now.spare_carriers} spare"</small>
   </div>
   <small>{duty(station)}</small>
+}
+
+pub view Lending(station: Station) {
+  <button
+    class="primary"
+    disabled={not running.now.allows(:lend(station))}
+    on.click={running.change(:lend(station))}
+  >
+    <Icon name={icons.user_plus}/>"Lend a carrier"
+  </button>
+  <button
+    disabled={not running.now.allows(:recall(station))}
+    on.click={running.change(:recall(station))}
+  >
+    "Call one back"
+  </button>
 }
 
 view SiteChoice(handover: Handover) {

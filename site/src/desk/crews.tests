@@ -53,7 +53,7 @@ test "the head carrier notices a bad move, and says how to mend it" {
     and tab.has_text(css(".advice"), "Move us to Bandra")
 }
 
-const counting = "He’s counting the trains…"
+const still_counting = "He’s counting the trains…"
 const content = "“We have it in hand. Leave us as we are.”"
 const vashi_request = "“Lend us one more carrier, and the city gets about 2% more lunches.”"
 
@@ -63,7 +63,7 @@ fn halfway_through_vashis_count() -> BrowserTab {
   tab.click("Pause")
   tab.click("Meet the crew at Vashi")
   wait(475ms)
-  expect tab.texts(css(".advice")) == [counting]
+  expect tab.texts(css(".advice")) == [still_counting]
   tab
 }
 
@@ -72,13 +72,14 @@ test "advice says how long its trial was, and working it out changes nothing" {
   before = tab.screen()
   wait(1s)
   expect tab.is_visible(vashi_request) and tab.is_visible("His advice rests on a 1,440-tick trial.")
-  expect tab.screen() == before.replace(counting, vashi_request) and tab.is_visible("Tick 456")
+  expect tab.screen() == before.replace(still_counting, vashi_request)
+    and tab.is_visible("Tick 456")
 }
 
 test "the buttons work and the trains move during a count, without upsetting it" {
   tab = halfway_through_vashis_count()
   for _ in 0..3 { tab.click("Step") }
-  expect tab.is_visible("Tick 459") and tab.texts(css(".advice")) == [counting]
+  expect tab.is_visible("Tick 459") and tab.texts(css(".advice")) == [still_counting]
   wait(100ms)
   expect tab.texts(css(".advice")) == [vashi_request]
 }
@@ -92,7 +93,7 @@ test "a change or another station drops a count, and any advice that was already
     () => tab.texts(chosen) == ["Vashi 1"] or not tab.is_visible(vashi_request),
     () => tab.click(control),
   )
-  expect tab.texts(css(".advice")) == [counting]
+  expect tab.texts(css(".advice")) == [still_counting]
   always(() => not tab.is_visible(vashi_request), () => wait(1s))
   expect tab.texts(css(".advice")) == [content]
 }

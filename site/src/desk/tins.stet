@@ -61,16 +61,7 @@ view Itinerary(journey: Journey) {
       <Icon name={icons.x}/>
     </button>
   </div>
-  <div class="promises kitchen-{mark.kitchen.name}">
-    if journey.delivery() is some(tick) {
-      <Promise title="At the desk" tick={tick} first={following.first_promise?.delivery()}/>
-    }
-    <Promise
-      title="Home again"
-      tick={journey.homecoming()}
-      first={following.first_promise?.homecoming()}
-    />
-  </div>
+  <Promises journey={journey}/>
   <ol class="legs kitchen-{mark.kitchen.name}" aria-label="The journey ahead">
     for leg in following.legs_ahead {
       is_now = leg.tick <= running.now.tick
@@ -87,6 +78,19 @@ view Itinerary(journey: Journey) {
       </li>
     }
   </ol>
+}
+
+pub view Promises(journey: Journey) {
+  <div class="promises">
+    if journey.delivery() is some(tick) {
+      <Promise title="At the desk" tick={tick} first={following.first_promise?.delivery()}/>
+    }
+    <Promise
+      title="Home again"
+      tick={journey.homecoming()}
+      first={following.first_promise?.homecoming()}
+    />
+  </div>
 }
 
 view Promise(title: Str, tick: Int, first: Int?) {
