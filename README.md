@@ -15,6 +15,7 @@ It's a page of HTML and SVG, written in Stet. Stet's pages are experimental, and
 - **Touch a tin,** or a tile of the wall, to see that tin's journey ahead and its arrival time. With a keyboard, use the Tins tab, or Tab to the wall, move over its tiles with the arrow keys and press Enter.
 - **Move a handover** by pressing a dashed ring.
 - **Press a station's name** to meet its crew, hear its head carrier's advice, and lend it a carrier.
+- **On a phone,** or wherever the panel is below the map, a touch brings up a card with the tin's times, or the crew and its advice. **Full panel** goes to the rest.
 - **Chimes** plays the timetable as a tune, and **How it works** lists the keys.
 
 ## Its rules
@@ -48,6 +49,7 @@ Two things are proved of the page's handlers too, by Stet's experimental model o
 - A journey's legs and waits account for each of its ticks, on generated journeys.
 - The keyboard reaches every tile of the wall, and whatever has a tooltip can take the focus. On a zoomed map, each button that Tab reaches comes into view.
 - The "Due at" flag covers no name, at any office or kitchen. Nor do the zoom buttons cover a station, name or track of the unzoomed map, at 22 sizes from 320×568 up.
+- At 15 sizes, with and without a touch screen, the card is wholly on screen and clear of every station and track, and the map doesn't move.
 - The first timetable makes stripes, and a thirteenth Island tile makes diagonals.
 - No carrier is overloaded, a crew's tally counts what it took, and the times to change trains match what a tin does.
 - Which loop each station is on, where it stands and how long its walk takes. The proofs take those as given.
@@ -72,12 +74,14 @@ No rule above rests on a check at run time. Outside the city's tick and the pred
 - Trains have room for every tin.
 - Lunches that arrive on the same tick share a cell. The wall keeps its last 120 columns, and shows the newest that fit. You can't go back to those that have slid off.
 - Each column in which you changed something gets one pin, labelled with only the last change made in it. A label loses its words if they'd run into the next.
+- The card sticks to the foot of an upright screen. Sideways it has a lane of sea to the left of the map. Room for it is always kept, so the map never jumps, but is smaller on some screens.
+- The card shows the station that's open in the panel, or else the followed tin. Closing it leaves the tin followed, and Full panel closes it too.
 - The page opens at tick 456, having really run those ticks. The wall leaves out the first sixteen columns, from before the pattern settled.
 - It opens paused for someone who prefers reduced motion.
 - Nothing is saved, for now, so a reload loses the wall and the timetable.
 
 ## The code
 
-In site/src, rules/ is the model, with no vars or views. Start at tin.stet and city.stet. Two of its files are just proofs: countdown.stet that nothing waits for ever, and promises.stet that the promised times are the real ones. running.stet and following.stet hold the page's state. map/ draws the city, mosaic.stet the wall, and desk/ the side panel.
+In site/src, rules/ is the model, with no vars or views. Start at tin.stet and city.stet. Two of its files are just proofs: countdown.stet that nothing waits for ever, and promises.stet that the promised times are the real ones. running.stet and following.stet hold the page's state. map/ draws the city, mosaic.stet the wall, and desk/ the panel and the card.
 
-The page uses Stet's look, icons, tabs, dialog, tooltips, shortcuts and extra/zoomable. It leaves out toasts, since each change shows at once on the map, and extra/data_table, since a journey is a timeline that would mean nothing sorted or filtered.
+The page uses Stet's look, icons, tabs, dialog, tooltips, shortcuts and extra/zoomable. It leaves out toasts, since each change shows at once on the map, and extra/data_table, since a journey is a timeline that would mean nothing sorted or filtered. The card isn't a dialog's sheet, which would block the map, or a widgets/floating panel, which could be pushed over it.

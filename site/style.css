@@ -12,6 +12,8 @@
   --sea: #2c7f96;
   --brass: #d9b565;
   --dark-brass: #94702a;
+  --card-height: 11rem;
+  --card-lane: 0px;
 }
 
 /* Each loop has its enamel and a darker shade of it, and each kitchen has its paint. */
@@ -36,7 +38,9 @@ body { margin: 0; background: var(--night); }
   background: var(--cream);
 }
 
+.first-screen, .card-lane { display: contents; }
 .map { grid-area: map; height: min(80vw, 85dvh); }
+.map-card { position: sticky; z-index: 1; bottom: 0.25rem; margin: 0.25rem; }
 
 .masthead { grid-area: title; padding: 1rem 1.25rem 0.6rem; }
 .masthead h1 { margin: 0; font: 700 1.7rem/1.1 var(--font-heading); }
@@ -60,7 +64,8 @@ body { margin: 0; background: var(--night); }
   margin-bottom: 0.4rem;
 }
 
-.desk { grid-area: desk; display: flex; flex-direction: column; min-height: 0; }
+/* It fills a screen, so that a touch which leaves less in it can't scroll the map. */
+.desk { grid-area: desk; display: flex; flex-direction: column; min-height: 100lvh; outline: none; }
 .desk [role="tablist"] { flex: none; padding-inline: 1.25rem; }
 .desk [role="tabpanel"] { flex: 1; display: flex; min-height: 0; margin: 0; padding: 0; }
 
@@ -100,13 +105,53 @@ body { margin: 0; background: var(--night); }
   letter-spacing: 0;
 }
 
+/* Upright, the card sticks to the foot of the screen, and the map always ends above it. */
+@media (aspect-ratio < 5/4) {
+  .clockwork { display: flex; flex-direction: column; }
+
+  .first-screen {
+    display: flex;
+    flex-direction: column;
+    max-height: calc(100svh - var(--card-height) - 0.25rem);
+  }
+
+  .map { height: 80vw; }
+  .map-card { order: 1; max-height: var(--card-height); }
+
+  /* The keyboard's focus stops short of the card. */
+  .card-lane ~ :is(.wall, .desk) * { scroll-margin-bottom: var(--card-height); }
+}
+
+/* Sideways, it slides down a lane of open sea, to the left of the map. */
+@media (min-aspect-ratio: 5/4) {
+  :root { --card-lane: 15rem; }
+
+  .card-lane {
+    grid-area: title / title / wall;
+    display: block;
+    width: var(--card-lane);
+    pointer-events: none;
+  }
+
+  /* This starts it below the title, if there's room. */
+  .card-lane::before { content: ""; display: block; height: 6.75rem; }
+  .map-card { top: 0.25rem; max-height: calc(100svh - 0.5rem); pointer-events: auto; }
+}
+
+/* With the panel beside the map, there's no card. */
 @media (min-width: 960px) and (min-height: 560px) {
+  :root { --card-lane: 0px; }
+
   .clockwork {
+    display: grid;
     height: 100dvh;
     grid-template: "map title" auto "map desk" minmax(0, 1fr) "wall desk" auto / minmax(0, 1fr) 24rem;
   }
 
+  .first-screen { display: contents; }
+  .card-lane { display: none; }
   .map { height: auto; }
+  .desk { min-height: 0; }
   .masthead, .desk { border-left: 3px solid var(--brass); }
 }
 

@@ -1,5 +1,6 @@
 import widgets/dialog
 import widgets/tooltips
+import ./desk/card { Card }
 import ./desk/desk { Desk }
 import ./help { Help }
 import ./map/map { CityMap }
@@ -18,14 +19,17 @@ claim never uses Wall.set_tiles except [Clockwork.advance]
 
 view Page() {
   <main class="clockwork light" on.keydown={help.hear_key(event)}>
-    <header class="masthead">
-      <h1>"The Lunch Tin Clockwork"</h1>
-      <p>
-        "Mumbai’s dabbawalas take fifty lunches to work, and bring every tin home again. "
-        "Touch one to follow it."
-      </p>
-    </header>
-    <CityMap/>
+    <div class="first-screen">
+      <header class="masthead">
+        <h1>"The Lunch Tin Clockwork"</h1>
+        <p>
+          "Mumbai’s dabbawalas take fifty lunches to work, and bring every tin home again. "
+          "Touch one to follow it."
+        </p>
+      </header>
+      <CityMap/>
+    </div>
+    <Card/>
     <section class="wall dark" aria-label="Time, and the wall of arrivals">
       <header><Transport/><Figures/></header>
       <Mosaic/>

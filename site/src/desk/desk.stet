@@ -20,6 +20,9 @@ table Topic | title: Str {
 var topic = Topic.gearing
 var station = Station.handover(:west)
 
+// The card shows the open station, or else the followed tin.
+pub var is_card_open = false
+
 pub live open_station: Station? = if @topic == :crews { @station } else { none }
 
 // What the panel is showing. It scrolls back to its top whenever this changes.
@@ -28,11 +31,31 @@ live subject = (@topic, @station, following.journey?.tin)
 pub fn show_station(chosen: Station) {
   @station = chosen
   @topic = :crews
+  @is_card_open = true
 }
 
 pub fn show_tin(id: TinId) {
   following.follow(id)
   @topic = :tins
+  @is_card_open = true
+}
+
+pub fn close_card() { @is_card_open = false }
+
+task close_empty_card {
+  run while @open_station is none and following.journey is none
+
+  close_card()
+}
+
+pub fn go_to_panel() {
+  close_card()
+  Window.focus("desk")
+  Window.scroll_to("desk")
+  if @open_station is none {
+    @topic = :tins
+    Window.scroll_into_view("legs")
+  }
 }
 
 fn offer_fresh_start() {
@@ -49,7 +72,7 @@ pub view Desk() {
     Window.scroll("desk-page", 0, 0)
   }
 
-  <div class="desk">
+  <div id="desk" class="desk" tabindex="-1">
     <tabs.Tabs
       id="topics"
       aria-label="Topics"
@@ -64,7 +87,7 @@ pub view Desk() {
         match @topic {
           :gearing => <Gearing/>
           :tins => <Tins/>
-          :crews => <Crews station={@station} on.choose={show_station(value)}/>
+          :crews => <Crews station={@station} on.choose={@station = value}/>
         }
       </div>
     </tabs.Panel>

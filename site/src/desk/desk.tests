@@ -3,17 +3,13 @@ import ../map/map { is_within, landmarks, open_at, sizes_with_panel_below, windo
 
 with test_tabs
 
-// His tin is on the head of a carrier at Ballard Estate.
-fn touch_kabirs_tin(tab: BrowserTab) {
-  tab.finger_down(css("#map"), 577.0, 557.0)
-  tab.finger_up()
-}
+fn touch_tin(tab: BrowserTab, mark: Str) { tab.tap(css(".tin[data-mark='{mark}'] .steel")) }
 
 test "on a phone, touching a tin puts its times on the screen" {
   set_time_limit(120s)
   (width, height) = each((360, 740), (740, 360))
   tab = open_at(width, height, has_touch: true)
-  touch_kabirs_tin(tab)
+  touch_tin(tab, "BE 1")
   for time in ["Tick 457", "Tick 493"] {
     expect tab.bounding_boxes(css("b", text: time))
       .any(box => is_within(box, window_of(width, height)))
@@ -21,6 +17,14 @@ test "on a phone, touching a tin puts its times on the screen" {
 }
 
 const card = css(".map-card")
+
+fn card_button(label: Str) -> Text { css(".map-card button", text: label) }
+
+// This waits for the head carrier's advice.
+fn touch_station(tab: BrowserTab, name: Str) {
+  tab.tap(role(:button, "Meet the crew at {name}"))
+  wait(1s)
+}
 
 // What's wrong with the card that's showing, if the map was at `map_before` until the touch.
 fn card_faults(tab: BrowserTab, window: BoundingBox, map_before: BoundingBox) -> List<Text> {
@@ -41,20 +45,20 @@ test "wherever the panel is below the map, a touch shows a whole card, clear of 
   set_time_limit(600s)
   tab = open_at(360, 740, has_touch: each(true, false))
 
-  // This gives the longest name a request to make.
-  tab.press_in(role(:button, "Move the handover to Wadala"), "enter")
+  // This makes him give the longest kind of advice.
+  touch_station(tab, "Worli")
+  tab.tap(card_button("Call one back"))
   var faults = List<Text>()
   for (width, height) in sizes_with_panel_below {
+    tab.tap("Close the card")
     tab.resize(width, height)
     before = tab.bounding_box(css("#map"))
-    tab.tap(role(:button, "Meet the crew at Wadala"))
-    wait(1s)
-    expect tab.has_text(card, "Move us to")
+    touch_station(tab, "Worli")
+    expect tab.has_text(card, "Lend us one more carrier")
     faults.append(card_faults(tab, window_of(width, height), before))
 
-    // This tin is on its shelf at Thane, which is on the first screen at every size.
-    tab.finger_down(css("#map"), 801.0, 146.0)
-    tab.finger_up()
+    // This tin is on the Central train, which is on the first screen at every size.
+    touch_tin(tab, "PO 3")
     wait(1s)
     expect tab.has_text(card, "Home again")
     faults.append(card_faults(tab, window_of(width, height), before))
@@ -65,13 +69,13 @@ test "wherever the panel is below the map, a touch shows a whole card, clear of 
 
 test "that holds on a scrolled page too, even if the touch makes the panel shorter" {
   set_time_limit(120s)
-  (width, height, down) = each((360, 740, 320.0), (740, 360, 280.0), (768, 1024, 540.0))
+  (width, height, down) = each((360, 740, 290.0), (740, 360, 280.0), (768, 1024, 450.0))
   tab = open_at(width, height)
   tab.scroll_by(css(".masthead"), 0.0, down)
   wait(1s)
   before = tab.bounding_box(css("#map"))
   expect before.y < 0.0
-  tab.finger_down(css("#map"), 1113.0, 661.0)
-  tab.finger_up()
-  expect tab.has_text(card, "BP 1") and card_faults(tab, window_of(width, height), before) == []
+  touch_tin(tab, "BE 1")
+  expect tab.has_text(card, "Home again")
+    and card_faults(tab, window_of(width, height), before) == []
 }

@@ -6,6 +6,7 @@ import ../rules/forecast { Journey }
 import ../rules/marks { customers }
 import ../rules/words
 import ../running
+import ./desk
 import ./lid { Lid }
 
 pub view Tins() {
@@ -35,7 +36,7 @@ view Rack() {
           class="plain"
           class.is-empty={not running.now.tins[id].trip.is_full}
           aria-label="Follow {customer.name}’s tin, {customer.mark.code()}"
-          on.click={following.follow(id)}
+          on.click={desk.show_tin(id)}
         >
           {customer.mark.office.code}<br/>"{customer.mark.desk}"
         </button>
@@ -62,7 +63,7 @@ view Itinerary(journey: Journey) {
     </button>
   </div>
   <Promises journey={journey}/>
-  <ol class="legs kitchen-{mark.kitchen.name}" aria-label="The journey ahead">
+  <ol id="legs" class="legs kitchen-{mark.kitchen.name}" aria-label="The journey ahead">
     for leg in following.legs_ahead {
       is_now = leg.tick <= running.now.tick
       <li

@@ -71,7 +71,9 @@ fn reveal_focus() {
 
 fn is_in_view(button: Rect) -> Bool {
   frame = page.rect(".map") else return false
-  is_covered = page.rect(".zoomable-buttons") is some(cover) and cover.overlaps(button)
+  is_covered = [".zoomable-buttons", ".map-card"].any(
+    selector => page.rect(selector) is some(cover) and cover.overlaps(button)
+  )
   not is_covered
     and frame.x <= button.x <= frame.x + frame.width - button.width
     and frame.y <= button.y <= frame.y + frame.height - button.height
