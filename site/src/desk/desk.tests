@@ -79,3 +79,10 @@ test "that holds on a scrolled page too, even if the touch makes the panel short
   expect tab.has_text(card, "Home again")
     and card_faults(tab, window_of(width, height), before) == []
 }
+
+test "a finger on a tin at its desk gets the tin, and not the office" {
+  set_time_limit(120s)
+  tab = open_at(360, 740, has_touch: true)
+  touch_tin(tab, "BP 1")
+  expect tab.texts(css(".map-card h2")) == ["Charu’s tin, BP 1"]
+}
