@@ -86,3 +86,21 @@ test "a finger on a tin at its desk gets the tin, and not the office" {
   touch_tin(tab, "BP 1")
   expect tab.texts(css(".map-card h2")) == ["Charu’s tin, BP 1"]
 }
+
+test "on a phone, a finger gets the very tin or name that it's on" {
+  set_time_limit(300s)
+  tab = open_at(360, 740, has_touch: true)
+  var missed = List<Text>()
+  for customer in marks.customers {
+    touch_tin(tab, customer.mark.code())
+    wait(1s)  // Two quick touches would zoom the map.
+    if tab.count(card, showing: "{customer.name}’s tin") == 0 { missed.push(customer.name) }
+  }
+
+  for name in tab.texts(css(".nameplate")) {
+    touch_station(tab, name)
+    if tab.count(card, showing: "crew at {name}") == 0 { missed.push(name) }
+  }
+
+  expect missed == []
+}
