@@ -7,6 +7,9 @@
   stroke-width: 1;
 }
 
+/* A phone moves a touch to the nearest thing that reacts to one, so a tin has to react. */
+.steel:active { stroke-width: 2; }
+
 .lid { fill: var(--paint); stroke: var(--paint); stroke-width: 1.6; }
 
 text {
