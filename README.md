@@ -49,7 +49,7 @@ Two things are proved of the page's handlers too, by Stet's experimental model o
 - A journey's legs and waits account for each of its ticks, on generated journeys.
 - The keyboard reaches every tile of the wall, and whatever has a tooltip can take the focus. On a zoomed map, each button that Tab reaches comes into view.
 - The "Due at" flag covers no name, at any office or kitchen. Nor do the zoom buttons cover a station, name or track of the unzoomed map, at 22 sizes from 320×568 up.
-- At 15 sizes, with and without a touch screen, the card is wholly on screen and clear of every station and track, and the map doesn't move.
+- At 15 sizes, with and without a touch screen, the card is wholly on screen and clear of every station and track, and the map doesn't move. It says what the panel says, after each pair of eight kinds of press.
 - On a phone's first screen, a finger gets the very tin or name that it's on.
 - The first timetable makes stripes, and a thirteenth Island tile makes diagonals.
 - No carrier is overloaded, a crew's tally counts what it took, and the times to change trains match what a tin does.

@@ -97,3 +97,13 @@ test "a change or another station drops a count, and any advice that was already
   always(() => not tab.is_visible(vashi_request), () => wait(1s))
   expect tab.texts(css(".advice")) == [content]
 }
+
+test "starting again drops advice too" {
+  tab = halfway_through_vashis_count()
+  tab.click("Lend a carrier")
+  wait(1s)
+  for control in ["Start again", "Clear my wall"] { tab.click(control) }
+  expect tab.texts(css(".advice")) == [still_counting]
+  wait(1s)
+  expect tab.texts(css(".advice")) == [vashi_request]
+}
