@@ -75,7 +75,7 @@ No rule above rests on a check at run time. Outside the city's tick and the pred
 - Trains have room for every tin.
 - Lunches that arrive on the same tick share a cell. The wall keeps its last 120 columns, and shows the newest that fit. You can't go back to those that have slid off.
 - Each column in which you changed something gets one pin, labelled with only the last change made in it. A label loses its words if they'd run into the next.
-- The card sticks to the foot of an upright screen. Sideways it has a lane of sea to the left of the map. Room for it is always kept, so the map never jumps, but is smaller on some screens.
+- The card sticks to the foot of an upright screen. Sideways it has a lane of sea to the left of the map. Room for it is always kept, so the map never jumps, but is smaller on some screens. It can cover part of the wall until you scroll or close it.
 - The card shows the station that's open in the panel, or else the followed tin. Closing it leaves the tin followed, and Full panel closes it too.
 - The page opens at tick 456, having really run those ticks. The wall leaves out the first sixteen columns, from before the pattern settled.
 - It opens paused for someone who prefers reduced motion.
@@ -83,6 +83,6 @@ No rule above rests on a check at run time. Outside the city's tick and the pred
 
 ## The code
 
-In site/src, rules/ is the model, with no vars or views. Start at tin.stet and city.stet. Two of its files are just proofs: countdown.stet that nothing waits for ever, and promises.stet that the promised times are the real ones. running.stet and following.stet hold the page's state. map/ draws the city, mosaic.stet the wall, and desk/ the panel and the card.
+In site/src, rules/ is the model, with no vars or views. Start at tin.stet and city.stet. Two of its files are just proofs: countdown.stet that nothing waits for ever, and promises.stet that the promised times are the real ones. running.stet and following.stet hold the page's state. map/ draws the city, mosaic.stet the wall, and desk/ the panel and the card, which share the advice in desk/counting.stet.
 
 The page uses Stet's look, icons, tabs, dialog, tooltips, shortcuts and extra/zoomable. It leaves out toasts, since each change shows at once on the map, and extra/data_table, since a journey is a timeline that would mean nothing sorted or filtered. The card isn't a dialog's sheet, which would block the map, or a widgets/floating panel, which could be pushed over it.
