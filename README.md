@@ -16,9 +16,26 @@ It's a page of HTML and SVG, written in Stet. Stet's pages are experimental, and
 - **Move a handover** by pressing a dashed ring.
 - **Press a station's name** to meet its crew, hear its head carrier's advice, and lend it a carrier.
 - **On a phone,** or wherever the panel is below the map, a touch brings up a card with the tin's times, or the crew and its advice. **Full panel** goes to the rest.
+- **Go back** with Step back (one tick), Wind back (192) or Undo, or press an entry in the Changes tab. **Return to tick N** takes you to where you were.
 - **Chimes** plays the timetable as a tune, and **How it works** lists the keys.
 
 ## Its rules
+
+### Going back
+
+- Step back and Wind back give the city as you left it on that tick, with the changes that you made on it and no later ones. Undo, or an entry in the list, gives it just before that change.
+- A press is one change, however many tiles it lays. A press that changed nothing is none.
+- The earliest tick that you can reach is 456, or 6,000 before the furthest that the run has reached, if that's later. Changes from before it leave the list.
+- Return is offered until you use it, make a change or pass its tick. Going back again doesn't move it, and playing on never repeats an undone change.
+- Each of these pauses the city, ends a Wind on and rings no chime. A followed tin is predicted afresh, and advice is worked out again.
+
+### Keeping your run
+
+- A reload or a later visit brings back the city, the wall, the list, how far back you can go, any Return, the speed and whether it was paused. No tin is followed, and no ticks pass while the page is closed.
+- Leaving while it plays may lose five seconds of play, but never a change. Leaving while it's paused loses nothing.
+- Start again clears the list, Return and the save, and can't be undone.
+- A save that can't be read, or whose city breaks a rule, isn't used. The page starts fresh and says so. If the browser won't save, the page says so once.
+- Two tabs never disturb each other. The last to save is what opens next.
 
 ### Proved
 
@@ -73,13 +90,12 @@ No rule above rests on a check at run time. Outside the city's tick and the pred
 - A cook with one carrier packs in strict rotation. With more, a customer whose tin is still out can be overtaken, since waiting for it would make a lent carrier cost lunches.
 - A head carrier tries one more carrier, and at a handover each other site, on a copy of the city. A trial lets 120 ticks pass and counts the next 1,440. The best choice has the most lunches, and then the quickest average trip. He asks for it if it brings at least 1% more lunches, or else if it brings no fewer and saves at least a quarter of a tick. **His advice can still be wrong beyond that trial.**
 - Trains have room for every tin.
-- Lunches that arrive on the same tick share a cell. The wall keeps its last 120 columns, and shows the newest that fit. You can't go back to those that have slid off.
+- Lunches that arrive on the same tick share a cell. The wall keeps its last 120 columns, and shows the newest that fit. To see those that have slid off, wind back.
 - Each column in which you changed something gets one pin, labelled with only the last change made in it. A label loses its words if they'd run into the next.
 - The card sticks to the foot of an upright screen. Sideways it has a lane of sea to the left of the map. Room for it is always kept, so the map never jumps, but is smaller on some screens. It can cover part of the wall until you scroll or close it.
 - The card shows the station that's open in the panel, or else the followed tin. Closing it leaves the tin followed, and Full panel closes it too.
 - The page opens at tick 456, having really run those ticks. The wall leaves out the first sixteen columns, from before the pattern settled.
 - It opens paused for someone who prefers reduced motion.
-- Nothing is saved, for now, so a reload loses the wall and the timetable.
 
 ## The code
 
