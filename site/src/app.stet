@@ -6,13 +6,15 @@ import ./help { Help }
 import ./map/map { CityMap }
 import ./mosaic { Figures, Mosaic }
 import ./rules/clockwork { Clockwork }
+import ./rules/snapshot { Snapshot }
 import ./rules/wall { Wall }
 import ./running
 import ./transport { Transport }
 
 // No handler can change the city, or move it on, without the followed tin's promise keeping up.
-claim never uses Clockwork.apply except [running.change]
-claim never uses Clockwork.advance except [running.tick, running.opening]
+claim never uses Snapshot.take_step except [running.press, running.tick]
+claim never uses Clockwork.apply except [Snapshot.take_step]
+claim never uses Clockwork.advance except [Snapshot.take_step, Snapshot.opening]
 
 // Nothing but a tick sets a tile.
 claim never uses Wall.set_tiles except [Clockwork.advance]

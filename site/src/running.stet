@@ -1,14 +1,10 @@
 // The clockwork that the page shows, and the passing of its time.
 import ./chimes
 import ./following
-import ./rules/atlas { Line }
 import ./rules/city { Change, City }
 import ./rules/clockwork { Clockwork }
+import ./rules/snapshot { Note, Press, Snapshot, Timetable }
 import ./rules/wall
-import ./rules/words
-
-// The city has been at work this long when the page opens, so that the wall has stripes to show.
-const opening_tick = 456
 
 const columns_to_wind = 16
 
@@ -18,29 +14,20 @@ pub table Speed | title: Str | tick_ms: F64 {
   express       | "Express"  | 25.0
 }
 
-pub var works = opening()
+var state = Snapshot.opening()
 pub var speed = Speed.slow
 pub var is_playing = not Window.matches_media("(prefers-reduced-motion: reduce)")
 
 // How far the picture has got from this tick to the next, from 0 to 1.
 pub var phase = 0.0
 
-// The wall is labelled with the last change that was made in each column.
-pub data Note { key column: Int, text: Text }
-
-pub var notes: List<Note> = []
-
 pub var changes_made = 0
 var wind_until = 0
 
-pub live now: City = @works.city
+pub live works: Clockwork = @state.works
+pub live notes: List<Note> = @state.notes
+pub live now: City = @state.works.city
 live is_winding = @now.tick < @wind_until
-
-fn opening() -> Clockwork {
-  var fresh = Clockwork()
-  fresh.run(opening_tick)
-  fresh
-}
 
 task keep_time {
   run while @is_playing
@@ -70,9 +57,9 @@ fn tick_ms() -> F64 {
 }
 
 fn tick() {
-  claim after Clockwork.advance(_) returned _ { following.keep_up called }
+  claim after Snapshot.take_step(_, _) returned _ { following.keep_up called }
 
-  for delivery in @works.advance() { chimes.ring(delivery.kitchen) }
+  for delivery in @state.take_step(:tick) { chimes.ring(delivery.kitchen) }
   following.keep_up()
 }
 
@@ -100,36 +87,30 @@ pub fn wind_on() {
   @wind_until = @now.tick + columns_to_wind * wall.rows
 }
 
-pub fn try_lengths(lengths: [Int]) {
-  for line in Line.all {
-    extra = lengths[Int(line)] - @now.railway.track(line).length
-    for _ in 0..extra.abs() {
-      change(if extra > 0 { :add_tile(line) } else { :remove_tile(line) })
-    }
-  }
-
+pub fn try_timetable(timetable: Timetable) {
+  press(:timetable(timetable))
   wind_on()
 }
 
-pub fn change(wanted: Change) {
-  claim if old @works.city.allows(wanted) { wanted.is_made(old @works.city, @works.city) }
+pub fn change(wanted: Change) { press(:change(wanted)) }
+
+fn press(pressed: Press) {
+  claim if pressed is :change(wanted) and (old @state.works.city).allows(wanted) {
+    wanted.is_made(old @state.works.city, @state.works.city)
+  }
 
   // No promise outlives a change, of whatever kind.
-  claim after Clockwork.apply(_, _) returned _ { following.revise called }
+  claim after Snapshot.take_step(_, _) returned _ { following.revise called }
 
-  if not @now.allows(wanted) { return }
-  @works.apply(wanted)
+  if not pressed.would_change(@now) { return }
+  _ = @state.take_step(:press(pressed))
   @changes_made += 1
   following.revise()
-  column = wall.column(@now.tick)
-  @notes.retain(note => column - wall.kept_columns < note.column < column)
-  @notes.push(Note { column, text: words.outcome(@now, wanted) })
 }
 
 pub fn start_again() {
   following.stop()
-  @works = opening()
-  @notes = []
+  @state = Snapshot.opening()
   @phase = 0.0
   @wind_until = 0
   @changes_made += 1

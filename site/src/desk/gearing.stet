@@ -1,13 +1,14 @@
 // Timetables to try, and how each pair of loops meshes.
 import ../rules/atlas { End, Handover, Landing, Line }
 import ../rules/mesh
+import ../rules/snapshot { Timetable }
 import ../running
 
-table Timetable | title: Str  | lengths: [Int; 4] | swatch: Str {
-  smooth        | "Smooth"    | [8, 12, 8, 12]    | "M0 6h40M0 14h40M0 22h40"
-  one_more      | "One more"  | [8, 13, 8, 12]    | "M-8 0l28 28M6 0l28 28M20 0l28 28"
-  one_fewer     | "One fewer" | [8, 11, 8, 12]    | "M20 0l-28 28M34 0l-28 28M48 0l-28 28"
-  lattice       | "Lattice"   | [13, 13, 13, 11]  | "M-2 0l28 28M14 0l28 28M34 0l-28 28"
+table swatch(timetable: Timetable) -> Str {
+  :smooth    => "M0 6h40M0 14h40M0 22h40"
+  :one_more  => "M-8 0l28 28M6 0l28 28M20 0l28 28"
+  :one_fewer => "M20 0l-28 28M34 0l-28 28M48 0l-28 28"
+  :lattice   => "M-2 0l28 28M14 0l28 28M34 0l-28 28"
 }
 
 const trains_shown = 16
@@ -34,16 +35,15 @@ pub view Gearing() {
 }
 
 view Choice(timetable: Timetable) {
-  live is_running =
-    Line.all.all(line => running.now.railway.track(line).length == timetable.lengths[Int(line)])
+  live is_running = timetable.is_running(running.now.railway)
 
   <button
     class="plain choice"
     aria-label={timetable.title}
     aria-pressed={@is_running}
-    on.click={running.try_lengths(timetable.lengths)}
+    on.click={running.try_timetable(timetable)}
   >
-    <svg viewBox="0 0 40 28" aria-hidden="true"><path d={timetable.swatch}/></svg>
+    <svg viewBox="0 0 40 28" aria-hidden="true"><path d={swatch(timetable)}/></svg>
     <b>{timetable.title}</b>
     <small>{timetable.lengths.map(length => "{length}").join(" · ")}</small>
   </button>
