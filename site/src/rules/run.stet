@@ -1,0 +1,127 @@
+// One run of the clockwork: where it is, how far back it can go, and where Return leads.
+import ./snapshot { Press, Snapshot, opening_tick }
+import ./timeline { Entry, PressId, Timeline, stepped }
+import ./wall { Delivery }
+
+// How far behind its furthest tick a run can go.
+pub const reach = 6000
+
+// Wind on and Wind back each cover sixteen columns of the wall.
+pub const ticks_to_wind = 16 * wall.rows
+
+pub fn earliest_tick(furthest: Int) -> Int {
+  if furthest > opening_tick + reach { furthest - reach } else { opening_tick }
+}
+
+pub type Jump = step_back | wind_back | undo | before(PressId) | return_trip
+
+// `left` is the timeline that was left by going back, for as long as Return is offered.
+pub type Run {
+  pub readonly present: Timeline,
+  pub readonly left: Timeline?,
+  pub readonly furthest: Int,
+}
+  claim is_in_reach(@present, @furthest)
+  claim if @left is some(left) { is_in_reach(left, @furthest) }
+  claim if @left is some(left) { @present.now.tick() <= left.now.tick() }
+  claim if @left is some(left) { identical(left.seen[0], @present.seen[0]) }
+
+spec fn is_in_reach(line: Timeline, furthest: Int) -> Bool {
+  line.seen[0].tick() <= max(456, furthest - 6000) <= line.now.tick() <= furthest
+}
+
+pub fn Run.new() -> Run {
+  Run { present: Timeline(Snapshot.opening()), left: none, furthest: opening_tick }
+}
+
+pub fn Run.tick(self) -> Int { @present.now.tick() }
+
+pub fn Run.return_tick(self) -> Int? { @left?.now.tick() }
+
+// The changes that can still be undone, oldest first.
+pub fn Run.entries(self) -> List<Entry> { @present.entries_from(earliest_tick(@furthest)) }
+
+// Runs one tick, and returns the lunches that arrived in it.
+pub fn Run.advance(edit self) -> List<Delivery> {
+  // It's a tick and nothing else, so playing on never repeats an undone change.
+  claim identical(@present.now, stepped(old @present.now, :tick))
+  claim @furthest == max(old @furthest, @tick())
+  claim if old @return_tick() is some(tick) and @tick() <= tick {
+    identical(@left, old @left)
+  } else {
+    @left is none
+  }
+
+  if @return_tick() == @tick() { @left = none }
+  deliveries = @present.take_step(:tick)
+  if @present.now.tick() > @furthest {
+    @furthest = @present.now.tick()
+    @present.forget_before(earliest_tick(@furthest))
+  }
+
+  deliveries
+}
+
+// Returns false if the press changed nothing.
+pub fn Run.press(edit self, press: Press) -> Bool {
+  claim result == press.would_change(old @present.now.works.city)
+  claim result or identical(self, old self)
+  claim if result {
+    identical(@present.now, stepped(old @present.now, :press(press)))
+  }
+
+  claim if result { @left is none and @furthest == old @furthest }
+
+  if not press.would_change(@present.now.works.city) { return false }
+  @left = none
+  _ = @present.take_step(:press(press))
+  true
+}
+
+// The position that a jump goes back to, if there is one.
+fn Run.landing(self, jump: Jump) -> Int? {
+  match jump {
+    :step_back => @ticks_ago(1)
+    :wind_back => @ticks_ago(ticks_to_wind)
+    :undo => @entries().last()?.position
+    :before(id) => @entries().first_where(entry => entry.id == id)?.position
+    :return_trip => none
+  }
+}
+
+fn Run.ticks_ago(self, ticks: Int) -> Int? {
+  tick = max(@tick() - ticks, earliest_tick(@furthest))
+  if tick < @tick() { @present.end_of(tick) } else { none }
+}
+
+pub fn Run.can_jump(self, jump: Jump) -> Bool {
+  if jump == :return_trip { @left is not none } else { @landing(jump) is not none }
+}
+
+// A jump that has nowhere to go does nothing, and returns false.
+pub fn Run.jump(edit self, jump: Jump) -> Bool {
+  claim result == old @can_jump(jump) and @furthest == old @furthest
+  claim result or identical(self, old self)
+
+  // Going back gives a state that really was the present, and keeps the way to where it first left.
+  claim if old @landing(jump) is some(position) {
+    identical(@present.now, (old @present.seen)[position])
+      and identical(@present.seen, (old @present.seen)[..position + 1])
+      and identical(@left, some(old @left else old @present))
+  }
+
+  // Return gives back all that was left, including its past.
+  claim if jump == :return_trip and old @left is some(left) {
+    identical(@present, left) and @left is none
+  }
+
+  if jump == :return_trip {
+    @present = @left.take() else return false
+    return true
+  }
+
+  position = @landing(jump) else return false
+  if @left is none { @left = @present }
+  @present.rewind(position)
+  true
+}
