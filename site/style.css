@@ -60,7 +60,7 @@ body { margin: 0; background: var(--night); }
   flex-wrap: wrap;
   justify-content: space-between;
   align-items: center;
-  gap: 0.4rem 1rem;
+  gap: 0.25rem 1rem;
   margin-bottom: 0.4rem;
 }
 

@@ -6,13 +6,17 @@ import ./help { Help }
 import ./map/map { CityMap }
 import ./mosaic { Figures, Mosaic }
 import ./rules/clockwork { Clockwork }
+import ./rules/run { Run }
 import ./rules/snapshot { Snapshot }
 import ./rules/wall { Wall }
 import ./running
-import ./transport { Transport }
+import ./transport { Transport, WaysBack }
 
 // No handler can change the city, or move it on, without the followed tin's promise keeping up.
-claim never uses Snapshot.take_step except [running.press, running.tick]
+claim never uses Run.press except [running.press]
+claim never uses Run.advance except [running.tick]
+claim never uses Run.jump except [running.jump]
+claim never uses Snapshot.take_step except [Run.press, Run.advance, Run.jump]
 claim never uses Clockwork.apply except [Snapshot.take_step]
 claim never uses Clockwork.advance except [Snapshot.take_step, Snapshot.opening]
 
@@ -33,7 +37,7 @@ view Page() {
     </div>
     <Card/>
     <section class="wall dark" aria-label="Time, and the wall of arrivals">
-      <header><Transport/><Figures/></header>
+      <header><Transport/><WaysBack/><Figures/></header>
       <Mosaic/>
     </section>
     <Desk/>

@@ -43,3 +43,10 @@ pub fn revise() {
 
   if @journey is some(journey) { @journey = forecast.predict(running.now, journey.tin) }
 }
+
+// After a jump in time, there's no earlier promise to compare the new one with.
+pub fn start_over() {
+  claim if old @journey is some(was) { @journey == forecast.predict(running.now, was.tin) }
+
+  if @journey is some(journey) { follow(journey.tin) }
+}

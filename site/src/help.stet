@@ -3,14 +3,18 @@ import widgets/dialog
 import widgets/shortcuts { Command }
 import ./chimes
 import ./following
+import ./rules/run
 import ./running
 
-type Shortcut = play | step | wind | chime | let_go | help
+type Shortcut = play | step | wind | step_back | wind_back | undo | chime | let_go | help
 
 const commands = [
   Command { id: Shortcut.play, label: "Play or pause", keys: "p" },
   Command { id: Shortcut.step, label: "Step one tick", keys: "s" },
   Command { id: Shortcut.wind, label: "Wind on", keys: "w" },
+  Command { id: Shortcut.step_back, label: "Step back one tick", keys: "b" },
+  Command { id: Shortcut.wind_back, label: "Wind back", keys: "r" },
+  Command { id: Shortcut.undo, label: "Undo the last change", keys: "u" },
   Command { id: Shortcut.chime, label: "Chimes on or off", keys: "c" },
   Command { id: Shortcut.let_go, label: "Stop following a tin", keys: "escape" },
   Command { id: Shortcut.help, label: "Show this sheet", keys: "?" },
@@ -27,6 +31,9 @@ pub fn hear_key(event: KeyEvent) {
     :play => running.play_or_pause()
     :step => running.step()
     :wind => running.wind_on()
+    :step_back => running.jump(:step_back)
+    :wind_back => running.jump(:wind_back)
+    :undo => running.jump(:undo)
     :chime => chimes.toggle()
     :let_go => following.stop()
     :help => open()
@@ -60,6 +67,11 @@ pub view Help() {
     <p>
       <b>"Promises are kept. "</b>
       "Touch a lunch, and the wall outlines the cell that it will fill. Only you can make it late."
+    </p>
+    <p>
+      <b>"You can go back. "</b>
+      "Step back, Wind back and Undo reach {run.reach.with_commas()} ticks into the past, and Return "
+      "brings you to where you were."
     </p>
     <shortcuts.Sheet commands={commands}/>
   </dialog.Dialog>

@@ -16,6 +16,11 @@
 .figures { display: flex; flex-wrap: wrap; gap: 0 1.25rem; color: #b9c3d8; }
 .figure { margin: 0; }
 
+/* On a phone they share one line, even after days of lunches. */
+@media (width < 34rem) {
+  .figures { column-gap: 0.75rem; font-size: 14px; }
+}
+
 b {
   color: var(--cream);
   font: 700 1.15rem var(--font-heading);

@@ -103,7 +103,7 @@ test "the arrow keys reach every tile that's drawn, in shared cells too" {
   step(tab, 12)
   tiles = tab.count(css(".tessera"))
   expect tiles > tab.count(css(".cell"))
-  tab.press_in("Wind on", "tab")
+  tab.press_in("Undo", "tab")
   var tips = Set<Text?>()
   for _ in 0..tiles {
     tab.press("up")

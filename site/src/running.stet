@@ -3,10 +3,8 @@ import ./chimes
 import ./following
 import ./rules/city { Change, City }
 import ./rules/clockwork { Clockwork }
-import ./rules/snapshot { Note, Press, Snapshot, Timetable }
-import ./rules/wall
-
-const columns_to_wind = 16
+import ./rules/run { Jump, Run, ticks_to_wind }
+import ./rules/snapshot { Note, Press, Timetable }
 
 pub table Speed | title: Str | tick_ms: F64 {
   slow          | "Slow"     | 800.0
@@ -14,19 +12,20 @@ pub table Speed | title: Str | tick_ms: F64 {
   express       | "Express"  | 25.0
 }
 
-var state = Snapshot.opening()
+pub var run = Run()
 pub var speed = Speed.slow
 pub var is_playing = not Window.matches_media("(prefers-reduced-motion: reduce)")
 
 // How far the picture has got from this tick to the next, from 0 to 1.
 pub var phase = 0.0
 
+// This counts jumps and fresh starts too, since each of them outdates any advice.
 pub var changes_made = 0
 var wind_until = 0
 
-pub live works: Clockwork = @state.works
-pub live notes: List<Note> = @state.notes
-pub live now: City = @state.works.city
+pub live works: Clockwork = @run.present.now.works
+pub live notes: List<Note> = @run.present.now.notes
+pub live now: City = @run.present.now.works.city
 live is_winding = @now.tick < @wind_until
 
 task keep_time {
@@ -57,9 +56,9 @@ fn tick_ms() -> F64 {
 }
 
 fn tick() {
-  claim after Snapshot.take_step(_, _) returned _ { following.keep_up called }
+  claim after Run.advance(_) returned _ { following.keep_up called }
 
-  for delivery in @state.take_step(:tick) { chimes.ring(delivery.kitchen) }
+  for delivery in @run.advance() { chimes.ring(delivery.kitchen) }
   following.keep_up()
 }
 
@@ -84,7 +83,7 @@ pub fn step() {
 // Hurries through enough ticks for a pattern to show on the wall.
 pub fn wind_on() {
   @is_playing = true
-  @wind_until = @now.tick + columns_to_wind * wall.rows
+  @wind_until = @now.tick + ticks_to_wind
 }
 
 pub fn try_timetable(timetable: Timetable) {
@@ -95,22 +94,33 @@ pub fn try_timetable(timetable: Timetable) {
 pub fn change(wanted: Change) { press(:change(wanted)) }
 
 fn press(pressed: Press) {
-  claim if pressed is :change(wanted) and (old @state.works.city).allows(wanted) {
-    wanted.is_made(old @state.works.city, @state.works.city)
+  claim if pressed is :change(wanted) and (old @run.present.now.works.city).allows(wanted) {
+    wanted.is_made(old @run.present.now.works.city, @run.present.now.works.city)
   }
 
   // No promise outlives a change, of whatever kind.
-  claim after Snapshot.take_step(_, _) returned _ { following.revise called }
+  claim after Run.press(_, _) returned true { following.revise called }
 
-  if not pressed.would_change(@now) { return }
-  _ = @state.take_step(:press(pressed))
+  if not @run.press(pressed) { return }
   @changes_made += 1
   following.revise()
 }
 
+pub fn jump(wanted: Jump) {
+  // Nor does a promise outlive going back or returning.
+  claim after Run.jump(_, _) returned true { following.start_over called }
+  claim chimes.ring never called
+
+  if not @run.jump(wanted) { return }
+  set_playing(false)
+  @phase = 0.0
+  @changes_made += 1
+  following.start_over()
+}
+
 pub fn start_again() {
   following.stop()
-  @state = Snapshot.opening()
+  @run = Run()
   @phase = 0.0
   @wind_until = 0
   @changes_made += 1

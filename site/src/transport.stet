@@ -1,5 +1,6 @@
 // The buttons that control time.
 import icons { Icon }
+import ./rules/run { Jump }
 import ./running { Speed }
 
 pub view Transport() {
@@ -24,4 +25,21 @@ pub view Transport() {
     <button on.click={running.wind_on()}><Icon name={icons.fast_forward}/>"Wind on"</button>
     <p class="clock">"Tick {running.now.tick}"</p>
   </div>
+}
+
+pub view WaysBack() {
+  <div class="ways-back" role="group" aria-label="Going back">
+    <JumpButton jump={:step_back}><Icon name={icons.step_back}/>"Step back"</JumpButton>
+    <JumpButton jump={:wind_back}><Icon name={icons.rewind}/>"Wind back"</JumpButton>
+    <JumpButton jump={:undo}><Icon name={icons.undo_2}/>"Undo"</JumpButton>
+    if running.run.return_tick() is some(tick) {
+      <button class="return" on.click={running.jump(:return_trip)}>"Return to tick {tick}"</button>
+    }
+  </div>
+}
+
+view JumpButton(jump: Jump, children: view()) {
+  <button disabled={not running.run.can_jump(jump)} on.click={running.jump(jump)}>
+    children()
+  </button>
 }

@@ -99,7 +99,7 @@ test "every button of a zoomed map is in view while it has the focus, at the sam
 
 test "the map stays still for a button that's in view, and for one that's pressed at its edge" {
   set_time_limit(120s)
-  tab = open_at(1440, 900)
+  tab = open_at(1440, 948)
   tab.click("Zoom in")
   wait(500ms)
   before = tab.bounding_box(css("#map"))
