@@ -40,7 +40,7 @@ test "the map and the wall both fit on a phone's first screen" {
   tab.resize(360, 740)
   (map, mosaic) = (tab.bounding_box(css("#map")), tab.bounding_box(css("#mosaic")))
   expect map.height > 220.0 and mosaic.y + mosaic.height <= 740.0
-  for topic in ["Timetable", "Tins", "Crews"] {
+  for topic in ["Timetable", "Tins", "Crews", "Changes"] {
     tab.click(topic)
     expect not tab.overflows_horizontally(css("html"))
       and not tab.overflows_horizontally(css("#desk-page"))

@@ -71,7 +71,7 @@ pub view Help() {
     <p>
       <b>"You can go back. "</b>
       "Step back, Wind back and Undo reach {run.reach.with_commas()} ticks into the past, and Return "
-      "brings you to where you were."
+      "brings you to where you were. The Changes tab lists what you can undo."
     </p>
     <shortcuts.Sheet commands={commands}/>
   </dialog.Dialog>

@@ -7,6 +7,7 @@ import ../help
 import ../rules/atlas { Station }
 import ../rules/marks { TinId }
 import ../running
+import ./changes { Changes }
 import ./crews { Crews }
 import ./gearing { Gearing }
 import ./tins { Tins }
@@ -15,6 +16,7 @@ table Topic | title: Str {
   gearing   | "Timetable"
   tins      | "Tins"
   crews     | "Crews"
+  changes   | "Changes"
 }
 
 var topic = Topic.gearing
@@ -88,6 +90,7 @@ pub view Desk() {
           :gearing => <Gearing/>
           :tins => <Tins/>
           :crews => <Crews station={@station} on.choose={@station = value}/>
+          :changes => <Changes/>
         }
       </div>
     </tabs.Panel>

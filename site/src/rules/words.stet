@@ -23,6 +23,18 @@ pub fn command(tracks: Railway, change: Change) -> Text {
   }
 }
 
+// What a change did. `tracks` has the handovers where they stood before it.
+pub fn deed(tracks: Railway, change: Change) -> Text {
+  match change {
+    :add_tile(line) => "Laid a tile on the {line.title} loop"
+    :remove_tile(line) => "Lifted a tile from the {line.title} loop"
+    :move_handover(handover, site) =>
+      "Moved {tracks.bridge(handover).title}’s handover to {atlas.bridge(handover, site).title}"
+    :lend(station) => "Lent {station_title(tracks, station)} a carrier"
+    :recall(station) => "Called a carrier back from {station_title(tracks, station)}"
+  }
+}
+
 // How things stand after a change.
 pub fn outcome(after: City, change: Change) -> Text {
   match change {

@@ -1,0 +1,74 @@
+import test_tabs { BrowserTab, css, wait }
+import ../running {
+  has_handover_at, lengths, mahim_run, open_paused, reading, return_offer, run_to, tick_of,
+}
+
+with test_tabs
+
+pub const mahim_changes: List<Text> = [
+  "Tick 500 Moved Bandra’s handover to Mahim",
+  "Tick 470 Lent Vashi a carrier",
+]
+
+// This leaves the list open.
+pub fn listed(tab: BrowserTab) -> List<Text> {
+  tab.click("Changes")
+  tab.texts(css(".changes button"))
+}
+
+test "pressing a change goes back to just before it, and playing on doesn't repeat it" {
+  set_time_limit(300s)
+  tab = open_paused()
+  mahim_run(tab)
+  expect listed(tab) == mahim_changes
+  tab.click("Undo")
+  expect tick_of(tab) == 500 and has_handover_at(tab, "Bandra")
+  run_to(tab, 700)
+  expect reading(tab) == ["Tick 700", "447"] and listed(tab) == mahim_changes[1..]
+  tab.click("Return to tick 700")
+  expect reading(tab) == ["Tick 700", "440"] and listed(tab) == mahim_changes
+  tab.click("Tick 470 Lent Vashi a carrier")
+  expect reading(tab) == ["Tick 470", "290"] and tab.is_focused(css(".changes"))
+  run_to(tab, 700)
+  expect reading(tab) == ["Tick 700", "445"] and listed(tab) == []
+}
+
+test "a timetable is one change, and a press that changed nothing is none" {
+  set_time_limit(120s)
+  tab = open_paused()
+  tab.click("Smooth")
+  wait(500ms)
+  expect listed(tab) == [] and tab.has_text(css(".desk"), "There are no changes to undo.")
+  for control in ["Timetable", "Lattice"] { tab.click(control) }
+  pressed_at = tick_of(tab)
+  wait(1s)
+  expect listed(tab) == ["Tick {pressed_at} Tried Lattice, with 13 · 13 · 13 · 11 tiles"]
+  tab.click("Undo")
+  expect tick_of(tab) == pressed_at and tab.is_visible("Play") and lengths(tab) == "8 · 12 · 8 · 12"
+  for control in ["Crews", "Bandra 2-tick walk"] { tab.click(control) }
+  expect listed(tab) == [] and return_offer(tab).size == 1
+  tab.click("Add a tile to the Central loop")
+  expect return_offer(tab) == []
+}
+
+test "changes on one tick are told apart, and name a handover as it was then" {
+  set_time_limit(120s)
+  tab = open_paused()
+  for control in [
+    "Crews", "Lend a carrier", "Mahim 4-tick walk", "Call one back",
+    "Add a tile to the Island loop", "Remove a tile from the Harbour loop",
+  ] {
+    tab.click(control)
+  }
+
+  expect listed(tab) == [
+    "Tick 456 Lifted a tile from the Harbour loop",
+    "Tick 456 Laid a tile on the Island loop",
+    "Tick 456 Called a carrier back from Mahim",
+    "Tick 456 Moved Bandra’s handover to Mahim",
+    "Tick 456 Lent Bandra a carrier",
+  ]
+  tab.click("Tick 456 Called a carrier back from Mahim")
+  expect listed(tab).size == 2 and lengths(tab) == "8 · 12 · 8 · 12"
+  expect tab.texts(css(".note text")) == ["Handover at Mahim"]
+}
