@@ -4,13 +4,8 @@ import ./following
 import ./rules/city { Change, City }
 import ./rules/clockwork { Clockwork }
 import ./rules/run { Jump, Run, ticks_to_wind }
+import ./rules/save { Speed }
 import ./rules/snapshot { Note, Press, Timetable }
-
-pub table Speed | title: Str | tick_ms: F64 {
-  slow          | "Slow"     | 800.0
-  fast          | "Fast"     | 200.0
-  express       | "Express"  | 25.0
-}
 
 pub var run = Run()
 pub var speed = Speed.slow

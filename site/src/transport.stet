@@ -1,7 +1,8 @@
 // The buttons that control time.
 import icons { Icon }
 import ./rules/run { Jump }
-import ./running { Speed }
+import ./rules/save { Speed }
+import ./running
 
 pub view Transport() {
   <div class="row transport">

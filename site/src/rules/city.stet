@@ -1,4 +1,5 @@
 // The whole clockwork at one tick, and the changes that can be made to it.
+import json { Json }
 import ./atlas { End, Handover, Landing, Line, Site, Station, station_count, stations }
 import ./counts { count_on }
 import ./crew { Crew, Queues, Strength }
@@ -38,6 +39,9 @@ pub type City {
   claim every crew in @crews { crew.is_on_time(@tick) }
   // Turns go by these times, so none of them may be in the future.
   claim every tin in @tins { 0 <= tin.packed <= tin.since <= @tick }
+
+// Reading a city tests each of those claims, so a save can't get round them.
+pub City is Json
 
 fn strength(crew: Crew) -> Int { crew.strength }
 

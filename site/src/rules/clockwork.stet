@@ -1,4 +1,5 @@
 // A city and its wall. The only way to set a tile is to let the city run.
+import json { Json }
 import ./city { Change, City }
 import ./wall { Cell, Delivery, Wall }
 import ./marks { TinId }
@@ -6,6 +7,8 @@ import ./marks { TinId }
 pub type Clockwork { pub readonly city: City, pub readonly wall: Wall }
   // No tile is ever set ahead of time.
   claim every cell in @wall.cells { 0 < cell.tick <= @city.tick }
+
+pub Clockwork is Json
 
 pub fn Clockwork.new() -> Clockwork {
   claim result.wall.cells.is_empty() and result.wall.total == 0

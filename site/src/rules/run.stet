@@ -1,6 +1,6 @@
 // One run of the clockwork: where it is, how far back it can go, and where Return leads.
-import ./snapshot { Press, Snapshot, opening_tick }
-import ./timeline { Entry, PressId, Timeline, stepped }
+import ./snapshot { Press, Snapshot, Step, opening_tick }
+import ./timeline { Entry, PressId, Timeline, stepped, stride }
 import ./wall { Delivery }
 
 // How far behind its furthest tick a run can go.
@@ -124,4 +124,34 @@ pub fn Run.jump(edit self, jump: Jump) -> Bool {
   if @left is none { @left = @present }
   @present.rewind(position)
   true
+}
+
+// All that's needed to make a run again: its oldest snapshot, and the steps from there to the
+// present and to where Return leads.
+pub data Record { first: Snapshot, steps: List<Step>, left: List<Step>?, furthest: Int }
+
+pub fn Run.record(self) -> Record {
+  Record { first: @present.first(), steps: @present.steps, left: @left?.steps, furthest: @furthest }
+}
+
+// Returns none if the record's ticks don't fit together.
+pub fn Run.reopen(record: Record) -> Run? {
+  claim if result is some(run) { identical(run.record(), record) }
+
+  present = try retake(Timeline(record.first), record.steps, record.furthest)
+  steps = record.left else return Run { present, left: none, furthest: record.furthest }
+  left = try retake(present, steps, record.furthest)
+  if left.now.tick() < present.now.tick() { return none }
+  Run { present, left, furthest: record.furthest }
+}
+
+fn retake(take line: Timeline, steps: [Step], furthest: Int) -> Timeline? {
+  // No run keeps more ticks than this, and taking them could hold the page up for minutes.
+  if steps.count(step => step == :tick) > reach + stride { return none }
+  line.branch(steps)
+  if line.first().tick() <= earliest_tick(furthest) <= line.now.tick() <= furthest {
+    line
+  } else {
+    none
+  }
 }

@@ -1,4 +1,5 @@
 // All that going back restores, and the steps that lead from one such state to the next.
+import json { Json }
 import ./atlas { Line }
 import ./city { Change, City }
 import ./clockwork { Clockwork }
@@ -36,6 +37,8 @@ pub type Step = tick | press(Press)
 pub data Note { key column: Int, text: Text }
 
 pub type Snapshot { pub readonly works: Clockwork, pub readonly notes: List<Note> }
+
+pub Snapshot is Json
 
 pub fn Snapshot.opening() -> Snapshot {
   var works = Clockwork()

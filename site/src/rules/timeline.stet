@@ -71,6 +71,16 @@ pub fn Timeline.rewind(edit self, position: Int) {
   @kept.truncate(index + 1)
 }
 
+// Takes other steps from the same start. Those that the two have in common aren't taken again.
+pub fn Timeline.branch(edit self, steps: [Step]) {
+  claim @steps == steps and identical(@seen[0], (old @seen)[0])
+
+  var shared = 0
+  while shared < min(steps.size, @steps.size) and steps[shared] == @steps[shared] { shared += 1 }
+  @rewind(shared)
+  for step in steps[shared..] { _ = @take_step(step) }
+}
+
 // Where a tick was left, after any changes that were made on it.
 pub fn Timeline.end_of(self, tick: Int) -> Int {
   require @first().tick() <= tick < @now.tick()
@@ -117,4 +127,14 @@ pub fn Timeline.entries_from(self, earliest: Int) -> List<Entry> {
   }
 
   entries
+}
+
+// The same steps from the same start pass through the same states.
+pub proof fn retraces(one: Timeline, other: Timeline, position: Int) {
+  require identical(one.seen[0], other.seen[0]), one.steps == other.steps
+  require 0 <= position <= one.steps.size
+  decreases position
+  claim identical(one.seen[position], other.seen[position])
+
+  if position > 0 { retraces(one, other, position - 1) }
 }

@@ -1,4 +1,5 @@
 // The mosaic. Each tick has a cell, and time runs down each column and then on to the next.
+import json { Json }
 import ./atlas { Kitchen }
 import ./city { City }
 import ./marks { TinId, customers, tin_count }
@@ -17,6 +18,8 @@ pub data Delivery { tin: TinId, kitchen: Kitchen, took: Int }
 pub data Cell { key tick: Int, deliveries: List<Delivery> }
 
 pub type Wall { pub readonly cells: List<Cell>, pub readonly total: Int }
+
+pub Wall is Json
 
 pub fn Wall.new() -> Wall { Wall { cells: [], total: 0 } }
 
