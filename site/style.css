@@ -46,6 +46,9 @@ body { margin: 0; background: var(--night); }
 .masthead h1 { margin: 0; font: 700 1.7rem/1.1 var(--font-heading); }
 .masthead p { margin: 0.35rem 0 0; color: var(--muted-foreground); }
 
+/* A notice covers the title, and not the card or the panel's buttons. */
+.toasts { --toasts-inset: 0.5rem 0.5rem auto auto; }
+
 .wall {
   @palette { color: #3f6fb5; gray: cool; buttons: ink }
   grid-area: wall;

@@ -1,4 +1,5 @@
 import widgets/dialog
+import widgets/toasts
 import widgets/tooltips
 import ./desk/card { Card }
 import ./desk/desk { Desk }
@@ -16,7 +17,7 @@ import ./transport { Transport, WaysBack }
 claim never uses Run.press except [running.press]
 claim never uses Run.advance except [running.tick]
 claim never uses Run.jump except [running.jump]
-claim never uses Snapshot.take_step except [Run.press, Run.advance, Run.jump]
+claim never uses Snapshot.take_step except [Run.press, Run.advance, Run.jump, Run.reopen]
 claim never uses Clockwork.apply except [Snapshot.take_step]
 claim never uses Clockwork.advance except [Snapshot.take_step, Snapshot.opening]
 
@@ -43,6 +44,7 @@ view Page() {
     <Desk/>
     <Help/>
     <dialog.ConfirmDialog/>
+    <toasts.ToastList/>
     <tooltips.Tooltips/>
   </main>
 }

@@ -71,7 +71,8 @@ pub view Help() {
     <p>
       <b>"You can go back. "</b>
       "Step back, Wind back and Undo reach {run.reach.with_commas()} ticks into the past, and Return "
-      "brings you to where you were. The Changes tab lists what you can undo."
+      "brings you to where you were. The Changes tab lists what you can undo. "
+      "This browser keeps it all for your next visit."
     </p>
     <shortcuts.Sheet commands={commands}/>
   </dialog.Dialog>

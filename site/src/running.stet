@@ -1,15 +1,23 @@
 // The clockwork that the page shows, and the passing of its time.
 import ./chimes
 import ./following
+import ./keeping
 import ./rules/city { Change, City }
 import ./rules/clockwork { Clockwork }
 import ./rules/run { Jump, Run, ticks_to_wind }
 import ./rules/save { Speed }
 import ./rules/snapshot { Note, Press, Timetable }
 
-pub var run = Run()
-pub var speed = Speed.slow
-pub var is_playing = not Window.matches_media("(prefers-reduced-motion: reduce)")
+// While it plays, it's saved this often. Anything that's pressed is saved at once.
+const ms_between_saves = 3000.0
+
+var found = keeping.find()
+
+pub var run: Run = @found.visit?.run else Run()
+pub var speed = @found.visit?.speed else Speed.slow
+
+pub var is_playing = (@found.visit?.is_playing else true)
+  and not Window.matches_media("(prefers-reduced-motion: reduce)")
 
 // How far the picture has got from this tick to the next, from 0 to 1.
 pub var phase = 0.0
@@ -23,16 +31,28 @@ pub live notes: List<Note> = @run.present.now.notes
 pub live now: City = @run.present.now.works.city
 live is_winding = @now.tick < @wind_until
 
+task finish_opening {
+  if @found.is_unreadable { keeping.say_it_was_unreadable() }
+  @found = keeping.Found {}
+}
+
+fn keep() { keeping.keep(@run, @speed, @is_playing) }
+
 task keep_time {
   run while @is_playing
 
   var last_frame = await Window.next_frame()
+  var last_save = last_frame
   loop {
     frame = await Window.next_frame()
 
     // A hidden tab gets no frames, so a long gap counts as a short one.
     pass(min(frame - last_frame, 250.0))
     last_frame = frame
+    if frame - last_save >= ms_between_saves {
+      keep()
+      last_save = frame
+    }
   }
 }
 
@@ -62,23 +82,29 @@ fn set_playing(is_on: Bool) {
   @wind_until = 0
 }
 
-pub fn play_or_pause() { set_playing(not @is_playing) }
+pub fn play_or_pause() {
+  set_playing(not @is_playing)
+  keep()
+}
 
 pub fn play_at(chosen: Speed) {
   @speed = chosen
   set_playing(true)
+  keep()
 }
 
 pub fn step() {
   set_playing(false)
   @phase = 0.0
   tick()
+  keep()
 }
 
 // Hurries through enough ticks for a pattern to show on the wall.
 pub fn wind_on() {
   @is_playing = true
   @wind_until = @now.tick + ticks_to_wind
+  keep()
 }
 
 pub fn try_timetable(timetable: Timetable) {
@@ -95,15 +121,18 @@ fn press(pressed: Press) {
 
   // No promise outlives a change, of whatever kind.
   claim after Run.press(_, _) returned true { following.revise called }
+  claim after Run.press(_, _) returned true { keeping.keep called }
 
   if not @run.press(pressed) { return }
   @changes_made += 1
   following.revise()
+  keep()
 }
 
 pub fn jump(wanted: Jump) {
   // Nor does a promise outlive going back or returning.
   claim after Run.jump(_, _) returned true { following.start_over called }
+  claim after Run.jump(_, _) returned true { keeping.keep called }
   claim chimes.ring never called
 
   if not @run.jump(wanted) { return }
@@ -111,6 +140,7 @@ pub fn jump(wanted: Jump) {
   @phase = 0.0
   @changes_made += 1
   following.start_over()
+  keep()
 }
 
 pub fn start_again() {
@@ -119,4 +149,8 @@ pub fn start_again() {
   @phase = 0.0
   @wind_until = 0
   @changes_made += 1
+
+  // The old save has to go, even if the browser won't take a new one.
+  keeping.clear()
+  keep()
 }

@@ -61,7 +61,8 @@ pub fn go_to_panel() {
 }
 
 fn offer_fresh_start() {
-  detail = "The track, the crews and the wall go back to how you found them."
+  detail = "The track, the crews and the wall go back to how they began, and your list of changes "
+    + "and your save are cleared. This can’t be undone."
   if await dialog.confirm("Start again?", detail: detail, accept: "Clear my wall") {
     running.start_again()
   }

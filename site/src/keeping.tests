@@ -1,0 +1,195 @@
+import test_tabs { BrowserTab, css, open_blank_tab, open_tab, role, wait }
+import ./desk/changes { listed, mahim_changes }
+import ./rules/run { play_to, vashi_loan }
+import ./rules/save { forged, missing_tin, wrong_desk }
+import ./running {
+  expect_winding_back_the_mahim_run, has_handover_at, has_no_way_back, lengths, mahim_run,
+  open_paused, reading, return_offer, run_to, tick_of,
+}
+
+with test_tabs
+
+const unreadable = "This page couldn’t read your saved wall, so it has started fresh."
+const cannot_keep = "This page can’t keep your wall, since the browser won’t save it."
+
+fn notices(tab: BrowserTab) -> List<Text> {
+  tab.texts(css(".toast")).map(text => text.replace(" ×", ""))
+}
+
+fn saved(tab: BrowserTab) -> Text { tab.stored(:local, save_key) else panic("nothing is saved") }
+
+fn open_on(text: Str) -> BrowserTab {
+  tab = open_blank_tab()
+  tab.store(:local, save_key, text)
+  tab.visit("/")
+  tab
+}
+
+test "a reload brings back the city, the wall, the list and Return" {
+  set_time_limit(300s)
+  tab = open_paused()
+  mahim_run(tab)
+  before = tab.screen()
+  for control in ["Tins", "Follow Asha’s tin, NP 1"] { tab.click(control) }
+  tab.reload()
+  wait(2s)
+  expect tab.screen() == before and tab.count(css(".trail")) == 0 and listed(tab) == mahim_changes
+  for control in ["Tins", "Follow Neha’s tin, PO 1"] { tab.click(control) }
+  expect tab.texts(css(".promise b")) == ["Tick 732", "Tick 775"]
+  tab.click("Undo")
+  tab.reload()
+  expect tick_of(tab) == 500 and has_handover_at(tab, "Bandra")
+  tab.click("Return to tick 700")
+  expect reading(tab) == ["Tick 700", "440"] and notices(tab) == []
+}
+
+test "Start again says that it's for good, and clears the list, Return and the save" {
+  set_time_limit(120s)
+  tab = open_paused()
+  for control in ["Lengthen the Island loop", "Step", "Step back"] { tab.click(control) }
+  tab.set_storage_full(each(false, true))
+  tab.click("Start again")
+  expect tab.has_text(role(:dialog), "This can’t be undone.")
+  tab.click("Clear my wall")
+  for _ in 0..2 {
+    expect listed(tab) == [] and return_offer(tab) == [] and has_no_way_back(tab)
+    expect lengths(tab) == "8 · 12 · 8 · 12"
+    tab.reload()
+  }
+}
+
+test "leaving while it's paused loses nothing, whatever was pressed last" {
+  set_time_limit(120s)
+  tab = open_tab("/")
+  tab.click("Fast")
+  wait(1s)
+  for controls in [
+    List.filled(1, "Pause"),
+    ["Step"],
+    ["Lengthen the Island loop"],
+    ["Step back"],
+    ["Start again", "Clear my wall"],
+  ] {
+    for control in controls { tab.click(control) }
+    before = tab.screen()
+    tab.reload()
+    expect tab.screen() == before and before.contains("[Fast, on]") and tab.is_visible("Play")
+  }
+}
+
+test "leaving while it plays loses under five seconds, and no change, and the city then waits" {
+  set_time_limit(120s)
+  tab = open_tab("/")
+  tab.set_frame_rate(4)
+  tab.click("Fast")
+  wait(each(2900ms, 5900ms, 11s))
+  left_at = tick_of(tab)
+  tab.close()
+  wait(1h)
+  next = open_tab("/")
+  expect left_at - 25 < tick_of(next) <= left_at and next.is_visible("Pause")
+  next.click("Lengthen the Island loop")
+  next.reload()
+  expect lengths(next) == "8 · 13 · 8 · 12"
+}
+
+test "reduced motion opens a playing run paused" {
+  set_time_limit(120s)
+  tab = open_tab("/")
+  for control in ["Step", "Fast"] { tab.click(control) }
+  tab.set_reduced_motion(true)
+  tab.reload()
+  wait(1s)
+  expect tick_of(tab) == 457 and tab.is_visible("Play")
+}
+
+test "after a long run and a reload, Undo reaches 6,000 ticks back and no further" {
+  set_time_limit(300s)
+  var long = Run()
+  _ = long.press(:change(:add_tile(:island)))
+  play_to(edit long, 1000)
+  tab = open_on(save.write(long, :slow, false))
+  wall_then = wall_of(tab)
+  _ = long.press(vashi_loan)
+  play_to(edit long, 6990)
+  tab.store(:local, save_key, save.write(long, :slow, false))
+  tab.reload()
+  run_to(tab, 7000)
+  tab.reload()
+  expect reading(tab) == ["Tick 7000", "4,556"] and tab.count(css(".note")) == 0
+  expect listed(tab) == ["Tick 1000 Lent Vashi a carrier"]
+  tab.click("Undo")
+  expect reading(tab) == ["Tick 1000", "636"] and has_no_way_back(tab)
+  expect wall_of(tab) == wall_then and wall_then.size > 400
+  expect tab.attribute(css(".note"), "transform") == "translate(38 0)"
+  for control in ["Return to tick 7000", "Step"] { tab.click(control) }
+  expect listed(tab) == [] and tab.is_visible("You can go back as far as tick 1001.")
+  tab.click("Meet the crew at Vashi")
+  expect tab.texts(css(".tally dd"))[0] == "2"
+}
+
+// The figures, the pins' labels, and the tiles up to tick 1,000.
+fn wall_of(tab: BrowserTab) -> List<Text> {
+  tips = List
+    .filled_by(1001, tick => css("#tile-{tick}-0"))
+    .filter_map(tile => if tab.count(tile) == 1 { tab.attribute(tile, "data-tip") } else { none })
+  tab.texts(css(".figure, .note text")) + tips
+}
+
+test "a save that's cut off halfway isn't used, and the page says so" {
+  set_time_limit(300s)
+  tab = open_paused()
+  mahim_run(tab)
+  tab.store(:local, save_key, saved(tab).first_bytes(saved(tab).size / 2))
+  tab.reload()
+  expect reading(tab) == ["Tick 456", "281"] and notices(tab) == [unreadable]
+  tab.click("Pause")
+  tab.reload()
+  expect notices(tab) == []
+}
+
+test "nor is one with a tin that's missing or at the wrong desk, or a number that's far too large" {
+  set_time_limit(120s)
+  (from, to) = each(missing_tin, wrong_desk, (`"total":281`, `"total":9223372036854775807`))
+  tab = open_on(forged(from, to))
+  expect reading(tab) == ["Tick 456", "281"] and notices(tab) == [unreadable]
+}
+
+test "if the browser won't save, all else works, and the page says so once" {
+  set_time_limit(300s)
+  tab = open_blank_tab()
+  tab.set_storage_full(true)
+  tab.visit("/")
+  tab.set_frame_rate(4)
+  tab.click("Pause")
+  mahim_run(tab)
+  expect notices(tab) == [cannot_keep]
+  tab.click("Dismiss")
+  expect_winding_back_the_mahim_run(tab)
+  expect listed(tab) == mahim_changes and notices(tab) == []
+
+  // It goes on trying.
+  tab.set_storage_full(false)
+  tab.click("Step")
+  tab.reload()
+  expect tick_of(tab) == 701
+}
+
+test "two tabs play at once without mixing, and the last to save is what opens next" {
+  set_time_limit(120s)
+  (one, other) = (open_paused(), open_tab("/"))
+  other.set_frame_rate(4)
+  one.click("One more")
+  other.click("Lattice")
+  wait(4s)
+  expect lengths(one) == "8 · 13 · 8 · 12" and lengths(other) == "13 · 13 · 13 · 11"
+  (first, last) = each((one, other), (other, one))
+  first.click("Undo")
+  last.click("Pause")
+  (first_screen, last_screen) = (first.screen(), last.screen())
+  next = open_tab("/")
+  expect next.screen() == last_screen and listed(next).size == 1
+  for control in ["Start again", "Clear my wall"] { next.click(control) }
+  wait(4s)
+  expect first.screen() == first_screen and last.screen() == last_screen
+}
