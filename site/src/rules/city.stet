@@ -172,10 +172,17 @@ pub fn City.queues(self, station: Station) -> Queues {
     if tin.place is :queued(from) and from.station == station { result.at(from.end) > 0 }
   }
 
-  Queues {
-    near: @tins.count(tin => tin.place == :queued(Landing { station, end: :near })),
-    far: @tins.count(tin => tin.place == :queued(Landing { station, end: :far })),
+  claim result.near == @tins.count(tin => tin.place == :queued(Landing { station, end: :near }))
+  claim result.far == @tins.count(tin => tin.place == :queued(Landing { station, end: :far }))
+
+  var queues = Queues { near: 0, far: 0 }
+  for tin in @tins {
+    if tin.place is :queued(from) and from.station == station {
+      if from.end == :near { queues.near += 1 } else { queues.far += 1 }
+    }
   }
+
+  queues
 }
 
 fn City.next_crews(self) -> List<Crew> {
