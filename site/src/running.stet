@@ -108,11 +108,18 @@ pub fn wind_on() {
 }
 
 pub fn try_timetable(timetable: Timetable) {
+  claim after Run.press(_, _) returned true { keeping.keep called }
+
   press(:timetable(timetable))
   wind_on()
 }
 
-pub fn change(wanted: Change) { press(:change(wanted)) }
+pub fn change(wanted: Change) {
+  claim after Run.press(_, _) returned true { keeping.keep called }
+
+  press(:change(wanted))
+  keep()
+}
 
 fn press(pressed: Press) {
   claim if pressed is :change(wanted) and (old @run.present.now.works.city).allows(wanted) {
@@ -121,12 +128,10 @@ fn press(pressed: Press) {
 
   // No promise outlives a change, of whatever kind.
   claim after Run.press(_, _) returned true { following.revise called }
-  claim after Run.press(_, _) returned true { keeping.keep called }
 
   if not @run.press(pressed) { return }
   @changes_made += 1
   following.revise()
-  keep()
 }
 
 pub fn jump(wanted: Jump) {

@@ -11,7 +11,7 @@ pub type Clockwork { pub readonly city: City, pub readonly wall: Wall }
 pub Clockwork is Json
 
 pub fn Clockwork.new() -> Clockwork {
-  claim result.wall.cells.is_empty() and result.wall.total == 0
+  claim result.wall.cells.is_empty() and result.wall.total == 0 and result.city.tick == 0
 
   Clockwork { city: City(), wall: Wall() }
 }
@@ -43,6 +43,8 @@ pub fn Clockwork.advance(edit self) -> List<Delivery> {
 }
 
 pub fn Clockwork.run(edit self, ticks: Int) {
+  claim @city.tick == old @city.tick + max(ticks, 0)
+
   for _ in 0..ticks { _ = @advance() }
 }
 

@@ -34,6 +34,9 @@ pub fn Run.new() -> Run {
   Run { present: Timeline(Snapshot.opening()), left: none, furthest: opening_tick }
 }
 
+// A claim about the page's var needs to know that there is such a thing as a run.
+pub spec fn any_run() -> Run { Run() }
+
 pub fn Run.tick(self) -> Int { @present.now.tick() }
 
 pub fn Run.return_tick(self) -> Int? { @left?.now.tick() }
@@ -46,6 +49,10 @@ pub fn Run.advance(edit self) -> List<Delivery> {
   // It's a tick and nothing else, so playing on never repeats an undone change.
   claim identical(@present.now, stepped(old @present.now, :tick))
   claim @furthest == max(old @furthest, @tick())
+  claim identical(
+    @present.seen,
+    (old @present.seen + [@present.now])[old @present.seen.size + 1 - @present.seen.size..],
+  )
   claim if old @return_tick() is some(tick) and @tick() <= tick {
     identical(@left, old @left)
   } else {
@@ -70,7 +77,11 @@ pub fn Run.press(edit self, press: Press) -> Bool {
     identical(@present.now, stepped(old @present.now, :press(press)))
   }
 
+  claim if result { identical(@present.seen, old @present.seen + [@present.now]) }
   claim if result { @left is none and @furthest == old @furthest }
+  claim if result and press is :change(wanted) {
+    wanted.is_made(old @present.now.works.city, @present.now.works.city)
+  }
 
   if not press.would_change(@present.now.works.city) { return false }
   @left = none
@@ -80,6 +91,29 @@ pub fn Run.press(edit self, press: Press) -> Bool {
 
 // The position that a jump goes back to, if there is one.
 fn Run.landing(self, jump: Jump) -> Int? {
+  spec earliest = max(456, @furthest - 6000)
+  spec seen = @present.seen
+  spec steps = @present.steps
+  claim if result is some(at) { 0 <= at < steps.size and seen[at].tick() >= earliest }
+
+  // It lands on the last state of the right tick, so after all the changes that were made on it.
+  claim if jump is :step_back | :wind_back {
+    tick = max(@tick() - if jump == :step_back { 1 } else { 192 }, earliest)
+    match result {
+      some(at) => seen[at].tick() == tick and steps[at] == :tick
+      none => @tick() == earliest
+    }
+  }
+
+  // Undo lands just before the last press, unless there's none in reach.
+  claim if jump == :undo {
+    every at, step in steps {
+      step == :tick or seen[at].tick() < earliest or (result is some(last) and at <= last)
+    }
+  }
+
+  claim if jump is :undo | :before(_) and result is some(at) { steps[at] is :press(_) }
+
   match jump {
     :step_back => @ticks_ago(1)
     :wind_back => @ticks_ago(ticks_to_wind)

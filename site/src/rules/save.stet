@@ -35,6 +35,15 @@ spec fn is_same_timeline(one: Timeline, other: Timeline) -> Bool {
   identical(one.now, other.now) and identical(one.seen, other.seen) and one.steps == other.steps
 }
 
+proof fn same_steps_same_past(one: Timeline, other: Timeline) {
+  require identical(one.seen[0], other.seen[0]), one.steps == other.steps
+  claim is_same_timeline(one, other)
+
+  prove every at in 0..one.seen.size { identical(one.seen[at], other.seen[at]) } by {
+    timeline.retraces(one, other, at)
+  }
+}
+
 // Reopening gives the same present, the same past and the same Return.
 pub proof fn reopens_exactly(run: Run, speed: Speed, is_playing: Bool) {
   claim if read(write(run, speed, is_playing)) is some(visit) {
@@ -45,6 +54,14 @@ pub proof fn reopens_exactly(run: Run, speed: Speed, is_playing: Bool) {
         (none, none) => true
         else => false
       }
+  }
+
+  if read(write(run, speed, is_playing)) is some(visit) {
+    prove identical(visit.run.record(), run.record())
+    same_steps_same_past(visit.run.present, run.present)
+    if visit.run.left is some(reopened) and run.left is some(left) {
+      same_steps_same_past(reopened, left)
+    }
   }
 }
 

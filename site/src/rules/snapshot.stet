@@ -41,6 +41,8 @@ pub type Snapshot { pub readonly works: Clockwork, pub readonly notes: List<Note
 pub Snapshot is Json
 
 pub fn Snapshot.opening() -> Snapshot {
+  claim result.tick() == 456
+
   var works = Clockwork()
   works.run(opening_tick)
   Snapshot { works, notes: [] }

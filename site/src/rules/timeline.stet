@@ -26,6 +26,9 @@ pub type Timeline {
   claim every at, step in @steps {
     @seen[at + 1].tick() == @seen[at].tick() + Int(step == :tick)
   }
+  claim every later, state in @seen {
+    every earlier in 0..later { @seen[earlier].tick() <= state.tick() }
+  }
   claim @kept.size == @steps.size / stride + 1
   claim every index, state in @kept { identical(state.value, @seen[index * stride]) }
 
@@ -97,6 +100,9 @@ pub fn Timeline.end_of(self, tick: Int) -> Int {
 
 // Lets go of the oldest snapshot and its steps, if they all come before a tick.
 pub fn Timeline.forget_before(edit self, tick: Int) {
+  claim identical(@now, old @now) and identical(@seen, (old @seen)[old @seen.size - @seen.size..])
+  claim @seen.size == old @seen.size or @seen[0].tick() < tick
+
   while @kept.size > 1 and @kept[1].value.tick() < tick {
     @kept.remove_range(0, 1)
     @steps.remove_range(0, stride)
@@ -113,6 +119,19 @@ pub data Entry { key id: PressId, position: Int, press: Press, tracks: Railway }
 
 // The presses that were made on a tick or after it, oldest first.
 pub fn Timeline.entries_from(self, earliest: Int) -> List<Entry> {
+  claim every entry in result {
+    @steps.get(entry.position) == :press(entry.press)
+      and earliest <= entry.id.tick
+      and entry.id.tick == @seen[entry.position].tick()
+  }
+
+  claim every at in 1..result.size { result[at - 1].position < result[at].position }
+  claim every position, step in @steps {
+    step == :tick
+      or @seen[position].tick() < earliest
+      or any entry in result { entry.position == position }
+  }
+
   var entries = List<Entry>(), id = PressId { tick: @first().tick(), earlier: 0 }
   var tracks = copy @first().works.city.railway
   for position, step in @steps {
