@@ -40,6 +40,7 @@ proof fn same_steps_same_past(one: Timeline, other: Timeline) {
   claim is_same_timeline(one, other)
 
   prove every at in 0..one.seen.size { identical(one.seen[at], other.seen[at]) } by {
+    // It's an induction on the steps.
     timeline.retraces(one, other, at)
   }
 }

@@ -63,6 +63,7 @@ pub fn Timeline.rewind(edit self, position: Int) {
   index = position / stride
   var state = copy @kept[index].value
   for at in index * stride..position {
+    // Each step that's taken again arrives where it did the first time.
     invariant identical(state, @seen[at])
 
     _ = state.take_step(@steps[at])
