@@ -193,3 +193,37 @@ test "two tabs play at once without mixing, and the last to save is what opens n
   wait(4s)
   expect first.screen() == first_screen and last.screen() == last_screen
 }
+
+fn open_at_tick(tick: Int) -> BrowserTab {
+  var long = Run()
+  play_to(edit long, tick)
+  tab = open_on(save.write(long, :slow, false))
+  tab.set_frame_rate(4)
+  tab
+}
+
+test "once the oldest ticks are being forgotten, neither the memory nor the save grows" {
+  set_time_limit(600s)
+  tab = open_at_tick(10_700)
+  run_to(tab, 11_900)
+  (memory, size) = (tab.memory(), saved(tab).size)
+  run_to(tab, 13_100)
+
+  // Keeping even one more snapshot would take over 100 KB.
+  expect tab.memory() < memory + 50_000 and saved(tab).size < size + 100
+}
+
+test "a list of 6,000 changes draws only those in view, and still leads back" {
+  set_time_limit(300s)
+  var busy = Run()
+  for tick in 457..=6456 {
+    _ = busy.press(:timetable(if tick % 2 == 0 { :smooth } else { :lattice }))
+    play_to(edit busy, tick)
+  }
+
+  tab = open_on(save.write(busy, :slow, false))
+  tab.resize(1440, 900)
+  expect tab.bounding_box(css("#desk-page")).height < 900.0 and listed(tab).size < 100
+  tab.click("Tick 6452 Tried Lattice, with 13 · 13 · 13 · 11 tiles")
+  expect tick_of(tab) == 6452 and lengths(tab) == "8 · 12 · 8 · 12"
+}
