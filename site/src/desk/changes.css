@@ -3,6 +3,7 @@
 
 .changes button {
   display: flex;
+  justify-content: start;
   align-items: center;
   gap: 0.7rem;
   width: 100%;
