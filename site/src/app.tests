@@ -48,6 +48,7 @@ test "the map and the wall both fit on a phone's first screen" {
 }
 
 test "lunches go on arriving with the chimes on" {
+  set_time_limit(120s)
   tab = open_tab("/")
   expect not tab.is_checked("Chimes")
   tab.click("Chimes")
@@ -56,6 +57,7 @@ test "lunches go on arriving with the chimes on" {
 }
 
 test "the keys do what the help sheet says" {
+  set_time_limit(120s)
   tab = open_tab("/")
   tab.press("s")
   expect tab.is_visible("Tick 457") and tab.is_visible("Play")

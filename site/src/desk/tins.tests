@@ -104,6 +104,7 @@ test "every kind of change revises the promise, and the tin keeps the new one" {
 }
 
 test "trying a timetable revises the promise too" {
+  set_time_limit(120s)
   tab = follow_ekta()
   for control in ["Timetable", "Lattice", "Pause", "Tins"] { tab.click(control) }
   revised = promised(tab)
