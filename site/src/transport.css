@@ -25,7 +25,7 @@
 /* On a phone it all fits in three rows, which leaves the whole wall on the first screen. */
 @media (width < 34rem) {
   .transport { display: grid; grid-template-columns: auto auto 1fr auto; gap: 0.25rem; }
-  .transport button { padding-inline: 0.6rem; }
+  .transport button { padding-inline: 0.5rem; }
   .clock { grid-area: 1 / 3 / 2 / 5; }
   .segmented { grid-column: 1 / 4; }
   .ways-back { gap: 0.25rem; }
