@@ -17,6 +17,7 @@ It's a page of HTML and SVG, written in Stet. Stet's pages are experimental, and
 - **Press a station's name** to meet its crew, hear its head carrier's advice, and lend it a carrier.
 - **On a phone,** or wherever the panel is below the map, a touch brings up a card with the tin's times, or the crew and its advice. **Full panel** goes to the rest.
 - **Go back** with Step back (one tick), Wind back (192) or Undo, or press an entry in the Changes tab. **Return to tick N** takes you to where you were.
+- **Come back later.** The browser keeps your run until you press **Start again**.
 - **Chimes** plays the timetable as a tune, and **How it works** lists the keys.
 
 ## Its rules
@@ -37,9 +38,11 @@ It's a page of HTML and SVG, written in Stet. Stet's pages are experimental, and
 - A save that can't be read, or whose city breaks a rule, isn't used. The page starts fresh and says so. If the browser won't save, the page says so once.
 - Two tabs never disturb each other. The last to save is what opens next.
 
+**What a hand-edited save could get past.** A save holds one old snapshot of the city and its wall, and the ticks and presses since. Those are really taken again, so all that follows the snapshot is real. The snapshot has to keep the city's rules: fifty tins with their own marks, each on its route and in safe hands, 27 carriers with none overloaded, loops of a legal length, and no tile from the future or in the wrong colour. But nothing shows that it ever happened. So an editor could move a tin to another legal place on its route, move trains and carriers, add or remove old tiles, change times, tallies and the total within believable bounds, reword a pin, or rewrite the presses and ticks. The page would go on faithfully from there.
+
 ### Proved
 
-These hold after any changes in any order. The proofs are about the model in site/src/rules, and don't cover what the page draws.
+These hold after any changes in any order, and after going back or reopening. The proofs are about the model in site/src/rules, and don't cover what the page draws.
 
 - **No tin is lost.** There are always fifty, each with its own mark, and each somewhere on its direct route. A tin that's being carried has a carrier who is walking its way, and he finishes that walk on time. No change of yours takes a tin from its station, carrier or train.
 - **No tin goes to the wrong person.** A tin that's at a desk is full, and in the office on its lid. No two lids name the same desk.
@@ -55,8 +58,11 @@ These hold after any changes in any order. The proofs are about the model in sit
 - **A change does just what it says.** It's refused only if it would pass a limit or do nothing. Otherwise it alters that one loop, handover or crew and nothing else, except that a carrier comes from or goes to the spares, and a train backs up a tile if its own is lifted, or if a lift would slide its next stop under it. No tick undoes it.
 - **Each train advances one tile a tick,** and the carriers on duty and spare always add up to 27. That doesn't count one who's finishing a walk after being called back.
 - **A head carrier never asks for what lost lunches in its trial,** or gained nothing. Given the counts for his best choice, he asks for it just when the rule below says to. Counting, and picking the best, are only tested.
+- **Going back is exact.** It gives the very city, wall and pins that were there then, and a tick after that is an ordinary tick, which repeats no undone change. Step back and Wind back land at the end of the right tick, and Undo just before the last change that's in reach. None goes before the earliest tick, or is refused when it has somewhere to go. That an entry of the list leads to its own change, and not another, is only tested.
+- **Return gives back all that you left,** including its past. Going back again doesn't move it, and it lasts until it's used, a change is made or its tick is passed.
+- **Reopening is exact.** If a save that the page wrote is accepted, it gives the same city, wall and pins, the same past, reach and Return, and the same speed and pause. That the page's own saves are always accepted is only tested.
 
-Two things are proved of the page's handlers too, by Stet's experimental model of a page. Every change goes through one function, which makes it and then predicts the followed tin's journey again. And nothing but a tick sets a tile.
+Some things are proved of the page's handlers too, by Stet's experimental model of a page. Every change goes through one function, which makes it and then predicts the followed tin's journey again. So does every jump in time, which rings no chime. A save is attempted after each change and each jump. And nothing but a tick sets a tile.
 
 ### Only tested
 
@@ -73,13 +79,18 @@ Two things are proved of the page's handlers too, by Stet's experimental model o
 - Which loop each station is on, where it stands and how long its walk takes. The proofs take those as given.
 - A trial's counts, the pick of the best choice and the figure that's quoted agree with the lunches that reach a real wall, on generated railways.
 - A change, or choosing another station, drops a count that's under way. The trains and the buttons work during a count, and it changes nothing in the city.
+- The wall, the pins, the list, Return and which buttons are disabled agree with a plain model, on generated presses and on long runs whose start is out of reach.
+- A timetable's button lays and lifts the right tiles, as one change.
+- A reopened run goes on as one that wasn't, and damaged saves are refused. When the page saves, its two notices, and two tabs playing at once are tested in a browser.
+- Memory and the save stop growing once the oldest ticks are being forgotten. They do grow with the number of changes that are still in reach.
+- At 360×740 the map keeps its size and the whole wall is on the first screen, with or without Return.
 - The page's controls, figures, lists, labels and drawings.
 
-No test listens to the chimes.
+No test listens to the chimes, or times the page. Timed by hand in Chromium on a full wall, going back took up to 175 ms, and reopening 0.9 s, or 1.3 s with a Return that shares none of the present's 6,000 ticks. With the processor slowed four times, both can miss their limits of a quarter of a second and two seconds.
 
 ### Checked as it runs
 
-No rule above rests on a check at run time. Outside the city's tick and the prediction, an index or a sum that the compiler couldn't prove safe is checked, and would panic.
+A save's snapshot is checked against the city's rules each time that it's read, which is how the proofs carry over to it. No other rule above rests on a check at run time. Outside the city's tick and the prediction, an index or a sum that the compiler couldn't prove safe is checked, and would panic.
 
 ## Choices that the brief left open
 
@@ -96,9 +107,16 @@ No rule above rests on a check at run time. Outside the city's tick and the pred
 - The card shows the station that's open in the panel, or else the followed tin. Closing it leaves the tin followed, and Full panel closes it too.
 - The page opens at tick 456, having really run those ticks. The wall leaves out the first sixteen columns, from before the pattern settled.
 - It opens paused for someone who prefers reduced motion.
+- The keys for Step back, Wind back and Undo are B, R and U. With nowhere to go they do nothing, and don't pause.
+- The buttons for going back have a row of their own, with room kept for Return. Where the panel is beside the map, that takes about 35 px from the map's height.
+- Going back, returning or reopening shows the start of a tick, and not a train between two tiles. A reload ends a Wind on, and plays on at the chosen speed.
+- The run is saved after each press that affects it, and every three seconds of play. It isn't saved as the page opens or closes, so a paused tab never overwrites another's. A browser that crashes can lose more, since it writes to disk in its own time.
+- Start again replaces the save with the fresh run, so that the speed and a pause still outlast a reload.
+- A save that isn't used is overwritten by the fresh run's first. If the browser stops saving, the page keeps trying, and the last save that worked is what opens next.
+- The two notices stay over the title until they're dismissed.
 
 ## The code
 
-In site/src, rules/ is the model, with no vars or views. Start at tin.stet and city.stet. Two of its files are just proofs: countdown.stet that nothing waits for ever, and promises.stet that the promised times are the real ones. running.stet and following.stet hold the page's state. map/ draws the city, mosaic.stet the wall, and desk/ the panel and the card, which share the advice in desk/counting.stet.
+In site/src, rules/ is the model, with no vars or views. Start at tin.stet and city.stet. Two of its files are just proofs: countdown.stet that nothing waits for ever, and promises.stet that the promised times are the real ones. snapshot.stet, timeline.stet and run.stet go back, by keeping a snapshot every 200 steps and taking the steps after it again, and save.stet writes a run as text. running.stet and following.stet hold the page's state, and keeping.stet stores it. The save's layout is recorded in saved/, so run `stet accept` after changing it. **A change to how the city ticks would also change what old saves reopen as.** map/ draws the city, mosaic.stet the wall, and desk/ the panel and the card, which share the advice in desk/counting.stet.
 
-The page uses Stet's look, icons, tabs, dialog, tooltips, shortcuts and extra/zoomable. It leaves out toasts, since each change shows at once on the map, and extra/data_table, since a journey is a timeline that would mean nothing sorted or filtered. The card isn't a dialog's sheet, which would block the map, or a widgets/floating panel, which could be pushed over it.
+The page uses Stet's look, icons, tabs, dialog, toasts, tooltips, shortcuts and extra/zoomable. It leaves out extra/data_table, since a journey and the list of changes are timelines that would mean nothing sorted or filtered. It leaves out extra/undo, which would copy the whole wall at every tick, and `storage.slot`, which would read each save of another tab. The card isn't a dialog's sheet, which would block the map, or a widgets/floating panel, which could be pushed over it.
