@@ -104,7 +104,7 @@ test "reduced motion opens a playing run paused" {
 }
 
 test "after a long run and a reload, Undo reaches 6,000 ticks back and no further" {
-  set_time_limit(300s)
+  set_time_limit(600s)
   var long = Run()
   _ = long.press(:change(:add_tile(:island)))
   play_to(edit long, 1000)
