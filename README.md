@@ -11,6 +11,7 @@ It's a page of HTML and SVG, written in Stet. Stet's pages are experimental, and
 ## Using it
 
 - **Lay or lift a tile** with + and − in the middle of a loop. To see the idea at once, press **One more**.
+- **Nudge a train** on one tile with **Nudge**, in the Timetable tab, to shave a tick off a connection or move a stripe up a row.
 - **Read the wall.** Time runs down each column, twelve ticks to a column. So offices on a loop of twelve draw stripes, and on a loop of thirteen they draw diagonals. **Wind on** hurries through sixteen columns.
 - **Touch a tin,** or a tile of the wall, to see that tin's journey ahead and its arrival time. With a keyboard, use the Tins tab, or Tab to the wall, move over its tiles with the arrow keys and press Enter.
 - **Move a handover** by pressing a dashed ring.
@@ -21,6 +22,14 @@ It's a page of HTML and SVG, written in Stet. Stet's pages are experimental, and
 - **Chimes** plays the timetable as a tune, and **How it works** lists the keys.
 
 ## Its rules
+
+### Nudging a train
+
+- A nudge moves one loop's train on one tile, the way that it runs, with its tins aboard, and its gear turns a tooth. No tick passes, the loop keeps its length, no other train moves and no tile is set.
+- **A train can't be nudged onto a tile that has a stop.** Tins get on and off only in a tick, so it would go by without calling, and no change may make a train miss a stop. The button is dimmed then, and pressing it names the stop and changes nothing. Let the train call there, and nudge it afterwards.
+- It works while the city is paused or playing, and neither pauses nor starts it.
+- Each nudge is one change, with its entry in the list and its pin. It ends a Return, Undo takes it back and a reload keeps it. A followed tin is predicted again, and the ticks to change trains and any advice are worked out again.
+- The timetable buttons set only the lengths, so the one that was chosen stays chosen. Head carriers never ask for a nudge.
 
 ### Going back
 
