@@ -43,6 +43,20 @@ test "a reload brings back the city, the wall, the list and Return" {
   expect reading(tab) == ["Tick 700", "440"] and notices(tab) == []
 }
 
+// The page wrote this before it had nudges, so don't write it again.
+const older_save: Str = embed "mahim_save.json"
+
+test "a save from before there were nudges reopens as it was, and its run is still saved alike" {
+  set_time_limit(300s)
+  tab = open_on(older_save)
+  expect reading(tab) == ["Tick 700", "440"] and tab.is_visible("Play")
+  expect listed(tab) == mahim_changes and notices(tab) == []
+  for control in ["Start again", "Clear my wall"] { tab.click(control) }
+  tab.set_frame_rate(4)
+  mahim_run(tab)
+  expect saved(tab) == older_save
+}
+
 test "Start again says that it's for good, and clears the list, Return and the save" {
   set_time_limit(120s)
   tab = open_paused()
