@@ -18,6 +18,8 @@ fn Trial.mean_trip(self) -> F64 { F64(@ticks) / F64(@lunches) }
 
 // `rest` is called before each stretch of a trial.
 pub fn advise(city: City, station: Station, rest: fn() = work_on) -> Advice {
+  claim if result is :more_lunches(asked, _) | :quicker(asked, _) { asked is not :nudge(_) }
+
   usual = trial(city, rest)
   var trials = List<(Change, Trial)>()
   for change in choices(city, station) {

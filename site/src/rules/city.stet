@@ -246,6 +246,7 @@ pub type Change =
   | move_handover(Handover, Site)
   | lend(Station)
   | recall(Station)
+  | nudge(Line)
 
 spec fn Change.extra_tiles(self, line: Line) -> Int {
   Int(self == :add_tile(line)) - Int(self == :remove_tile(line))
@@ -272,9 +273,14 @@ spec fn has_backed_up_for_a_stop(before: Railway, after: Railway, line: Line) ->
 pub spec fn Change.is_made(self, before: City, after: City) -> Bool {
   are_loops_right = every line: Line {
     (was, now) = (before.railway.track(line), after.railway.track(line))
-    is_train_right = now.train == min(was.train, now.length - 1)
-      or (self == :remove_tile(line)
-        and has_backed_up_for_a_stop(before.railway, after.railway, line))
+    is_train_right = if self == :nudge(line) {
+      now.train == (was.train + 1) % was.length
+    } else {
+      now.train == min(was.train, now.length - 1)
+        or (self == :remove_tile(line)
+          and has_backed_up_for_a_stop(before.railway, after.railway, line))
+    }
+
     now.length == was.length + @extra_tiles(line) and is_train_right
   }
 
@@ -299,7 +305,7 @@ pub spec fn Change.is_made(self, before: City, after: City) -> Bool {
 }
 
 pub fn City.allows(self, change: Change) -> Bool {
-  // A change is refused only if it would pass a limit, or do nothing.
+  // A change is refused only if it would pass a limit, do nothing, or nudge a train past a stop.
   claim result == match change {
     :add_tile(line) | :remove_tile(line) =>
       6 <= @railway.track(line).length + change.extra_tiles(line) <= 18
@@ -307,6 +313,9 @@ pub fn City.allows(self, change: Change) -> Bool {
     :lend(station) | :recall(station) => {
       extra = change.extra_carriers(station)
       1 <= @crew(station).strength + extra <= 4 and extra <= @spare_carriers
+    }
+    :nudge(line) => every stop: Landing {
+      stop.line() != line or not @railway.next().is_alongside(stop)
     }
   }
 
@@ -316,6 +325,7 @@ pub fn City.allows(self, change: Change) -> Bool {
     :move_handover(handover, site) => @railway.site(handover) != site
     :lend(station) => @spare_carriers > 0 and @crew(station).strength < largest_crew
     :recall(station) => @crew(station).strength > 1
+    :nudge(line) => @railway.stop_ahead(line) is none
   }
 }
 
@@ -328,6 +338,14 @@ pub fn City.apply(edit self, change: Change) {
   claim every stop: Landing {
     change.moves(stop.station)
       or ticks_to_train(@railway, stop) <= ticks_to_train(old @railway, stop) + 2
+  }
+
+  // A nudge brings every call of its own train a tick sooner, and no other's.
+  claim if change is :nudge(line) and old @allows(change) {
+    every stop: Landing {
+      ticks_to_train(@railway, stop)
+        == ticks_to_train(old @railway, stop) - Int(stop.line() == line)
+    }
   }
 
   if not @allows(change) { return }
@@ -343,5 +361,6 @@ pub fn City.apply(edit self, change: Change) {
       @crews[station.index()].strength -= 1
       @spare_carriers += 1
     }
+    :nudge(line) => @railway.nudge(line)
   }
 }

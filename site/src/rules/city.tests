@@ -125,6 +125,50 @@ test "a lunch that's a tick from its stop still gets off there when a tile is li
   expect city.next().tins[jyoti].place == off_the_train
 }
 
+test "a train isn't nudged past a lunch's stop, but can be once it has called there" {
+  jyoti = 8
+  var city = run(City(), 457)
+  before = copy city
+  city.apply(:nudge(:island))
+  expect city == before and city.tins[jyoti].place == :riding(:island)
+  city = city.next()
+  expect city.tins[jyoti].place == :queued(Landing { station: :office(:nariman_point), end: :near })
+  city.apply(:nudge(:island))
+  expect city.railway.track(:island).train == 8
+}
+
+// The stations that a train calls at, up to its twelfth call.
+fn calls(take city: City, line: Line, nudges_a_tick: Int) -> List<Station> {
+  var called = List<Station>()
+  while called.size < 12 {
+    for _ in 0..nudges_a_tick { city.apply(:nudge(line)) }
+    city = city.next()
+    called.append(stations.filter(station => End.all.any(end => {
+      stop = Landing { station, end }
+      stop.line() == line and city.railway.is_train_at(stop)
+    })))
+  }
+
+  called
+}
+
+test "however often it's nudged, a train makes the same calls in the same order" (
+  setup: Setup,
+  line: Line,
+) {
+  set_time_limit(120s)
+  city = set_up(run(City(), 40), setup)
+  expect calls(city, line, each(1, 20)) == calls(city, line, 0)
+}
+
+test "a loop with a stop on every tile can't be nudged until it's longer" {
+  var city = City()
+  for _ in 0..6 { city.apply(:remove_tile(:island)) }
+  expect every ticks in 0..6 { not run(city, ticks).allows(:nudge(:island)) }
+  city.apply(:add_tile(:island))
+  expect any ticks in 0..7 { run(city, ticks).allows(:nudge(:island)) }
+}
+
 // This is why a tin is only sure to get home once the changes stop.
 test "lifting the tile under a train at every tick holds it back, until that stops" {
   var city = run(City(), 102)  // The Island train is on its last tile.

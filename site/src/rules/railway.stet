@@ -70,6 +70,21 @@ fn Railway.slides_under_train(self, line: Line, station: Station) -> Bool {
   })
 }
 
+// The train moves on a tile between two ticks, and so makes no call there.
+pub fn Railway.nudge(edit self, line: Line) { @tracks[Int(line)] = @track(line).next() }
+
+// A station on the tile ahead of a train, which a nudge would make it miss.
+pub fn Railway.stop_ahead(self, line: Line) -> Station? {
+  claim (result is none)
+    == every stop: Landing { stop.line() != line or ticks_to_train(self, stop) > 1 }
+
+  ahead = @track(line).next().train
+  stations.first_where(station => End.all.any(end => {
+    stop = Landing { station, end }
+    stop.line() == line and @tile(stop) == ahead
+  }))
+}
+
 pub fn Railway.move_handover(edit self, handover: Handover, site: Site) {
   @sites[Int(handover)] = site
 }

@@ -44,6 +44,20 @@ test "a train backs up for a stop that would slide under it, and otherwise stays
   }
 }
 
+test "the stop ahead of a train is the one that it calls at on the next tick" {
+  // Central runs anticlockwise, from Mulund on tile 0.
+  var railway = sample()
+  expected: List<Station?> = [
+    :office(:powai), :handover(:middle), none, none, :handover(:east), none, :kitchen(:thane),
+    :kitchen(:mulund),
+  ]
+
+  for station in expected {
+    expect railway.stop_ahead(:central) == station
+    railway = railway.next()
+  }
+}
+
 test "moving a handover changes its tiles and its walk" {
   var railway = sample()
   near = Landing { station: :handover(:west), end: :near }

@@ -127,6 +127,8 @@ pub fn long_session(seed: Int) -> List<Action> {
     :change(:move_handover(:west, :south)),
     :change(:move_handover(:west, :north)),
     :change(:remove_tile(:island)),
+    :change(:nudge(:island)),
+    :change(:nudge(:harbour)),
     :timetable(:lattice),
     :timetable(:smooth),
   ]

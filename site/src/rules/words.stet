@@ -20,6 +20,7 @@ pub fn command(tracks: Railway, change: Change) -> Text {
     :move_handover(handover, site) => "Move the handover to {atlas.bridge(handover, site).title}"
     :lend(station) => "Lend a carrier to {station_title(tracks, station)}"
     :recall(station) => "Call a carrier back from {station_title(tracks, station)}"
+    :nudge(line) => "Nudge the {line.title} train"
   }
 }
 
@@ -32,6 +33,7 @@ pub fn deed(tracks: Railway, change: Change) -> Text {
       "Moved {tracks.bridge(handover).title}’s handover to {atlas.bridge(handover, site).title}"
     :lend(station) => "Lent {station_title(tracks, station)} a carrier"
     :recall(station) => "Called a carrier back from {station_title(tracks, station)}"
+    :nudge(line) => "Nudged the {line.title} train"
   }
 }
 
@@ -47,6 +49,7 @@ pub fn outcome(after: City, change: Change) -> Text {
       carriers = after.crew(station).strength.with_noun("carrier", "carriers")
       "{carriers} at {station_title(after.railway, station)}"
     }
+    :nudge(line) => "{line.title} train nudged"
   }
 }
 
