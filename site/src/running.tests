@@ -57,7 +57,7 @@ pub fn mahim_run(tab: BrowserTab) {
   expect reading(tab) == ["Tick 700", "440"]
 }
 
-fn shared_cells(tab: BrowserTab) -> Int { tab.count(css(".tessera:nth-child(2)")) }
+pub fn shared_cells(tab: BrowserTab) -> Int { tab.count(css(".tessera:nth-child(2)")) }
 
 test "Undo brings back the stripes that + and − spoiled" {
   set_time_limit(300s)

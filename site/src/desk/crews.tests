@@ -98,6 +98,15 @@ test "a change or another station drops a count, and any advice that was already
   expect tab.texts(css(".advice")) == [content]
 }
 
+test "advice is worked out again after a nudge" {
+  tab = halfway_through_vashis_count()
+  wait(1s)
+  for control in ["Timetable", "Nudge the Island train", "Crews"] { tab.click(control) }
+  expect tab.texts(css(".advice")) == [still_counting]
+  wait(1s)
+  expect tab.texts(css(".advice")) == [content]
+}
+
 test "starting again drops advice too" {
   tab = halfway_through_vashis_count()
   tab.click("Lend a carrier")

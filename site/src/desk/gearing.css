@@ -27,14 +27,19 @@
 .choice path { stroke: #fbab2c; stroke-width: 3.5; }
 
 .stepper {
-  display: flex;
-  justify-content: space-between;
+  display: grid;
+  grid-template: 1fr auto / auto 1fr auto;
   align-items: center;
+  row-gap: 2px;
+  text-align: center;
   color: var(--shade);
   font-weight: 700;
 }
 
 .stepper button { width: 2.2rem; background: var(--enamel); color: var(--ink); font-size: 1.1rem; }
+
+/* It fades, so that it doesn't flash as the stops go by at speed. */
+.stepper .nudge { grid-column: 1 / -1; width: 100%; font-size: 0.85rem; transition: opacity 0.3s; }
 
 .mesh {
   display: grid;

@@ -1,7 +1,9 @@
 // Timetables to try, and how each pair of loops meshes.
+import widgets/toasts
 import ../rules/atlas { End, Handover, Landing, Line }
 import ../rules/mesh
 import ../rules/snapshot { Timetable }
+import ../rules/words
 import ../running
 
 table swatch(timetable: Timetable) -> Str {
@@ -24,7 +26,7 @@ pub view Gearing() {
   <div class="timetables" role="group" aria-label="Timetables to try">
     for timetable in Timetable.all { <Choice timetable={timetable}/> }
   </div>
-  <div class="timetables" role="group" aria-label="Tiles on each loop">
+  <div class="timetables" role="group" aria-label="Each loop’s tiles and train">
     for line in Line.all { <Stepper line={line}/> }
   </div>
   <div>
@@ -68,7 +70,22 @@ view Stepper(line: Line) {
     >
       "+"
     </button>
+    // Stops come and go as the city plays, and a disabled button would drop the keyboard's focus.
+    <button
+      class="small nudge"
+      aria-label={words.command(running.now.railway, :nudge(line))}
+      aria-disabled={not running.now.allows(:nudge(line))}
+      on.click={nudge(line)}
+    >
+      "Nudge"
+    </button>
   </div>
+}
+
+fn nudge(line: Line) {
+  station = running.now.railway.stop_ahead(line) else return running.change(:nudge(line))
+  stop = words.station_title(running.now.railway, station)
+  toasts.show("The {line.title} train would miss {stop}. Nudge it when its next tile has no stop.")
 }
 
 view Mesh(handover: Handover) {

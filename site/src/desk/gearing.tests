@@ -1,4 +1,8 @@
-import test_tabs { css, open_tab, wait }
+import test_tabs { BrowserTab, css, open_tab, wait }
+import ../map/map { open_at }
+import ../running { lengths, open_paused, reading, return_offer, run_to, shared_cells, tick_of }
+import ./changes { listed }
+import ./tins { follow_ekta }
 
 with test_tabs
 
@@ -44,4 +48,164 @@ test "a loop can be lengthened from the panel, up to eighteen tiles" {
   tab.click("Shorten the Central loop")
   expect tab.texts(css(".hub .length")) == ["8", "12", "7", "18"]
   expect tab.is_disabled("Lengthen the Harbour loop")
+}
+
+const nudge_island = "Nudge the Island train"
+
+fn first_connections(tab: BrowserTab, handover: Handover) -> Text {
+  tab.texts(css(".mesh-{handover.name} li"))[..3].join(", ")
+}
+
+// Each tile of the wall, as its tick, its customer, its kitchen and how long it took.
+fn tiles(tab: BrowserTab, from: Int, to: Int) -> List<Text> {
+  var labels = List<Text>()
+  for tick in from..=to {
+    for index in 0..tab.count(css("[id^='tile-{tick}-']")) {
+      labels.push(tab.attribute(css("#tile-{tick}-{index}"), "aria-label") else panic("no label"))
+    }
+  }
+
+  labels
+}
+
+test "a nudge changes the connections of its own loop, and neither the time nor the timetable" {
+  tab = open_paused()
+  expect first_connections(tab, :west) == "13, 5, 9"
+  wall = tiles(tab, 400, 460)
+  tab.click(nudge_island)
+  wait(1s)
+  expect reading(tab) == ["Tick 456", "281"] and tiles(tab, 400, 460) == wall
+  expect lengths(tab) == "8 · 12 · 8 · 12" and tab.attribute("Smooth", "aria-pressed") == "true"
+  expect Handover.all.map(handover => first_connections(tab, handover))
+    == ["12, 4, 8", "5, 9, 13", "6, 10, 6"]
+  expect tab.texts(css(".note text")) == ["Island train nudged"]
+
+  // Smooth has nothing to change, so it doesn't put the train back.
+  for control in ["Smooth", "Pause"] { tab.click(control) }
+  expect first_connections(tab, :west) == "12, 4, 8"
+  expect listed(tab) == ["Tick 456 Nudged the Island train"]
+}
+
+test "a nudge revises a promise, and moves a stripe up a row" {
+  set_time_limit(300s)
+  tab = follow_ekta()
+  tab.set_frame_rate(4)
+  expect tab.texts(css(".promise b")) == ["Tick 478", "Tick 500"]
+  for control in ["Timetable", "Nudge the Harbour train", "Tins"] { tab.click(control) }
+  expect tab.texts(css(".promise b")) == ["Tick 477", "Tick 499"]
+  expect tab.is_visible("Your change moved it from 478")
+  run_to(tab, 700)
+  expect reading(tab) == ["Tick 700", "445"]
+  expect tiles(tab, 457, 700).filter(tile => tile.contains("Ekta’s")).map(tile => tile.cut(':').0)
+    == ["Tick 477", "Tick 525", "Tick 573", "Tick 621", "Tick 669"]
+}
+
+test "a nudge makes up the tile that + and − lost" {
+  set_time_limit(600s)
+  (tab, untouched) = (open_paused(), open_tab("/", browser: "other"))
+  untouched.click("Pause")
+  untouched.set_frame_rate(4)
+  for control in ["Lengthen the Island loop", "Shorten the Island loop", "Step", nudge_island] {
+    tab.click(control)
+  }
+
+  for each_tab in [tab, untouched] { run_to(each_tab, 1176) }
+  expect reading(tab) == ["Tick 1176", "761"] and shared_cells(tab) == 0
+  expect tiles(tab, 457, 1176) == tiles(untouched, 457, 1176) and tiles(tab, 457, 1176).size == 480
+}
+
+test "a reload keeps a nudge, Undo takes it back, and Return brings it again" {
+  set_time_limit(300s)
+  tab = open_paused()
+  tab.click(nudge_island)
+  tab.reload()
+  expect first_connections(tab, :west) == "12, 4, 8"
+  run_to(tab, 700)
+  expect reading(tab) == ["Tick 700", "442"] and shared_cells(tab) == 18
+  wall = tiles(tab, 400, 700)
+  tab.reload()
+  expect tiles(tab, 400, 700) == wall and tab.texts(css(".note text")) == ["Island train nudged"]
+  expect listed(tab) == ["Tick 456 Nudged the Island train"]
+  tab.click("Undo")
+  expect tick_of(tab) == 456 and listed(tab) == []
+  run_to(tab, 700)
+  expect reading(tab) == ["Tick 700", "445"] and shared_cells(tab) == 0
+  tab.click("Return to tick 700")
+  expect reading(tab) == ["Tick 700", "442"]
+}
+
+test "a nudge ends a Return, and two on one tick are two changes" {
+  set_time_limit(300s)
+  tab = open_paused()
+  run_to(tab, 459)
+  tab.click("Step back")
+  expect return_offer(tab) == ["Return to tick 459"]
+    and first_connections(tab, :east) == "10, 6, 10"
+  for _ in 0..2 { tab.click("Nudge the Central train") }
+  expect return_offer(tab) == [] and first_connections(tab, :east) == "8, 12, 8"
+  expect listed(tab) == ["Tick 458 Nudged the Central train", "Tick 458 Nudged the Central train"]
+  run_to(tab, 700)
+  expect reading(tab) == ["Tick 700", "442"]
+  for control in ["Undo", "Undo", "Timetable"] { tab.click(control) }
+  expect tick_of(tab) == 458 and first_connections(tab, :east) == "10, 6, 10"
+}
+
+test "a train on the last tile of its lap is nudged to the first" {
+  set_time_limit(300s)
+  tab = open_paused()
+  run_to(tab, 462)
+  expect tab.count(css(".train.line-island[transform*='rotate(345.00)']")) == 1
+  tab.click(nudge_island)
+  wait(1s)
+  expect tab.count(css(".train.line-island[transform*='rotate(15.00)']")) == 1
+  run_to(tab, 700)
+  expect reading(tab) == ["Tick 700", "444"]
+}
+
+test "a nudge that would miss a stop names it, and is no change" {
+  set_time_limit(120s)
+  tab = open_paused()
+  for control in ["Step", "Step back"] { tab.click(control) }
+  expect Line.all.map(line => tab.is_disabled("Nudge the {line.title} train"))
+    == [false, false, true, false]
+  if each(false, true) {
+    tab.press_in("Nudge the Central train", "enter")
+  } else {
+    tab.point_at("Nudge the Central train", 10.0, 10.0)
+    tab.pointer_down()
+    tab.pointer_up()
+  }
+
+  expect tab.has_text(css(".toast"), "The Central train would miss Powai.")
+  expect first_connections(tab, :east) == "6, 10, 6" and tab.count(css(".note")) == 0
+  expect return_offer(tab) == ["Return to tick 457"] and listed(tab) == []
+}
+
+test "a nudge doesn't stop the city, and its button keeps the focus as the stops go by" {
+  set_time_limit(120s)
+  tab = open_at(1440, 900)
+  tab.click("Play")
+  tab.press_in(nudge_island, "enter")
+  expect tab.is_disabled(nudge_island)
+  wait(900ms)
+  expect tick_of(tab) == 457 and not tab.is_disabled(nudge_island) and tab.is_focused(nudge_island)
+  tab.press("space")
+  expect tab.is_visible("Pause")
+  expect listed(tab) == ["Tick 457 Nudged the Island train", "Tick 456 Nudged the Island train"]
+}
+
+test "all four Nudge buttons fit a screen that's 320 px wide, and Tab reaches each" {
+  set_time_limit(120s)
+  tab = open_at(320, 568, has_touch: each(false, true))
+  for line in Line.all { tab.click("Lengthen the {line.title} loop") }
+  for line in Line.all {
+    label = "Nudge the {line.title} train"
+    tab.press_in("Lengthen the {line.title} loop", "tab")
+    box = tab.bounding_box(label)
+    expect tab.is_focused(label) and box.x >= 0.0 and box.x + box.width <= 320.0
+    expect box.height >= 24.0 and not tab.overflows_horizontally(css(".stepper.line-{line.name}"))
+  }
+
+  expect not tab.overflows_horizontally(css("html"))
+    and not tab.overflows_horizontally(css("#desk-page"))
 }
