@@ -2,6 +2,7 @@
 import ./chimes
 import ./following
 import ./keeping
+import ./map/rolling
 import ./rules/city { Change, City }
 import ./rules/clockwork { Clockwork }
 import ./rules/run { Jump, Run, ticks_to_wind }
@@ -130,6 +131,7 @@ fn press(pressed: Press) {
   claim after Run.press(_, _) returned true { following.revise called }
 
   if not @run.press(pressed) { return }
+  if pressed is :change(:nudge(line)) { rolling.roll_on(line) }
   @changes_made += 1
   following.revise()
 }
@@ -143,6 +145,7 @@ pub fn jump(wanted: Jump) {
   if not @run.jump(wanted) { return }
   set_playing(false)
   @phase = 0.0
+  rolling.stop()
   @changes_made += 1
   following.start_over()
   keep()
@@ -152,6 +155,7 @@ pub fn start_again() {
   following.stop()
   @run = Run()
   @phase = 0.0
+  rolling.stop()
   @wind_until = 0
   @changes_made += 1
 

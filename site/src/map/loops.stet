@@ -10,7 +10,7 @@ pub view Gear(line: Line) {
   live teeth = running.now.railway.track(line).length
   live outline = gear_outline(layout.radius(line), @teeth)
   live first_tooth = layout.first_teeth(running.now.railway)[Int(line)]
-  live turn = @first_tooth + motion.train_progress * layout.pitch(line, F64(@teeth))
+  live turn = @first_tooth + motion.tiles_along(line) * layout.pitch(line, F64(@teeth))
 
   <path
     class="gear"

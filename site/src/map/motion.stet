@@ -7,11 +7,12 @@ import ../running
 import ./glide
 import ./layout
 import ./point { Point, mix }
+import ./rolling
 import ./spots { Spot }
 
 const train_share = 0.6
 
-pub live train_progress = ease(running.phase / train_share)
+live train_progress = ease(running.phase / train_share)
 live hop_progress = ease((running.phase - train_share) / (1.0 - train_share))
 pub live stride = (running.phase * tau * 2.0).sin() * 3.5
 
@@ -19,11 +20,14 @@ live upcoming = running.now.next()
 live spots_now = spots.spots(running.now)
 live spots_next = spots.spots(@upcoming)
 
+// How far a train is drawn from the first tile of its lap.
+pub fn tiles_along(line: Line) -> F64 {
+  F64(running.now.railway.track(line).train) + @train_progress - rolling.lags[Int(line)]
+}
+
 // The bearing of each loop's train.
-pub live trains = Line.all.map(line => {
-  track = running.now.railway.track(line)
-  (F64(track.train) + 0.5 + @train_progress) * layout.pitch(line, glide.length(line))
-})
+pub live trains =
+  Line.all.map(line => (tiles_along(line) + 0.5) * layout.pitch(line, glide.length(line)))
 
 pub live walkways = stations.map(station => {
   near = Landing { station, end: :near }
