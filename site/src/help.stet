@@ -58,6 +58,12 @@ pub view Help() {
       "a handover there, or press a station’s name to lend it a carrier."
     </p>
     <p>
+      <b>"A gear can slip a tooth. "</b>
+      "Nudge, in the Timetable tab, moves one train on a tile with its tins, while no tick passes. "
+      "That can shave a tick off a connection, or move a stripe up a row. A train never misses a "
+      "stop, so its button is dimmed while its next tile has one. Let it call there first."
+    </p>
+    <p>
       <b>"The wall is a clock. "</b>
       "Time runs down each column, twelve ticks to a column, and each lunch sets a tile in its "
       "kitchen’s colour as it arrives. A loop of twelve delivers at the same height every lap. "

@@ -209,3 +209,10 @@ test "all four Nudge buttons fit a screen that's 320 px wide, and Tab reaches ea
   expect not tab.overflows_horizontally(css("html"))
     and not tab.overflows_horizontally(css("#desk-page"))
 }
+
+test "How it works explains a nudge, and when it's refused" {
+  tab = open_paused()
+  tab.click("How it works")
+  expect tab.has_text(css(".help"), "Nudge, in the Timetable tab, moves one train on a tile")
+    and tab.has_text(css(".help"), "dimmed while its next tile has one")
+}
