@@ -2,26 +2,24 @@
 // like the next, so a gear that jumped to its place wouldn't seem to have turned.
 import ../rules/atlas { Line }
 
-const roll_ms = 400.0
-
 // The tiles by which each train is still drawn behind.
 pub var lags = [0.0; 4]
 
-pub action roll_on(line: Line) {
-  restart if running
+pub fn roll_on(line: Line) { @lags[Int(line)] += 1.0 }
 
-  @lags[Int(line)] += 1.0
-  from = @lags
-  start = await Window.next_frame()
-  var left = 1.0
-  while left > 0.0 {
-    left = max(1.0 - (await Window.next_frame() - start) / roll_ms, 0.0)
-    for index, lag in from { @lags[index] = lag * left * left }
+// After a jump in time, the nudge may never have been made.
+pub fn stop() { @lags = [0.0; 4] }
+
+task catch_up {
+  run while @lags.any(lag => lag > 0.0)
+
+  var last_frame = await Window.next_frame()
+  loop {
+    frame = await Window.next_frame()
+    for edit lag in @lags { lag = max(lag - tiles_a_ms(lag) * (frame - last_frame), 0.0) }
+    last_frame = frame
   }
 }
 
-// After a jump in time, the nudge may never have been made.
-pub fn stop() {
-  roll_on.stop()
-  @lags = [0.0; 4]
-}
+// A train slows as it catches up, and takes about 400 ms over one tile.
+fn tiles_a_ms(lag: F64) -> F64 { (lag + 0.25) / 250.0 }
