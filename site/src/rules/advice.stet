@@ -23,6 +23,8 @@ pub fn advise(city: City, station: Station, rest: fn() = work_on) -> Advice {
   usual = trial(city, rest)
   var trials = List<(Change, Trial)>()
   for change in choices(city, station) {
+    invariant every tried in trials { tried.0 is not :nudge(_) }
+
     trials.push((change, trial(changed(copy city, change), rest)))
   }
 
@@ -60,6 +62,8 @@ fn judge(change: Change, tried: Trial, usual: Trial) -> Advice {
 }
 
 fn choices(city: City, station: Station) -> List<Change> {
+  claim every change in result { change is not :nudge(_) }
+
   var changes: List<Change> = [:lend(station)]
   if station is :handover(handover) {
     for site in Site.all { changes.push(:move_handover(handover, site)) }
