@@ -26,7 +26,7 @@ It's a page of HTML and SVG, written in Stet. Stet's pages are experimental, and
 ### Nudging a train
 
 - A nudge moves one loop's train on one tile, the way that it runs, with its tins aboard, and its gear turns a tooth. No tick passes, the loop keeps its length, no other train moves and no tile is set.
-- **A train can't be nudged onto a tile that has a stop.** Tins get on and off only in a tick, so it would go by without calling, and no change may make a train miss a stop. The button is dimmed then, and pressing it names the stop and changes nothing. Let the train call there, and nudge it afterwards.
+- **A train can't be nudged onto a tile that has a stop.** Tins get on and off only in a tick, so it would go by without calling, and no change may make a train miss a stop. The button is dimmed then, and pressing it names the stop and changes nothing. Let the train call there, and nudge it once its next tile is clear.
 - It works while the city is paused or playing, and neither pauses nor starts it.
 - Each nudge is one change, with its entry in the list and its pin. It ends a Return, Undo takes it back and a reload keeps it. A followed tin is predicted again, and the ticks to change trains and any advice are worked out again.
 - The timetable buttons set only the lengths, so the one that was chosen stays chosen. Head carriers never ask for a nudge.
@@ -64,7 +64,8 @@ These hold after any changes in any order, and after going back or reopening. Th
 - **Predictions are exact.** At each tick until the tin is next home, a prediction has it just where it will be if nothing is changed. Every lunch that's still to arrive is given a time, and its tile is set on that tick and no other. The tin comes home on the promised tick too. The list of legs is only tested.
 - **There's always a prediction.** Making one always ends. Neither that nor the city's tick can panic, unless the clock or a tally overflows, which would take millions of years.
 - **The mosaic records only real arrivals.** It starts bare, and each tick adds one tile, in its kitchen's colour, for each lunch that was handed over in that tick, and no others. It forgets just the columns before its last 120.
-- **A change does just what it says.** It's refused only if it would pass a limit or do nothing. Otherwise it alters that one loop, handover or crew and nothing else, except that a carrier comes from or goes to the spares, and a train backs up a tile if its own is lifted, or if a lift would slide its next stop under it. No tick undoes it.
+- **A change does just what it says.** It's refused only if it would pass a limit, do nothing, or nudge a train onto a tile that has a stop. Otherwise it alters that one loop, train, handover or crew and nothing else, except that a carrier comes from or goes to the spares, and a train backs up a tile if its own is lifted, or if a lift would slide its next stop under it. No tick undoes it.
+- **A nudge moves just its own train, by one tile,** and brings each of its next calls exactly a tick sooner. No tick passes, every loop keeps its length, every tin stays with its train, carrier or station, and no tile is set. No head carrier asks for one.
 - **Each train advances one tile a tick,** and the carriers on duty and spare always add up to 27. That doesn't count one who's finishing a walk after being called back.
 - **A head carrier never asks for what lost lunches in its trial,** or gained nothing. Given the counts for his best choice, he asks for it just when the rule below says to. Counting, and picking the best, are only tested.
 - **Going back is exact.** It gives the very city, wall and pins that were there then, and a tick after that is an ordinary tick, which repeats no undone change. Step back and Wind back land at the end of the right tick, and Undo just before the last change that's in reach. None goes before the earliest tick, or is refused when it has somewhere to go. That an entry of the list leads to its own change, and not another, is only tested.
@@ -90,6 +91,8 @@ Some things are proved of the page's handlers too, by Stet's experimental model 
 - A change, or choosing another station, drops a count that's under way. The trains and the buttons work during a count, and it changes nothing in the city.
 - The wall, the pins, the list, Return and which buttons are disabled agree with a plain model, on generated presses and on long runs whose start is out of reach.
 - A timetable's button lays and lifts the right tiles, as one change.
+- A nudged train is drawn a tile on, with its tins and its gear. A refused nudge names the right stop. All four Nudge buttons fit a screen that's 320 px wide, and keep the keyboard's focus while they're dimmed.
+- A save that the page wrote before it had nudges reopens as it was.
 - A reopened run goes on as one that wasn't, and damaged saves are refused. When the page saves, its two notices, and two tabs playing at once are tested in a browser.
 - Memory and the save stop growing once the oldest ticks are being forgotten. They do grow with the number of changes that are still in reach.
 - At 360×740 the map keeps its size and the whole wall is on the first screen, with or without Return.
@@ -105,6 +108,8 @@ A save's snapshot is checked against the city's rules each time that it's read, 
 
 - A loop has 6 to 18 tiles. It keeps its size on the map, and its tiles are cut to fit.
 - Pressing + and then − can leave a train a tile behind where it was. Never missing a stop matters more than their cancelling exactly.
+- A nudge onto a stop's tile is refused even if no tin is waiting to get on or off there, and isn't kept for later. On the first timetable, that's 4 of the Western loop's 8 tiles, 6 of the Island's 12, 5 of the Central's 8 and 4 of the Harbour's 12, so at speed it's easier to pause first. A short loop can have a stop on every tile, as the Island does with six, and then it has to be lengthened first.
+- Each Nudge button is under its loop's − and +, and has no key of its own. A nudge doesn't end a Wind on, and the train and its gear take under half a second to roll on.
 - A handover has three sites, which take 2, 3 or 4 ticks to cross. A station has 1 to 4 carriers, and six start out spare. A carrier who's walking when something changes finishes that walk on time.
 - A carrier who's called back is spare at once. So for the few ticks that he takes to finish his walk, more than 27 can be at work.
 - A cook with one carrier packs in strict rotation. With more, a customer whose tin is still out can be overtaken, since waiting for it would make a lent carrier cost lunches.
@@ -126,6 +131,6 @@ A save's snapshot is checked against the city's rules each time that it's read, 
 
 ## The code
 
-In site/src, rules/ is the model, with no vars or views. Start at tin.stet and city.stet. Two of its files are just proofs: countdown.stet that nothing waits for ever, and promises.stet that the promised times are the real ones. snapshot.stet, timeline.stet and run.stet go back, by keeping a snapshot every 200 steps and taking the steps after it again, and save.stet writes a run as text. running.stet and following.stet hold the page's state, and keeping.stet stores it. The save's layout is recorded in saved/, so run `stet accept` after changing it. **A change to how the city ticks would also change what old saves reopen as.** map/ draws the city, mosaic.stet the wall, and desk/ the panel and the card, which share the advice in desk/counting.stet.
+In site/src, rules/ is the model, with no vars or views. Start at tin.stet and city.stet. Two of its files are just proofs: countdown.stet that nothing waits for ever, and promises.stet that the promised times are the real ones. snapshot.stet, timeline.stet and run.stet go back, by keeping a snapshot every 200 steps and taking the steps after it again, and save.stet writes a run as text. running.stet and following.stet hold the page's state, and keeping.stet stores it. The save's layout is recorded in saved/, so run `stet accept` after changing it, and mahim_save.json is a real save from before nudges, for the tests. **A change to how the city ticks would also change what old saves reopen as.** map/ draws the city, mosaic.stet the wall, and desk/ the panel and the card, which share the advice in desk/counting.stet.
 
 The page uses Stet's look, icons, tabs, dialog, toasts, tooltips, shortcuts and extra/zoomable. It leaves out extra/data_table, since a journey and the list of changes are timelines that would mean nothing sorted or filtered. It leaves out extra/undo, which would copy the whole wall at every tick, and `storage.slot`, which would read each save of another tab. The card isn't a dialog's sheet, which would block the map, or a widgets/floating panel, which could be pushed over it.
