@@ -51,28 +51,30 @@ It's a page of HTML and SVG, written in Stet. Stet's pages are experimental, and
 
 ### Proved
 
-These hold after any changes in any order, and after going back or reopening. The proofs are about the model in site/src/rules, and don't cover what the page draws.
+These hold after any changes in any order, and after going back or reopening a save that the page wrote.
+
+The proofs are about the city at each whole tick, as site/src/rules has it. What the page draws, and which button does what, are only tested. Between ticks, and after Pause, the map can show a train up to a tile ahead of where these rules have it, and Nudge goes by the rules' tile.
 
 - **No tin is lost.** There are always fifty, each with its own mark, and each somewhere on its direct route. A tin that's being carried has a carrier who is walking its way, and he finishes that walk on time. No change of yours takes a tin from its station, carrier or train.
 - **No tin goes to the wrong person.** A tin that's at a desk is full, and in the office on its lid. No two lids name the same desk.
 - **Every lunch arrives, and every empty gets home,** once you stop changing things. Each move takes a full tin one step nearer its desk, or an empty one step nearer its own kitchen, and no wait lasts for ever. How long that takes is only tested. Changes that never stop can hold a tin back, as when you lift and lay a tile of its loop at every tick.
-- **Cooks pack in turn.** A kitchen's customers stand in line by when they were last packed for. As the train goes by, a cook with N carriers packs for those of the first N whose tins are home, and for nobody else.
+- **Cooks pack in turn.** A kitchen's customers stand in line by when they were last packed for. As the train goes by, the cook looks at the first few in line, one for each of the kitchen's carriers, and packs for those whose tins are home. Nobody else is packed for.
 - **Nobody is passed over for ever.** A customer whose tin is out keeps their place in line, and once you stop changing things, every customer is packed for in the end.
 - **Carriers take what has waited longest** at their end of a station. While nothing is changed, one sets off from any queue within eight ticks.
 - **A tin gets on or off a train only while that train is at its platform.** One that's waiting there gets on when the train comes, and none is taken past its stop.
-- **No change makes a train miss a stop,** or puts off its next call there by more than two ticks for each tile laid or lifted, unless you move that stop. A handover that you move beside or behind a train has to wait for its next lap.
+- **No change makes a train miss a stop,** unless you move that stop. Each tile that's laid or lifted puts off its next call by two ticks at most. A handover that you move beside or behind a train has to wait for its next lap.
 - **Predictions are exact.** At each tick until the tin is next home, a prediction has it just where it will be if nothing is changed. Every lunch that's still to arrive is given a time, and its tile is set on that tick and no other. The tin comes home on the promised tick too. The list of legs is only tested.
 - **There's always a prediction.** Making one always ends. Neither that nor the city's tick can panic, unless the clock or a tally overflows, which would take millions of years.
 - **The mosaic records only real arrivals.** It starts bare, and each tick adds one tile, in its kitchen's colour, for each lunch that was handed over in that tick, and no others. It forgets just the columns before its last 120.
-- **A change does just what it says.** It's refused only if it would pass a limit, do nothing, or nudge a train onto a tile that has a stop. Otherwise it alters that one loop, train, handover or crew and nothing else, except that a carrier comes from or goes to the spares, and a train backs up a tile if its own is lifted, or if a lift would slide its next stop under it. No tick undoes it.
-- **A nudge moves just its own train, by one tile,** and brings each of its next calls exactly a tick sooner. No tick passes, every loop keeps its length, every tin stays with its train, carrier or station, and no tile is set. No head carrier asks for one.
+- **A change does just what it says.** It's refused only if it would pass a limit, do nothing, or nudge a train onto a tile that has a stop. Otherwise it alters just that loop, train, handover or crew, and no tick undoes it. There are two side effects: a carrier comes from or goes to the spares, and lifting a tile backs the train up by one if it was on that tile or would miss its next stop. Which changes a timetable's button makes is only tested.
+- **A nudge that isn't refused moves just its own train, by one tile,** and brings each of its next calls exactly a tick sooner. No tick passes, every loop keeps its length, every tin stays with its train, carrier or station, and no tile is set. No head carrier asks for one.
 - **Each train advances one tile a tick,** and the carriers on duty and spare always add up to 27. That doesn't count one who's finishing a walk after being called back.
-- **A head carrier never asks for what lost lunches in its trial,** or gained nothing. Given the counts for his best choice, he asks for it just when the rule below says to. Counting, and picking the best, are only tested.
-- **Going back is exact.** It gives the very city, wall and pins that were there then, and a tick after that is an ordinary tick, which repeats no undone change. Step back and Wind back land at the end of the right tick, and Undo just before the last change that's in reach. None goes before the earliest tick, or is refused when it has somewhere to go. That an entry of the list leads to its own change, and not another, is only tested.
+- **A head carrier's rule turns down a choice that lost lunches in its trial,** or gained nothing. It accepts just those that bring at least 1% more lunches, or bring no fewer and save at least a quarter of a tick a trip. Running the trials, picking the best and giving the rule the right counts are only tested.
+- **Going back is exact.** It gives the very city, wall and pins that were there then, and a tick after that is an ordinary tick, which repeats no undone change. Step back and Wind back land at the end of the right tick, and Undo just before the last change that's in reach. Nothing goes before the earliest tick, and those three always work when there's somewhere to go. That an entry in the list leads to its own change is only tested.
 - **Return gives back all that you left,** including its past. Going back again doesn't move it, and it lasts until it's used, a change is made or its tick is passed.
-- **Reopening is exact.** If a save that the page wrote is accepted, it gives the same city, wall and pins, the same past, reach and Return, and the same speed and pause. That the page's own saves are always accepted is only tested.
+- **A save reads back exactly, if it's accepted.** It gives the same city, wall, pins, Return, speed and pause, and you can go back just as far. That the page's own saves are always accepted, and that it stores them and opens on them, are only tested.
 
-Some things are proved of the page's handlers too, by Stet's experimental model of a page. Every change goes through one function, which makes it and then predicts the followed tin's journey again. So does every jump in time, which rings no chime. A save is attempted after each change and each jump. And nothing but a tick sets a tile.
+A few things are proved of the page itself, by Stet's experimental model of a page. After each change, and each time that you go back or return, it predicts the followed tin's journey again and asks for a save. Going back or returning rings no chime. And nothing but a tick sets a tile.
 
 ### Only tested
 
