@@ -35,3 +35,41 @@ These look deliberate, and README.md gives all but the last. I saw each happen.
 4. **Should Return be so easy to lose?** Nudge at 456, run to 520 and Undo. Pressing Smooth, which is already chosen, changes nothing but winds on past 520. That ends Return, and the undone run is gone.
 5. **Is advice that costs lunches later still acceptable?** At 456 make the loops 7 · 13 · 18 · 16. Juhu asks for a carrier, for "about 1% more lunches". With him the total is 3,099 against 3,132 at tick 6,456, and 9,361 against 9,774 at tick 20,456, or 4% fewer. It follows your rule, and was the only one of 289 requests to lose over 0.3%.
 6. **Should refusals pile up?** Each press of a dimmed Nudge adds the same message again. On a desktop, two of them cover all four of the panel's tabs for a few seconds.
+
+## 2027-01-08, at 4e6f02c
+
+The code is the same as in the review above, so its bug and questions still stand. I looked mostly at touch, zoom and the panel, in Chromium. Touches were emulated, and I had no real phone.
+
+- About 2,100 taps and clicks on tins: paused and playing, zoomed, upright and sideways, and beside the dashed rings and + and −. None changed the railway.
+- Double presses, held keys, keys inside both dialogs, dark mode, and windows from 320×568 to 1920×1080.
+- A list of 100 changes, which scrolled to its end at four sizes. Tab reached every entry on a desktop.
+- Chimes, which rang once for each of 127 lunches and not on going back.
+- Six minutes at Express, to tick 15,425, following a tin. Memory stayed near 8 MB, and the save levelled off at 120 KB.
+- In code that I didn't commit, 40,509 changes of train on 100 random railways. Each that had a free carrier took just the ticks that the Timetable tab's sum gives. Advice that was taken and asked for again never went in a circle, in 39 cases.
+
+I found three bugs, none of which loses a tin, a tile or a save. Start each case with Pause, Start again and Clear my wall, on a touch screen.
+
+### Bug 1: on a sideways phone, the tap that opens a tin's card also presses the card's buttons
+
+1. **Input:** at 740×360, press Zoom in once. Drag the map left until Kabir's tin (BE 1, at Ballard Estate) is about 195 px from the screen's left and 245 px from its top. Tap it once.
+   - **Right:** his card comes up, and the page stays still. README.md says that a touch brings up a card, and the owner's ticket (ea8ff8e) says "Don't scroll on a touch."
+   - **It did:** Full panel was pressed. The card went, and the page scrolled 733 px, leaving the map off the screen. It did the same at 932×430. A mouse click in that place works.
+2. **Input:** at 740×360, press Zoom in once, and Step to 459. Tap Nikhil's tin (BE 4), about 195 px from the left and 135 px from the top.
+   - **Right:** his card comes up.
+   - **It did:** Close the card was pressed, so there was no card to read.
+
+### Bug 2: on a phone, a tap on a moving tin can open a station in its place
+
+- **Input:** at 360×740, Step to 499 and press Play, at Slow. About 0.55 s later, as Dinesh's tin (BP 2) starts to leave its shelf at Nerul, tap it for a tenth of a second. The finger comes down on the tin.
+- **Right:** the card gives Dinesh's times. SPEC.md says "Touch a tin to see its journey ahead and its arrival time."
+- **It did:** a tin's trail was drawn, but the card showed "Kiran's crew at Nerul", with no times, in three tries of three. Aditi's tin (PO 5) does the same at Vashi, late in tick 592. It's rare otherwise: 4 of 650 taps on random tins while the city played.
+
+### Bug 3: at 320 px, "Chimes" is printed over "How it works"
+
+- **Input:** at 320×568, scroll to the foot of the panel.
+- **Right:** both can be read, as they can at 340 px.
+- **It did:** they overlap by 8 px, so that the "s" and the "H" are on top of each other.
+
+### For the owner to decide
+
+1. **Should closing a second tab lose its run, with nothing pressed?** This is a worse case of question 2 above. Open the page and leave it playing, as it opens. In a second tab, pause, lay an Island tile and run to 696. Close that tab. The first came to the front and overwrote the save within 0.3 s. The next visit opened at tick 457, with no change to undo and no notice. It follows "The last to save is what opens next", but README.md also says "Leaving while it's paused loses nothing."
