@@ -11,6 +11,7 @@ with test_tabs
 
 const unreadable = "This page couldn’t read your saved wall, so it has started fresh."
 const cannot_keep = "This page can’t keep your wall, since the browser won’t save it."
+const newer_wall = "Another tab has a newer wall, so this one isn't being saved. Keep this wall"
 
 fn notices(tab: BrowserTab) -> List<Text> {
   tab.texts(css(".toast")).map(text => text.replace(" ×", ""))
@@ -206,6 +207,62 @@ test "two tabs play at once without mixing, and the last to save is what opens n
   for control in ["Start again", "Clear my wall"] { next.click(control) }
   wait(4s)
   expect first.screen() == first_screen and last.screen() == last_screen
+}
+
+fn leave_a_newer_run_in_another_tab(is_playing: Bool) {
+  tab = open_tab("/")
+  if is_playing { tab.click("Pause") }
+  tab.set_frame_rate(4)
+  tab.click("Lengthen the Island loop")
+  run_to(tab, 700)
+  tab.close()
+}
+
+test "a tab that was left playing doesn't overwrite a newer run" {
+  set_time_limit(300s)
+  forgotten = open_tab("/")
+  forgotten.hide()
+  leave_a_newer_run_in_another_tab(is_playing: true)
+  forgotten.show()
+  wait(10s)
+  expect tick_of(forgotten) == 468 and lengths(forgotten) == "8 · 12 · 8 · 12"
+  shown = notices(forgotten)
+  forgotten.close()
+  next = open_tab("/")
+  expect reading(next) == ["Tick 700", "444"] and next.is_visible("Play")
+  expect lengths(next) == "8 · 13 · 8 · 12"
+  expect listed(next) == ["Tick 456 Laid a tile on the Island loop"]
+  expect shown == [newer_wall] and notices(next) == []
+}
+
+test "nor does a Step in a paused one, until I press Keep this wall" {
+  set_time_limit(300s)
+  forgotten = open_paused()
+  forgotten.click("Step")
+  leave_a_newer_run_in_another_tab(is_playing: false)
+  forgotten.click("Step")
+  between = open_tab("/")
+  expect reading(between) == ["Tick 700", "444"]
+  between.close()
+  expect tick_of(forgotten) == 458 and notices(forgotten) == [newer_wall]
+  forgotten.click("Keep this wall")
+  expect notices(forgotten) == []
+  next = open_tab("/")
+  expect reading(next) == ["Tick 458", "283"] and listed(next) == []
+}
+
+test "merely opening or playing puts no tab behind" {
+  set_time_limit(120s)
+  first = open_paused()
+  first.click("Play")
+  second = open_tab("/")
+  wait(10s)
+  expect notices(first) == [] and notices(second) == []
+  second.close()
+  for control in ["Pause", "Lengthen the Island loop"] { first.click(control) }
+  expect notices(first) == []
+  first.reload()
+  expect lengths(first) == "8 · 13 · 8 · 12"
 }
 
 fn open_at_tick(tick: Int) -> BrowserTab {
