@@ -4,6 +4,7 @@ import widgets/tooltips
 import ./desk/card { Card }
 import ./desk/desk { Desk }
 import ./help { Help }
+import ./keeping
 import ./map/map { CityMap }
 import ./mosaic { Figures, Mosaic }
 import ./rules/clockwork { Clockwork }
@@ -23,6 +24,9 @@ claim never uses Clockwork.advance except [Snapshot.take_step, Snapshot.opening]
 
 // Nothing but a tick sets a tile.
 claim never uses Wall.set_tiles except [Clockwork.advance]
+
+// Nothing else writes to the browser's storage, so nothing goes round the rules for saving.
+claim never uses Storage.set except [keeping.keep, keeping.clear]
 
 view Page() {
   <main class="clockwork light" on.keydown={help.hear_key(event)}>

@@ -1,5 +1,7 @@
+import random
 import test_tabs { BrowserTab, css, open_blank_tab, open_tab, role, wait }
 import ./desk/changes { listed, mahim_changes }
+import ./rules/atlas { Line }
 import ./rules/run { play_to, vashi_loan }
 import ./rules/save { forged, missing_tin, wrong_desk }
 import ./running {
@@ -263,6 +265,83 @@ test "merely opening or playing puts no tab behind" {
   expect notices(first) == []
   first.reload()
   expect lengths(first) == "8 · 13 · 8 · 12"
+}
+
+type Move = lay | nudge | step | step_back | play_or_pause | pass_time | reload | keep | start_again
+
+// What presses decide: the loops' lengths, the number of changes, and the tick if it's paused.
+data Pressed { lengths: Text, changes: Int, paused_at: Int? }
+
+fn pressed_in(tab: BrowserTab) -> Pressed {
+  changes = listed(tab).size
+  tab.click("Timetable")
+  paused_at = if tab.is_visible("Play") { some(tick_of(tab)) } else { none }
+  Pressed { lengths: lengths(tab), changes, paused_at }
+}
+
+fn pressed_in_save(tab: BrowserTab) -> Pressed {
+  visit = save.read(saved(tab)) else panic("the save can't be read")
+  tracks = visit.run.present.now.works.city.railway
+  Pressed {
+    lengths: Line.all.map(line => "{tracks.track(line).length}").join(" · "),
+    changes: visit.run.entries().size,
+    paused_at: if visit.is_playing { none } else { visit.run.tick() },
+  }
+}
+
+// Returns false if there was nothing to press.
+fn press(tab: BrowserTab, controls: [Text]) -> Bool {
+  if tab.count(controls[0]) == 0 or tab.is_disabled(controls[0]) { return false }
+  for control in controls { tab.click(control) }
+  true
+}
+
+test "whatever three tabs do, the save has the last press of a tab that wasn't behind" {
+  set_time_limit(600s)
+  var draws = random.new(each(1, 2, 3))
+  tabs = [open_tab("/"), open_tab("/"), open_tab("/")]
+  for tab in tabs { tab.set_frame_rate(2) }
+  wait(4s)
+  var newest = pressed_in(tabs[0]), is_behind = [false; 3], is_told = [false; 3]
+  for _ in 0..50 {
+    (at, move, line) =
+      (draws.below(3), Move.all[draws.below(Move.all.size)], Line.all[draws.below(4)])
+    tab = tabs[at]
+    is_pressed = match move {
+      :lay => press(tab, ["Lengthen the {line.title} loop"])
+      :nudge => press(tab, ["Nudge the {line.title} train"])
+      :step => press(tab, ["Step"])
+      :step_back => press(tab, ["Step back"])
+      :play_or_pause => press(tab, [css(".play")])
+      :keep => press(tab, ["Keep this wall"])
+      :start_again => press(tab, ["Start again", "Clear my wall"])
+      :pass_time => {
+        wait(4s)
+        for index, other in tabs {
+          if is_behind[index] and other.is_visible("Pause") { is_told[index] = true }
+        }
+
+        false
+      }
+      :reload => {
+        tab.reload()
+        expect pressed_in(tab) == newest
+        false
+      }
+    }
+
+    if move == :reload or (is_pressed and move is :keep | :start_again) { is_behind[at] = false }
+    if is_pressed or move == :reload { is_told[at] = is_behind[at] }
+    if is_pressed and not is_behind[at] {
+      newest = pressed_in(tab)
+      for index in 0..3 { is_behind[index] = index != at }
+    }
+
+    expect pressed_in_save(tab) == newest
+    for index, other in tabs {
+      expect notices(other) == if is_told[index] { List<Text>.filled(1, newer_wall) } else { [] }
+    }
+  }
 }
 
 fn open_at_tick(tick: Int) -> BrowserTab {
