@@ -42,10 +42,14 @@ It's a page of HTML and SVG, written in Stet. Stet's pages are experimental, and
 ### Keeping your run
 
 - A reload or a later visit brings back the city, the wall, the list, how far back you can go, any Return, the speed and whether it was paused. No tin is followed, and no ticks pass while the page is closed.
-- Leaving while it plays may lose five seconds of play, but never a change. Leaving while it's paused loses nothing.
+- Leaving while it plays may lose five seconds of play, but never a change. Leaving while it's paused loses nothing. Neither holds for a tab that's behind.
 - Start again clears the list, Return and the save, and can't be undone.
 - A save that can't be read, or whose city breaks a rule, isn't used. The page starts fresh and says so. If the browser won't save, the page says so once.
-- Two tabs never disturb each other. The last to save is what opens next.
+- **No tab overwrites what you pressed in another,** unless it opened on that or you tell it to. A tab is behind once another has saved something that you pressed, since this one opened or last saved. Merely opening or playing puts no tab behind.
+- A tab that's behind goes on working, but doesn't save. When it would have saved, it shows one notice: "Another tab has a newer wall, so this one isn't being saved."
+- The notice's **Keep this wall** saves this tab's run and puts the others behind, and so does Start again. A reload opens the newer run.
+
+**The limits of that.** Ticks that were only played aren't protected: of two tabs that aren't behind, the last to save is what opens next, even if it's at an earlier tick. A browser has no lock on its storage, so a tab that saves within a few hundredths of a second of your press in another can still replace it, until the tab that you pressed in saves again. A tab that still has the page from before this rule neither keeps it nor is protected by it, until it's reloaded.
 
 **What a hand-edited save could get past.** A save holds one old snapshot of the city and its wall, and the ticks and presses since. Those are really taken again, so all that follows the snapshot is real. The snapshot has to keep the city's rules: fifty tins with their own marks, each on its route and in safe hands, 27 carriers with none overloaded, loops of a legal length, and no tile from the future or in the wrong colour. But nothing shows that it ever happened. So an editor could move a tin to another legal place on its route, move trains and carriers, add or remove old tiles, change times, tallies and the total within believable bounds, reword a pin, or rewrite the presses and ticks. The page would go on faithfully from there.
 
@@ -95,7 +99,8 @@ A few things are proved of the page itself, by Stet's experimental model of a pa
 - A timetable's button lays and lifts the right tiles, as one change.
 - A nudged train is drawn a tile on, with its tins and its gear. A refused nudge names the right stop. All four Nudge buttons fit a screen that's 320 px wide, and keep the keyboard's focus while they're dimmed.
 - A save that the page wrote before it had nudges reopens as it was.
-- A reopened run goes on as one that wasn't, and damaged saves are refused. When the page saves, its two notices, and two tabs playing at once are tested in a browser.
+- A reopened run goes on as one that wasn't, and damaged saves are refused. When the page saves, and its three notices, are tested in a browser.
+- Which tabs are behind, which say so and what's saved agree with a plain model, on drawn presses, play and reloads in three tabs.
 - Memory and the save stop growing once the oldest ticks are being forgotten. They do grow with the number of changes that are still in reach.
 - At 360×740 the map keeps its size and the whole wall is on the first screen, with or without Return.
 - The page's controls, figures, lists, labels and drawings.
@@ -129,10 +134,11 @@ A save's snapshot is checked against the city's rules each time that it's read, 
 - The run is saved after each press that affects it, and every three seconds of play. It isn't saved as the page opens or closes, so a paused tab never overwrites another's. A browser that crashes can lose more, since it writes to disk in its own time.
 - Start again replaces the save with the fresh run, so that the speed and a pause still outlast a reload.
 - A save that isn't used is overwritten by the fresh run's first. If the browser stops saving, the page keeps trying, and the last save that worked is what opens next.
-- The two notices stay over the title until they're dismissed.
+- Every press that's saved puts the other tabs behind, including Play, Pause, Step and a speed. Following a tin, opening a station, Chimes and a refused nudge aren't saved, and don't. A press that the browser won't save puts them behind only once it has been saved.
+- The notices about saving stay over the title until they're dismissed. Dismissing the one about a newer wall leaves the tab behind, and it comes back with the next press that isn't saved.
 
 ## The code
 
-In site/src, rules/ is the model, with no vars or views. Start at tin.stet and city.stet. Two of its files are just proofs: countdown.stet that nothing waits for ever, and promises.stet that the promised times are the real ones. snapshot.stet, timeline.stet and run.stet go back, by keeping a snapshot every 200 steps and taking the steps after it again, and save.stet writes a run as text. running.stet and following.stet hold the page's state, and keeping.stet stores it. The save's layout is recorded in saved/, so run `stet accept` after changing it, and mahim_save.json is a real save from before nudges, for the tests. **A change to how the city ticks would also change what old saves reopen as.** map/ draws the city, mosaic.stet the wall, and desk/ the panel and the card, which share the advice in desk/counting.stet.
+In site/src, rules/ is the model, with no vars or views. Start at tin.stet and city.stet. Two of its files are just proofs: countdown.stet that nothing waits for ever, and promises.stet that the promised times are the real ones. snapshot.stet, timeline.stet and run.stet go back, by keeping a snapshot every 200 steps and taking the steps after it again, and save.stet writes a run as text. running.stet and following.stet hold the page's state, and keeping.stet stores it, beside a stamp that tells a tab when it's behind. The save's layout is recorded in saved/, so run `stet accept` after changing it, and mahim_save.json is a real save from before nudges, for the tests. **A change to how the city ticks would also change what old saves reopen as.** map/ draws the city, mosaic.stet the wall, and desk/ the panel and the card, which share the advice in desk/counting.stet.
 
 The page uses Stet's look, icons, tabs, dialog, toasts, tooltips, shortcuts and extra/zoomable. It leaves out extra/data_table, since a journey and the list of changes are timelines that would mean nothing sorted or filtered. It leaves out extra/undo, which would copy the whole wall at every tick, and `storage.slot`, which would read each save of another tab. The card isn't a dialog's sheet, which would block the map, or a widgets/floating panel, which could be pushed over it.

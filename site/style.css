@@ -49,6 +49,10 @@ body { margin: 0; background: var(--night); }
 /* A notice covers the title, and not the card or the panel's buttons. */
 .toasts { --toasts-inset: 0.5rem 0.5rem auto auto; }
 
+/* Beside Keep this wall, a phone would have room for just a word on each line. */
+.toast[data-kind="warning"]:has(kbd) { flex-wrap: wrap; justify-content: flex-end; row-gap: 0.25rem; }
+.toast[data-kind="warning"]:has(kbd) > span { flex-basis: 100%; }
+
 .wall {
   @palette { color: #3f6fb5; gray: cool; buttons: ink }
   grid-area: wall;

@@ -28,6 +28,10 @@ claim never uses Wall.set_tiles except [Clockwork.advance]
 // Nothing else writes to the browser's storage, so nothing goes round the rules for saving.
 claim never uses Storage.set except [keeping.keep, keeping.clear]
 
+// Only Keep this wall and Start again let a tab overwrite what was pressed in another.
+claim never uses keeping.take_over except [running.keep_this_wall]
+claim never uses keeping.clear except [running.start_again]
+
 view Page() {
   <main class="clockwork light" on.keydown={help.hear_key(event)}>
     <div class="first-screen">

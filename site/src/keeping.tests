@@ -1,6 +1,7 @@
 import random
 import test_tabs { BrowserTab, css, open_blank_tab, open_tab, role, wait }
 import ./desk/changes { listed, mahim_changes }
+import ./map/map { open_at }
 import ./rules/atlas { Line }
 import ./rules/run { play_to, vashi_loan }
 import ./rules/save { forged, missing_tin, wrong_desk }
@@ -192,7 +193,7 @@ test "if the browser won't save, all else works, and the page says so once" {
   expect tick_of(tab) == 701
 }
 
-test "two tabs play at once without mixing, and the last to save is what opens next" {
+test "two tabs play at once without mixing, and the one that was kept is what opens next" {
   set_time_limit(120s)
   (one, other) = (open_paused(), open_tab("/"))
   other.set_frame_rate(4)
@@ -203,6 +204,7 @@ test "two tabs play at once without mixing, and the last to save is what opens n
   (first, last) = each((one, other), (other, one))
   first.click("Undo")
   last.click("Pause")
+  if last == other { last.click("Keep this wall") }
   (first_screen, last_screen) = (first.screen(), last.screen())
   next = open_tab("/")
   expect next.screen() == last_screen and listed(next).size == 1
@@ -265,6 +267,64 @@ test "merely opening or playing puts no tab behind" {
   expect notices(first) == []
   first.reload()
   expect lengths(first) == "8 · 13 · 8 · 12"
+}
+
+test "once it's dismissed, the notice stays away during play, and comes back for a press" {
+  set_time_limit(120s)
+  (forgotten, newer) = (open_tab("/"), open_paused())
+  wait(4s)
+  forgotten.click("Dismiss")
+  wait(7s)
+  expect notices(forgotten) == []
+  forgotten.click("Lengthen the Island loop")
+  expect notices(forgotten) == [newer_wall] and pressed_in_save(newer) == pressed_in(newer)
+}
+
+test "on a small phone, that notice leaves the map clear" {
+  set_time_limit(120s)
+  forgotten = open_at(320, 568, has_touch: true)
+  open_tab("/").click("Step")
+  forgotten.click("Step")
+  wait(1s)
+  expect not forgotten.bounding_box(css(".toast")).overlaps(forgotten.bounding_box(css(".map")))
+}
+
+test "a press that the browser won't save puts no tab behind until it's saved" {
+  set_time_limit(120s)
+  (first, second) = (open_tab("/"), open_tab("/"))
+
+  // Chromium holds 5 Mi characters, so the ballast leaves room for a stamp but not for a save.
+  if each(true, false) {
+    first.set_storage_full(true)
+  } else {
+    first.store(:local, "ballast", "x".repeat(5 * 1024 * 1024 - 1000))
+  }
+
+  first.click("Lengthen the Island loop")
+  expect notices(first) == [cannot_keep]
+  first.hide()
+  first.set_storage_full(false)
+  first.store(:local, "ballast", none)
+  wait(4s)
+  expect notices(second) == []
+  first.show()
+  wait(4s)
+  expect notices(second) == [newer_wall] and pressed_in_save(first).changes == 1
+}
+
+test "a press is kept from other tabs even after the browser's storage has been emptied" {
+  set_time_limit(120s)
+  first = open_tab("/")
+  first.click("Lengthen the Island loop")
+  for key in first.stored_keys(:local) { first.store(:local, key, none) }
+  second = open_tab("/")
+  second.hide()
+  wait(4s)
+  first.hide()
+  second.show()
+  wait(4s)
+  expect notices(first) == [] and notices(second) == [newer_wall]
+  expect pressed_in_save(first).changes == 1
 }
 
 type Move = lay | nudge | step | step_back | play_or_pause | pass_time | reload | keep | start_again

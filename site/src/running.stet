@@ -37,7 +37,12 @@ task finish_opening {
   @found = keeping.Found {}
 }
 
-fn keep() { keeping.keep(@run, @speed, @is_playing) }
+fn keep(is_pressed: Bool = true) { keeping.keep(@run, @speed, @is_playing, is_pressed) }
+
+pub fn keep_this_wall() {
+  keeping.take_over()
+  keep()
+}
 
 task keep_time {
   run while @is_playing
@@ -51,7 +56,7 @@ task keep_time {
     pass(min(frame - last_frame, 250.0))
     last_frame = frame
     if frame - last_save >= ms_between_saves {
-      keep()
+      keep(is_pressed: false)
       last_save = frame
     }
   }
@@ -161,5 +166,5 @@ pub fn start_again() {
 
   // The old save has to go, even if the browser won't take a new one.
   keeping.clear()
-  keep()
+  keep_this_wall()
 }
