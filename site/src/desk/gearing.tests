@@ -1,5 +1,6 @@
 import test_tabs { BrowserTab, css, open_tab, wait }
 import ../map/map { open_at }
+import ../map/rolling { traffic }
 import ../running { lengths, open_paused, reading, return_offer, run_to, shared_cells, tick_of }
 import ./changes { listed }
 import ./tins { follow_ekta }
@@ -160,6 +161,49 @@ test "a train on the last tile of its lap is nudged to the first" {
   expect tab.count(css(".train.line-island[transform*='rotate(15.00)']")) == 1
   run_to(tab, 700)
   expect reading(tab) == ["Tick 700", "444"]
+}
+
+fn play_for(tab: BrowserTab, time: Duration) {
+  tab.click("Play")
+  wait(time)
+  tab.click("Pause")
+}
+
+// This works on a dimmed button too.
+fn press_nudge(tab: BrowserTab, line: Line) {
+  tab.press_in("Nudge the {line.title} train", "enter")
+}
+
+test "paused late in a tick, a train that's shown at its stop can be nudged on from it" {
+  set_time_limit(300s)
+  tab = open_tab("/")
+  tab.click("Step")
+  play_for(tab, 600ms)
+  expect reading(tab) == ["Tick 458", "283"]
+  expect tab.count(css(".train.line-island[transform*='rotate(225.00)']")) == 1
+  before = traffic(tab)
+  tab.reload()
+  expect traffic(tab) == before
+  tab.click(nudge_island)
+  expect listed(tab) == ["Tick 458 Nudged the Island train"]
+  tab.set_frame_rate(4)
+  run_to(tab, 700)
+  expect reading(tab) == ["Tick 700", "442"]
+}
+
+test "paused early, a train goes back to its tile, and paused late it can't be nudged onto a stop" {
+  set_time_limit(120s)
+  tab = open_tab("/")
+  tab.click("Pause")
+  at_rest = traffic(tab)
+  play_for(tab, 100ms)
+  expect tick_of(tab) == 456 and traffic(tab) == at_rest and not tab.is_disabled(nudge_island)
+  play_for(tab, 600ms)
+  expect reading(tab) == ["Tick 457", "282"] and tab.is_disabled(nudge_island)
+  before = traffic(tab)
+  press_nudge(tab, :island)
+  wait(1s)
+  expect tab.has_text(css(".toast"), "would miss Nariman Point") and traffic(tab) == before
 }
 
 test "a nudge that would miss a stop names it, and is no change" {

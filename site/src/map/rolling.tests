@@ -78,6 +78,11 @@ fn tin_places(tab: BrowserTab) -> List<Text?> {
   customers.map(it => tab.attribute(css(".tin[data-mark='{it.mark.code()}']"), "transform"))
 }
 
+// Where each train, gear and tin is drawn.
+pub fn traffic(tab: BrowserTab) -> (List<(F64, F64)>, List<Text?>) {
+  (rotations(tab), tin_places(tab))
+}
+
 test "going back or starting again halfway through a roll puts the train straight back" {
   tab = paused_at(456)
   before = rotations(tab)
