@@ -23,6 +23,9 @@ pub var is_playing = (@found.visit?.is_playing else true)
 // How far the picture has got from this tick to the next, from 0 to 1.
 pub var phase = 0.0
 
+// While the city is paused, the map shows the same whole tick as the clock and the buttons.
+tested claim @is_playing or @phase == 0.0
+
 // This counts jumps and fresh starts too, since each of them outdates any advice.
 pub var changes_made = 0
 var wind_until = 0

@@ -1,6 +1,7 @@
-import test_tabs { BrowserTab, css, open_tab, wait }
+import test_tabs { BoundingBox, BrowserTab, css, open_tab, wait }
 import ../rules/marks { customers }
 import ../rules/snapshot { Snapshot }
+import ../running { tick_of }
 import ./layout
 
 with test_tabs
@@ -93,4 +94,27 @@ test "going back or starting again halfway through a roll puts the train straigh
   }
 
   always(() => rotations(tab) == before, () => wait(500ms))
+}
+
+// Where each carrier is drawn, and all that the page says.
+fn rest_of_page(tab: BrowserTab) -> (List<BoundingBox>, Text) {
+  (tab.bounding_boxes(css(".carrier")), tab.screen())
+}
+
+test "whenever it's paused, the page is as if stepped to the tick that the trains were nearest" {
+  set_time_limit(300s)
+  (start, tick_ms) = each(("Slow", 800), ("Fast", 200), ("Express", 25), ("Wind on", 25))
+  (tab, stepped) = (paused_at(456), open_tab("/", browser: "other"))
+  for control in [start, "Pause"] { stepped.click(control) }
+  for sixteenths in 1..=16 {
+    tab.click(start)
+    wait(17ms + Duration.from_ms(tick_ms * sixteenths / 16))
+    shown = rotations(tab)
+    if sixteenths % 2 == 0 { tab.click("Pause") } else { tab.press("p") }
+
+    // The Island's tiles are 30 degrees long.
+    expect turned(tab, shown)[1].abs() <= 15
+    while tick_of(stepped) < tick_of(tab) { stepped.press("s") }
+    expect traffic(tab) == traffic(stepped) and rest_of_page(tab) == rest_of_page(stepped)
+  }
 }
