@@ -23,6 +23,11 @@ It's a page of HTML and SVG, written in Stet. Stet's pages are experimental, and
 
 ## Its rules
 
+### Pausing
+
+- **While the city is paused, the map, the clock and the Nudge buttons all show the same whole tick.** Pause settles it on the tick that its trains were shown nearest to. They move in the first part of a tick, so from three tenths of the way through, that's the next one.
+- If it is the next one, it's an ordinary tick. It sets its tiles, rings its chimes and can end a Return.
+
 ### Nudging a train
 
 - A nudge moves one loop's train on one tile, the way that it runs, with its tins aboard, and its gear turns a tooth. No tick passes, the loop keeps its length, no other train moves and no tile is set.
@@ -57,7 +62,7 @@ It's a page of HTML and SVG, written in Stet. Stet's pages are experimental, and
 
 These hold after any changes in any order, and after going back or reopening a save that the page wrote.
 
-The proofs are about the city at each whole tick, as site/src/rules has it. What the page draws, and which button does what, are only tested. Between ticks, and after Pause, the map can show a train up to a tile ahead of where these rules have it, and Nudge goes by the rules' tile.
+The proofs are about the city at each whole tick, as site/src/rules has it. What the page draws, and which button does what, are only tested. While it plays, the map can show a train up to a tile ahead of where these rules have it, and Nudge goes by the rules' tile.
 
 - **No tin is lost.** There are always fifty, each with its own mark, and each somewhere on its direct route. A tin that's being carried has a carrier who is walking its way, and he finishes that walk on time. No change of yours takes a tin from its station, carrier or train.
 - **No tin goes to the wrong person.** A tin that's at a desk is full, and in the office on its lid. No two lids name the same desk.
@@ -97,6 +102,7 @@ A few things are proved of the page itself, by Stet's experimental model of a pa
 - A change, or choosing another station, drops a count that's under way. The trains and the buttons work during a count, and it changes nothing in the city.
 - The wall, the pins, the list, Return and which buttons are disabled agree with a plain model, on generated presses and on long runs whose start is out of reach.
 - A timetable's button lays and lifts the right tiles, as one change.
+- Paused at any moment and speed, the page is just as if it had been stepped to the nearest tick. After every event in a page test, a paused map has to be on a whole tick.
 - A nudged train is drawn a tile on, with its tins and its gear. A refused nudge names the right stop. All four Nudge buttons fit a screen that's 320 px wide, and keep the keyboard's focus while they're dimmed.
 - A save that the page wrote before it had nudges reopens as it was.
 - A reopened run goes on as one that wasn't, and damaged saves are refused. When the page saves, and its three notices, are tested in a browser.
@@ -130,7 +136,7 @@ A save's snapshot is checked against the city's rules each time that it's read, 
 - It opens paused for someone who prefers reduced motion.
 - The keys for Step back, Wind back and Undo are B, R and U. With nowhere to go they do nothing, and don't pause.
 - The buttons for going back have a row of their own, with room kept for Return. Where the panel is beside the map, that takes about 35 px from the map's height.
-- Going back, returning or reopening shows the start of a tick, and not a train between two tiles. A reload ends a Wind on, and plays on at the chosen speed.
+- Pausing, going back, returning or reopening shows the start of a tick at once, and not a train between two tiles. A nudge or a change that's still being drawn finishes, even while the city is paused. A reload ends a Wind on, and plays on at the chosen speed.
 - The run is saved after each press that affects it, and every three seconds of play. It isn't saved as the page opens or closes, so a paused tab never overwrites another's. A browser that crashes can lose more, since it writes to disk in its own time.
 - Start again replaces the save with the fresh run, so that the speed and a pause still outlast a reload.
 - A save that isn't used is overwritten by the fresh run's first. If the browser stops saving, the page keeps trying, and the last save that worked is what opens next.

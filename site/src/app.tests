@@ -6,14 +6,16 @@ test "time runs, pauses and steps" {
   tab = open_tab("/")
   wait(2s)
   expect tab.is_visible("Tick 458")
+
+  // Halfway through a tick, the trains have all but reached their next tiles.
   tab.click("Pause")
   wait(5s)
-  expect tab.is_visible("Tick 458")
+  expect tab.is_visible("Tick 459")
   tab.click("Step")
-  expect tab.is_visible("Tick 459") and tab.is_visible("Play")
+  expect tab.is_visible("Tick 460") and tab.is_visible("Play")
   tab.click("Fast")
   wait(1100ms)
-  expect tab.is_visible("Tick 464")
+  expect tab.is_visible("Tick 465")
 }
 
 test "each loop shows its tiles, and its train moves one tile a tick" {

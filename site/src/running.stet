@@ -12,6 +12,9 @@ import ./rules/snapshot { Note, Press, Timetable }
 // While it plays, it's saved this often. Anything that's pressed is saved at once.
 const ms_between_saves = 3000.0
 
+// Trains move to their next tiles in this first part of a tick, and are halfway at its middle.
+pub const train_share = 0.6
+
 var found = keeping.find()
 
 pub var run: Run = @found.visit?.run else Run()
@@ -88,10 +91,13 @@ fn tick() {
 
 fn set_playing(is_on: Bool) {
   @is_playing = is_on
+  if not is_on { @phase = 0.0 }
   @wind_until = 0
 }
 
 pub fn play_or_pause() {
+  // Pause settles on the tick that the trains are shown nearest to.
+  if @is_playing and @phase >= train_share / 2.0 { tick() }
   set_playing(not @is_playing)
   keep()
 }
@@ -104,7 +110,6 @@ pub fn play_at(chosen: Speed) {
 
 pub fn step() {
   set_playing(false)
-  @phase = 0.0
   tick()
   keep()
 }
@@ -152,7 +157,6 @@ pub fn jump(wanted: Jump) {
 
   if not @run.jump(wanted) { return }
   set_playing(false)
-  @phase = 0.0
   rolling.stop()
   @changes_made += 1
   following.start_over()

@@ -3,14 +3,12 @@ import math { tau }
 import ../rules/atlas { Landing, Line, Station, stations }
 import ../rules/city { City }
 import ../rules/route { Slot }
-import ../running
+import ../running { train_share }
 import ./glide
 import ./layout
 import ./point { Point, mix }
 import ./rolling
 import ./spots { Spot }
-
-const train_share = 0.6
 
 live train_progress = ease(running.phase / train_share)
 live hop_progress = ease((running.phase - train_share) / (1.0 - train_share))
