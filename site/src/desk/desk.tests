@@ -111,6 +111,74 @@ fn card_times(tab: BrowserTab) -> List<Text> {
   tab.texts(css(".map-card .promise > :nth-child(-n + 2)"))
 }
 
+fn middle_of_tin(tab: BrowserTab, mark: Str) -> (F64, F64) {
+  box = tab.bounding_box(css(".tin[data-mark='{mark}'] .steel"))
+  (box.x + box.width / 2.0, box.y + box.height / 2.0)
+}
+
+// Holds a finger on a point of the screen. The page has to be at its top.
+fn hold_finger(tab: BrowserTab, at: (F64, F64), time: Duration) {
+  tab.finger_down(css(".clockwork"), at.0, at.1)
+  wait(time)
+  tab.finger_up()
+  wait(1s)
+}
+
+// Drags a zoomed map until a tin is at a point of the screen.
+fn drag_tin_to(tab: BrowserTab, mark: Str, x: F64, y: F64) {
+  for _ in 0..2 {
+    (from_x, from_y) = middle_of_tin(tab, mark)
+    tab.point_at(css(".clockwork"), 500.0, 250.0)
+    tab.pointer_down()
+    tab.point_at(css(".clockwork"), 520.0, 250.0)
+    tab.point_at(css(".clockwork"), 500.0 + x - from_x, 250.0 + y - from_y)
+    wait(500ms)
+    tab.pointer_up()
+    wait(1s)
+  }
+
+  (at_x, at_y) = middle_of_tin(tab, mark)
+  expect at_x.is_near(x, 2.0) and at_y.is_near(y, 2.0)
+}
+
+// The card's title and ticks, and how far the page has scrolled.
+fn answer(tab: BrowserTab) -> (List<Text>, F64) {
+  (tab.texts(css(".map-card :is(h2, .promise b)")), -tab.bounding_box(css(".masthead")).y)
+}
+
+fn zoomed_sideways() -> BrowserTab {
+  tab = open_at(740, 360, has_touch: true)
+  tab.tap("Zoom in")
+  wait(1s)
+  tab
+}
+
+test "a tap on a tin doesn't press Full panel, which appears under the finger" {
+  set_time_limit(120s)
+  tab = zoomed_sideways()
+  drag_tin_to(tab, "BE 1", 195.0, 245.0)
+  hold_finger(tab, middle_of_tin(tab, "BE 1"), 50ms)
+  expect answer(tab) == (["Kabir’s tin, BE 1", "Tick 457", "Tick 493"], 0.0)
+}
+
+test "nor does it press Close, when that appears under the finger" {
+  set_time_limit(120s)
+  tab = zoomed_sideways()
+  for _ in 456..459 { tab.press("s") }
+  hold_finger(tab, middle_of_tin(tab, "BE 4"), 50ms)
+  expect answer(tab) == (["Nikhil’s tin, BE 4", "Tick 482", "Tick 521"], 0.0)
+}
+
+test "nor does it open the kitchen that the tin leaves while the finger is down" {
+  set_time_limit(120s)
+  tab = open_at(360, 740, has_touch: true)
+  for _ in 456..499 { tab.press("s") }
+  tab.press("p")
+  wait(600ms)
+  hold_finger(tab, middle_of_tin(tab, "BP 2"), 100ms)
+  expect answer(tab) == (["Dinesh’s tin, BP 2", "Tick 514", "Tick 536"], 0.0)
+}
+
 test "a tin's card gives its customer, mark and times, and leads to its legs" {
   set_time_limit(120s)
   (width, height) = each((360, 740), (740, 360))
