@@ -1,7 +1,8 @@
-import test_tabs { BoundingBox, BrowserTab, css, role, wait }
+import test_tabs { BoundingBox, BrowserTab, css, open_tab, role, wait }
 import ../map/map {
   hidden_when_focused, is_within, landmarks, open_at, sizes_with_panel_below, window_of,
 }
+import ../running { lengths, run_to, tick_of }
 
 with test_tabs
 
@@ -111,9 +112,10 @@ fn card_times(tab: BrowserTab) -> List<Text> {
   tab.texts(css(".map-card .promise > :nth-child(-n + 2)"))
 }
 
+fn middle(box: BoundingBox) -> (F64, F64) { (box.x + box.width / 2.0, box.y + box.height / 2.0) }
+
 fn middle_of_tin(tab: BrowserTab, mark: Str) -> (F64, F64) {
-  box = tab.bounding_box(css(".tin[data-mark='{mark}'] .steel"))
-  (box.x + box.width / 2.0, box.y + box.height / 2.0)
+  middle(tab.bounding_box(css(".tin[data-mark='{mark}'] .steel")))
 }
 
 // Holds a finger on a point of the screen. The page has to be at its top.
@@ -126,19 +128,20 @@ fn hold_finger(tab: BrowserTab, at: (F64, F64), time: Duration) {
 
 // Drags a zoomed map until a tin is at a point of the screen.
 fn drag_tin_to(tab: BrowserTab, mark: Str, x: F64, y: F64) {
-  for _ in 0..2 {
+  for _ in 0..10 {
     (from_x, from_y) = middle_of_tin(tab, mark)
+    if from_x.is_near(x, 2.0) and from_y.is_near(y, 2.0) { return }
+    (across, down) = ((x - from_x).clamp(-220.0, 220.0), (y - from_y).clamp(-100.0, 100.0))
     tab.point_at(css(".clockwork"), 500.0, 250.0)
     tab.pointer_down()
     tab.point_at(css(".clockwork"), 520.0, 250.0)
-    tab.point_at(css(".clockwork"), 500.0 + x - from_x, 250.0 + y - from_y)
+    tab.point_at(css(".clockwork"), 500.0 + across, 250.0 + down)
     wait(500ms)
     tab.pointer_up()
     wait(1s)
   }
 
-  (at_x, at_y) = middle_of_tin(tab, mark)
-  expect at_x.is_near(x, 2.0) and at_y.is_near(y, 2.0)
+  panic("the map doesn't go that far")
 }
 
 // The card's title and ticks, and how far the page has scrolled.
@@ -177,6 +180,109 @@ test "nor does it open the kitchen that the tin leaves while the finger is down"
   wait(600ms)
   hold_finger(tab, middle_of_tin(tab, "BP 2"), 100ms)
   expect answer(tab) == (["Dinesh’s tin, BP 2", "Tick 514", "Tick 536"], 0.0)
+}
+
+// What a tap did to the card and the railway. The page is then put back as it was.
+fn outcome_of_tap(tab: BrowserTab, at: (F64, F64), steps_meanwhile: Int) -> Text {
+  tick = tick_of(tab)
+  tab.finger_down(css(".clockwork"), at.0, at.1)
+  for _ in 0..steps_meanwhile { tab.press("s") }
+  tab.finger_up()
+  wait(1s)
+  outcome = "{tab.texts(css(".map-card h2, .nameplate.handover")).join(", ")}, {lengths(tab)}"
+  if tab.count(card) > 0 { tab.press_in("Close the card", "enter") }
+  tab.press("u")
+  while tick_of(tab) > tick { tab.press("b") }
+  outcome
+}
+
+test "whatever moves under a finger, its tap does just what it would on a still page" {
+  set_time_limit(600s)
+  tab = open_at(360, 740, has_touch: true)
+  tab.set_frame_rate(4)
+
+  // In the next tick tins come and go, and the wall slides a column.
+  run_to(tab, 503)
+  before = tab.bounding_boxes(css(".steel"))
+  tab.press("s")
+  after = tab.bounding_boxes(css(".steel"))
+  tab.press("b")
+  fixtures = tab.bounding_boxes(css(".building, .map-button"))
+  left_or_reached =
+    before.filter(box => not after.has(box)) + after.filter(box => not before.has(box))
+  tiles = tab.bounding_boxes(css(".tessera"))[..12]
+  var strays = List<Text>()
+  for box in left_or_reached.filter(box => fixtures.any(it => it.overlaps(box))) + tiles {
+    (still, moving) = (outcome_of_tap(tab, middle(box), 0), outcome_of_tap(tab, middle(box), 1))
+    if moving != still { strays.push("{moving} in place of {still}") }
+  }
+
+  expect strays == []
+}
+
+test "a tin that passes over a button doesn't take the tap that was on the button" {
+  set_time_limit(300s)
+  tab = open_at(360, 740, has_touch: true)
+  tab.set_frame_rate(4)
+  var crossings = 0
+  for _ in 0..24 {
+    before = tab.bounding_boxes(css(".steel"))
+    tab.press("s")
+    after = tab.bounding_boxes(css(".steel"))
+    tab.press("b")
+    fixtures = tab.bounding_boxes(css(".building, .map-button"))
+    for box in after {
+      (x, y) = middle(box)
+      point = BoundingBox { x, y, width: 0.1, height: 0.1 }
+      if before.any(it => it.overlaps(box)) or not fixtures.any(it => it.overlaps(point)) {
+        continue
+      }
+
+      expect outcome_of_tap(tab, (x, y), 1) == outcome_of_tap(tab, (x, y), 0)
+      crossings += 1
+    }
+
+    tab.press("s")
+  }
+
+  expect crossings > 0
+}
+
+test "whichever of the card's buttons appears under it, the tap that opened the card is over" {
+  set_time_limit(300s)
+  tab = zoomed_sideways()
+  tab.tap("Zoom in")
+  wait(1s)
+  drag_tin_to(tab, "PO 3", 400.0, 245.0)
+  hold_finger(tab, (400.0, 245.0), 50ms)
+  for box in tab.bounding_boxes(css(".map-card button")) {
+    (x, y) = middle(box)
+
+    // A finger that's a little way off a tin picks it too.
+    for miss in [0.0, 20.0] {
+      tab.tap("Close the card")
+      drag_tin_to(tab, "PO 3", x + miss, y)
+      hold_finger(tab, (x, y), 50ms)
+      expect tab.count(card, showing: "Home again") == 1 and answer(tab).1 == 0.0
+    }
+  }
+}
+
+test "a notice that appears under a finger isn't pressed as it lifts" {
+  set_time_limit(120s)
+  tab = open_at(360, 740, has_touch: true)
+  open_tab("/").click("Step")
+  tab.press("s")
+  wait(1s)
+  (x, y) = middle(tab.bounding_box(each("Keep this wall", "Dismiss")))
+  tab.tap("Dismiss")
+  wait(1s)
+  tab.finger_down(css(".clockwork"), x, y)
+  tab.press("s")
+  wait(300ms)
+  tab.finger_up()
+  wait(1s)
+  expect tab.is_visible("Keep this wall")
 }
 
 test "a tin's card gives its customer, mark and times, and leads to its legs" {
