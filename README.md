@@ -23,6 +23,10 @@ It's a page of HTML and SVG, written in Stet. Stet's pages are experimental, and
 
 ## Its rules
 
+### Touching
+
+- **One tap does one thing.** It belongs to what the finger came down on, whatever moves or appears under it before it lifts. That goes for a tin, a station, a button and a tile of the wall. If that has left the page by then, as the wall's oldest column does, the tap does nothing.
+
 ### Pausing
 
 - **While the city is paused, the map, the clock and the Nudge buttons all show the same whole tick.** Pause settles it on the tick that its trains were shown nearest to. They move in the first part of a tick, so from three tenths of the way through, that's the next one.
@@ -94,7 +98,7 @@ A few things are proved of the page itself, by Stet's experimental model of a pa
 - The keyboard reaches every tile of the wall, and whatever has a tooltip can take the focus. On a zoomed map, each button that Tab reaches comes into view.
 - The "Due at" flag covers no name, at any office or kitchen. Nor do the zoom buttons cover a station, name or track of the unzoomed map, at 22 sizes from 320×568 up.
 - At 15 sizes, with and without a touch screen, the card is wholly on screen and clear of every station and track, and the map doesn't move. It says what the panel says, after each pair of eight kinds of press.
-- On a phone's first screen, a finger gets the very tin or name that it's on.
+- On a phone's first screen, a finger gets the very tin or name that it's on. A tap does the same whether or not a tin comes or goes, the wall slides, or the card or a notice appears under the finger. Touches are emulated, and haven't been tried on a real phone.
 - The first timetable makes stripes, and a thirteenth Island tile makes diagonals.
 - No carrier is overloaded, a crew's tally counts what it took, and the times to change trains match what a tin does.
 - Which loop each station is on, where it stands and how long its walk takes. The proofs take those as given.
@@ -145,6 +149,6 @@ A save's snapshot is checked against the city's rules each time that it's read, 
 
 ## The code
 
-In site/src, rules/ is the model, with no vars or views. Start at tin.stet and city.stet. Two of its files are just proofs: countdown.stet that nothing waits for ever, and promises.stet that the promised times are the real ones. snapshot.stet, timeline.stet and run.stet go back, by keeping a snapshot every 200 steps and taking the steps after it again, and save.stet writes a run as text. running.stet and following.stet hold the page's state, and keeping.stet stores it, beside a stamp that tells a tab when it's behind. The save's layout is recorded in saved/, so run `stet accept` after changing it, and mahim_save.json is a real save from before nudges, for the tests. **A change to how the city ticks would also change what old saves reopen as.** map/ draws the city, mosaic.stet the wall, and desk/ the panel and the card, which share the advice in desk/counting.stet.
+In site/src, rules/ is the model, with no vars or views. Start at tin.stet and city.stet. Two of its files are just proofs: countdown.stet that nothing waits for ever, and promises.stet that the promised times are the real ones. snapshot.stet, timeline.stet and run.stet go back, by keeping a snapshot every 200 steps and taking the steps after it again, and save.stet writes a run as text. running.stet and following.stet hold the page's state, and keeping.stet stores it, beside a stamp that tells a tab when it's behind. The save's layout is recorded in saved/, so run `stet accept` after changing it, and mahim_save.json is a real save from before nudges, for the tests. **A change to how the city ticks would also change what old saves reopen as.** taps.stet gives each tap to what it began on. map/ draws the city, mosaic.stet the wall, and desk/ the panel and the card, which share the advice in desk/counting.stet.
 
 The page uses Stet's look, icons, tabs, dialog, toasts, tooltips, shortcuts and extra/zoomable. It leaves out extra/data_table, since a journey and the list of changes are timelines that would mean nothing sorted or filtered. It leaves out extra/undo, which would copy the whole wall at every tick, and `storage.slot`, which would read each save of another tab. The card isn't a dialog's sheet, which would block the map, or a widgets/floating panel, which could be pushed over it.

@@ -128,14 +128,17 @@ fn hold_finger(tab: BrowserTab, at: (F64, F64), time: Duration) {
 
 // Drags a zoomed map until a tin is at a point of the screen.
 fn drag_tin_to(tab: BrowserTab, mark: Str, x: F64, y: F64) {
-  for _ in 0..10 {
+  for attempt in 0..10 {
     (from_x, from_y) = middle_of_tin(tab, mark)
     if from_x.is_near(x, 2.0) and from_y.is_near(y, 2.0) { return }
     (across, down) = ((x - from_x).clamp(-220.0, 220.0), (y - from_y).clamp(-100.0, 100.0))
-    tab.point_at(css(".clockwork"), 500.0, 250.0)
+
+    // A drag can't begin on a button, so each begins somewhere else.
+    grip = 500.0 - F64(attempt) * 20.0
+    tab.point_at(css(".clockwork"), grip, 250.0)
     tab.pointer_down()
-    tab.point_at(css(".clockwork"), 520.0, 250.0)
-    tab.point_at(css(".clockwork"), 500.0 + across, 250.0 + down)
+    tab.point_at(css(".clockwork"), grip + 20.0, 250.0)
+    tab.point_at(css(".clockwork"), grip + across, 250.0 + down)
     wait(500ms)
     tab.pointer_up()
     wait(1s)
@@ -210,14 +213,17 @@ test "whatever moves under a finger, its tap does just what it would on a still 
   fixtures = tab.bounding_boxes(css(".building, .map-button"))
   left_or_reached =
     before.filter(box => not after.has(box)) + after.filter(box => not before.has(box))
-  tiles = tab.bounding_boxes(css(".tessera"))[..12]
+  tiles = tab.bounding_boxes(css(".tessera"))
   var strays = List<Text>()
-  for box in left_or_reached.filter(box => fixtures.any(it => it.overlaps(box))) + tiles {
+  for box in left_or_reached.filter(box => fixtures.any(it => it.overlaps(box))) + tiles[100..112] {
     (still, moving) = (outcome_of_tap(tab, middle(box), 0), outcome_of_tap(tab, middle(box), 1))
     if moving != still { strays.push("{moving} in place of {still}") }
   }
 
   expect strays == []
+
+  // The first column leaves the page, and a tap on it doesn't go to the one that takes its place.
+  expect outcome_of_tap(tab, middle(tiles[0]), 1) == "Bandra, Sion, Airoli, 8 · 12 · 8 · 12"
 }
 
 test "a tin that passes over a button doesn't take the tap that was on the button" {
@@ -260,8 +266,9 @@ test "whichever of the card's buttons appears under it, the tap that opened the 
 
     // A finger that's a little way off a tin picks it too.
     for miss in [0.0, 20.0] {
-      tab.tap("Close the card")
       drag_tin_to(tab, "PO 3", x + miss, y)
+      tab.tap("Close the card")
+      wait(1s)
       hold_finger(tab, (x, y), 50ms)
       expect tab.count(card, showing: "Home again") == 1 and answer(tab).1 == 0.0
     }

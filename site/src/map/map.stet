@@ -5,6 +5,7 @@ import ../desk/desk
 import ../following
 import ../rules/atlas { Handover, Line, stations }
 import ../rules/marks { TinId, tin_count }
+import ../taps
 import ./buildings { Building, Nameplate, Walkway }
 import ./carriers { Carriers }
 import ./controls { Hub, Sites }
@@ -33,7 +34,9 @@ fn press(event: PointerEvent) {
 
 fn release(event: PointerEvent) {
   begun = @touch.take() else return
-  if begun.on_screen.distance(screen_point(event)) < drag_pixels { desk.show_tin(begun.tin) }
+  if begun.on_screen.distance(screen_point(event)) >= drag_pixels { return }
+  desk.show_tin(begun.tin)
+  taps.finish()
 }
 
 fn screen_point(event: PointerEvent) -> Point { Point { x: event.client_x, y: event.client_y } }
