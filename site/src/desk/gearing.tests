@@ -225,6 +225,32 @@ test "a nudge that would miss a stop names it, and is no change" {
   expect return_offer(tab) == ["Return to tick 457"] and listed(tab) == []
 }
 
+const no_clear_tile = "The Island loop has a stop on every tile. Lay another tile first."
+
+fn would_miss(line: Line, stop: Str) -> Text {
+  "The {line.title} train would miss {stop}. Nudge it when its next tile has no stop."
+}
+
+fn messages(tab: BrowserTab) -> List<Text> { tab.texts(css(".toast > span")) }
+
+test "three presses of a dimmed Nudge show one message" {
+  set_time_limit(120s)
+  tab = open_paused()
+  for _ in 0..3 { press_nudge(tab, :central) }
+  expect messages(tab) == [would_miss(:central, "Powai")]
+}
+
+test "a loop with a stop on every tile says to lay another, until one is clear" {
+  set_time_limit(120s)
+  tab = open_paused()
+  for _ in 0..6 { tab.click("Shorten the Island loop") }
+  press_nudge(tab, :island)
+  expect messages(tab) == [no_clear_tile]
+  tab.click("Move the handover to Mahim")
+  press_nudge(tab, :island)
+  expect messages(tab) == [would_miss(:island, "Nariman Point")]
+}
+
 test "a nudge doesn't stop the city, and its button keeps the focus as the stops go by" {
   set_time_limit(120s)
   tab = open_at(1440, 900)
@@ -259,4 +285,5 @@ test "How it works explains a nudge, and when it's refused" {
   tab.click("How it works")
   expect tab.has_text(css(".help"), "Nudge, in the Timetable tab, moves one train on a tile")
     and tab.has_text(css(".help"), "dimmed while its next tile has one")
+    and tab.has_text(css(".help"), "If a loop has a stop on every tile, lay another tile first.")
 }
