@@ -251,6 +251,68 @@ test "a loop with a stop on every tile says to lay another, until one is clear" 
   expect messages(tab) == [would_miss(:island, "Nariman Point")]
 }
 
+// Steps through a lap of up to seven tiles, and returns the message of each refusal on the way.
+fn refusals_in_a_lap(tab: BrowserTab, line: Line) -> List<Text> {
+  var refusals = List<Text>()
+  for _ in 0..7 {
+    if tab.is_disabled("Nudge the {line.title} train") {
+      press_nudge(tab, line)
+      expect messages(tab).size == 1
+      refusals.append(messages(tab))
+    }
+
+    tab.press("s")
+  }
+
+  refusals
+}
+
+test "on the shortest loops, only the latest refusal shows, and following its advice works" {
+  set_time_limit(300s)
+  tab = open_paused()
+  for line in Line.all {
+    while not tab.is_disabled("Shorten the {line.title} loop") {
+      tab.click("Shorten the {line.title} loop")
+    }
+  }
+
+  for site in ["Mahim", "Santacruz", "Kurla", "Bandra", "Wadala", "Airoli", "Trombay", "Sion"] {
+    tab.click("Move the handover to {site}")
+    for line in Line.all {
+      refusals = refusals_in_a_lap(tab, line)
+      if refusals.size < 7 {
+        expect refusals.all(text => text.starts_with("The {line.title} train would miss"))
+        continue
+      }
+
+      expect refusals.all(text => text == no_clear_tile)
+      tab.click("Lengthen the {line.title} loop")
+      expect refusals_in_a_lap(tab, line).size < 7
+      tab.click("Shorten the {line.title} loop")
+    }
+  }
+}
+
+test "a refusal lasts five seconds from the last press, and leaves the notices about saving alone" {
+  set_time_limit(120s)
+  tab = open_tab("/")
+  tab.set_storage_full(true)
+  tab.click("Pause")
+  tab.set_storage_full(false)
+  open_tab("/").click("Pause")
+  tab.click("Lengthen the Western loop")
+  about_saving = messages(tab)
+  expect about_saving.size == 2
+  for _ in 0..4 {
+    press_nudge(tab, :central)
+    wait(4s)
+    expect messages(tab) == [would_miss(:central, "Powai")] + about_saving
+  }
+
+  wait(2s)
+  expect messages(tab) == about_saving
+}
+
 test "a nudge doesn't stop the city, and its button keeps the focus as the stops go by" {
   set_time_limit(120s)
   tab = open_at(1440, 900)
