@@ -35,7 +35,8 @@ It's a page of HTML and SVG, written in Stet. Stet's pages are experimental, and
 ### Nudging a train
 
 - A nudge moves one loop's train on one tile, the way that it runs, with its tins aboard, and its gear turns a tooth. No tick passes, the loop keeps its length, no other train moves and no tile is set.
-- **A train can't be nudged onto a tile that has a stop.** Tins get on and off only in a tick, so it would go by without calling, and no change may make a train miss a stop. The button is dimmed then, and pressing it names the stop and changes nothing. Let the train call there, and nudge it once its next tile is clear.
+- **A train can't be nudged onto a tile that has a stop.** Such a nudge is refused, and doesn't wait for a clear tile. Tins get on and off only in a tick, so it would go by without calling, and no change may make a train miss a stop. The button is dimmed then, and pressing it names the stop and changes nothing. Let the train call there, and nudge it once its next tile is clear.
+- If the loop has a stop on every tile, the refusal says to lay another tile first. Only the latest refusal shows, for five seconds, and it leaves the notices about saving alone.
 - It works while the city is paused or playing, and neither pauses nor starts it.
 - Each nudge is one change, with its entry in the list and its pin. It ends a Return, Undo takes it back and a reload keeps it. A followed tin is predicted again, and the ticks to change trains and any advice are worked out again.
 - The timetable buttons set only the lengths, so the one that was chosen stays chosen. Head carriers never ask for a nudge.
@@ -107,7 +108,7 @@ A few things are proved of the page itself, by Stet's experimental model of a pa
 - The wall, the pins, the list, Return and which buttons are disabled agree with a plain model, on generated presses and on long runs whose start is out of reach.
 - A timetable's button lays and lifts the right tiles, as one change.
 - Paused at any moment and speed, the page is just as if it had been stepped to the nearest tick. After every event in a page test, a paused map has to be on a whole tick.
-- A nudged train is drawn a tile on, with its tins and its gear. A refused nudge names the right stop. All four Nudge buttons fit a screen that's 320 px wide, and keep the keyboard's focus while they're dimmed.
+- A nudged train is drawn a tile on, with its tins and its gear. A refused nudge names the right stop, and only the latest shows. On every railway, doing as it says leads to a nudge that's allowed. All four Nudge buttons fit a screen that's 320 px wide, and keep the keyboard's focus while they're dimmed.
 - A save that the page wrote before it had nudges reopens as it was.
 - A reopened run goes on as one that wasn't, and damaged saves are refused. When the page saves, and its three notices, are tested in a browser.
 - Which tabs are behind, which say so and what's saved agree with a plain model, on drawn presses, play and reloads in three tabs.

@@ -53,6 +53,9 @@ body { margin: 0; background: var(--night); }
 .toast[data-kind="warning"]:has(kbd) { flex-wrap: wrap; justify-content: flex-end; row-gap: 0.25rem; }
 .toast[data-kind="warning"]:has(kbd) > span { flex-basis: 100%; }
 
+/* A refused nudge has a button only so that it can be replaced, and × does the same. */
+.toast[data-kind="info"] > :is(kbd, button:not(.toast-dismiss)) { display: none; }
+
 .wall {
   @palette { color: #3f6fb5; gray: cool; buttons: ink }
   grid-area: wall;

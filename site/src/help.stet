@@ -61,7 +61,8 @@ pub view Help() {
       <b>"A gear can slip a tooth. "</b>
       "Nudge, in the Timetable tab, moves one train on a tile with its tins, while no tick passes. "
       "That can shave a tick off a connection, or move a stripe up a row. A train never misses a "
-      "stop, so its button is dimmed while its next tile has one. Let it call there first."
+      "stop, so its button is dimmed while its next tile has one. Let it call there first. "
+      "If a loop has a stop on every tile, lay another tile first."
     </p>
     <p>
       <b>"The wall is a clock. "</b>

@@ -82,10 +82,17 @@ view Stepper(line: Line) {
   </div>
 }
 
+var refusal: Text? = none
+
 fn nudge(line: Line) {
-  station = running.now.railway.stop_ahead(line) else return running.change(:nudge(line))
-  stop = words.station_title(running.now.railway, station)
-  toasts.show("The {line.title} train would miss {stop}. Nudge it when its next tile has no stop.")
+  @refusal = words.nudge_refusal(running.now.railway, line) else return running.change(:nudge(line))
+  say_why_not.restart()
+}
+
+// Only a toast that has a button goes when its task is restarted, and so gives way to the next.
+task say_why_not {
+  text = @refusal.take() else return
+  _ = await toasts.show_with_button(text, "OK", duration: 5s)
 }
 
 view Mesh(handover: Handover) {

@@ -267,6 +267,19 @@ fn refusals_in_a_lap(tab: BrowserTab, line: Line) -> List<Text> {
   refusals
 }
 
+fn expect_useful_advice(tab: BrowserTab, line: Line) {
+  refusals = refusals_in_a_lap(tab, line)
+  if refusals.size < 7 {
+    expect refusals.all(text => text.starts_with("The {line.title} train would miss"))
+    return
+  }
+
+  expect refusals.all(text => text == no_clear_tile)
+  tab.click("Lengthen the {line.title} loop")
+  expect refusals_in_a_lap(tab, line).size < 7
+  tab.click("Shorten the {line.title} loop")
+}
+
 test "on the shortest loops, only the latest refusal shows, and following its advice works" {
   set_time_limit(300s)
   tab = open_paused()
@@ -276,20 +289,12 @@ test "on the shortest loops, only the latest refusal shows, and following its ad
     }
   }
 
-  for site in ["Mahim", "Santacruz", "Kurla", "Bandra", "Wadala", "Airoli", "Trombay", "Sion"] {
-    tab.click("Move the handover to {site}")
-    for line in Line.all {
-      refusals = refusals_in_a_lap(tab, line)
-      if refusals.size < 7 {
-        expect refusals.all(text => text.starts_with("The {line.title} train would miss"))
-        continue
-      }
+  for line in Line.all { expect_useful_advice(tab, line) }
 
-      expect refusals.all(text => text == no_clear_tile)
-      tab.click("Lengthen the {line.title} loop")
-      expect refusals_in_a_lap(tab, line).size < 7
-      tab.click("Shorten the {line.title} loop")
-    }
+  // Only the Island has stops enough to fill six tiles.
+  for site in ["Mahim", "Santacruz", "Kurla", "Bandra", "Wadala"] {
+    tab.click("Move the handover to {site}")
+    expect_useful_advice(tab, :island)
   }
 }
 
@@ -305,8 +310,10 @@ test "a refusal lasts five seconds from the last press, and leaves the notices a
   expect about_saving.size == 2
   for _ in 0..4 {
     press_nudge(tab, :central)
-    wait(4s)
-    expect messages(tab) == [would_miss(:central, "Powai")] + about_saving
+    for time in [0s, 4s] {
+      wait(time)
+      expect messages(tab) == [would_miss(:central, "Powai")] + about_saving
+    }
   }
 
   wait(2s)

@@ -78,10 +78,22 @@ pub fn Railway.stop_ahead(self, line: Line) -> Station? {
   claim (result is none)
     == every stop: Landing { stop.line() != line or ticks_to_train(self, stop) > 1 }
 
-  ahead = @track(line).next().train
+  @stop_on(line, @track(line).next().train)
+}
+
+// If it has, no wait will let its train be nudged.
+pub fn Railway.has_stop_on_every_tile(self, line: Line) -> Bool {
+  claim result == every tile in 0..@track(line).length {
+    any stop: Landing { stop.line() == line and @tile(stop) == tile }
+  }
+
+  every tile in 0..@track(line).length { @stop_on(line, tile) is not none }
+}
+
+fn Railway.stop_on(self, line: Line, tile: Int) -> Station? {
   stations.first_where(station => End.all.any(end => {
     stop = Landing { station, end }
-    stop.line() == line and @tile(stop) == ahead
+    stop.line() == line and @tile(stop) == tile
   }))
 }
 

@@ -24,6 +24,16 @@ pub fn command(tracks: Railway, change: Change) -> Text {
   }
 }
 
+// Why a train can't be nudged, and what to do about it, or none if it can be.
+pub fn nudge_refusal(tracks: Railway, line: Line) -> Text? {
+  stop = station_title(tracks, try tracks.stop_ahead(line))
+  if tracks.has_stop_on_every_tile(line) {
+    "The {line.title} loop has a stop on every tile. Lay another tile first."
+  } else {
+    "The {line.title} train would miss {stop}. Nudge it when its next tile has no stop."
+  }
+}
+
 // What a change did. `tracks` has the handovers where they stood before it.
 pub fn deed(tracks: Railway, change: Change) -> Text {
   match change {
