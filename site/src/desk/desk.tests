@@ -420,3 +420,23 @@ test "the card and the panel agree, whatever is pressed after whatever else" {
     expect tab.is_visible(card) and does_card_agree(tab)
   }
 }
+
+// What's wrong with the switch, its name and the two buttons at the foot of the panel.
+fn foot_faults(tab: BrowserTab, width: Int, height: Int) -> List<Text> {
+  tab.resize(width, height)
+  tab.focus("Start again")
+  wait(500ms)
+  parts = css(".desk > footer > *")
+  boxes = tab.bounding_boxes(parts)
+  var faults = List<Text>()
+  if tab.overflows_horizontally(parts) { faults.push("words spill out") }
+  if boxes.any(box => boxes.count(other => other.overlaps(box)) > 1) { faults.push("overlap") }
+  if not boxes.all(box => is_within(box, window_of(width, height))) { faults.push("off screen") }
+  if tab.overflows_horizontally(css("html")) { faults.push("scrolls sideways") }
+  faults.map(fault => "{fault} at {width}×{height}")
+}
+
+test "at 320 px, Chimes isn't printed over How it works" {
+  set_time_limit(120s)
+  expect foot_faults(open_at(320, 568, has_touch: each(true, false)), 320, 568) == []
+}
