@@ -1,6 +1,7 @@
 import test_tabs { BoundingBox, BrowserTab, css, open_tab, role, wait }
 import ../map/map {
-  hidden_when_focused, is_within, landmarks, open_at, sizes_with_panel_below, window_of,
+  hidden_when_focused, is_within, landmarks, open_at, sizes_with_panel_below,
+  sizes_with_panel_beside, window_of,
 }
 import ../running { lengths, run_to, tick_of }
 
@@ -424,7 +425,7 @@ test "the card and the panel agree, whatever is pressed after whatever else" {
 // What's wrong with the switch, its name and the two buttons at the foot of the panel.
 fn foot_faults(tab: BrowserTab, width: Int, height: Int) -> List<Text> {
   tab.resize(width, height)
-  tab.focus("Start again")
+  tab.scroll_by(css(".desk > footer"), 0.0, 2000.0)
   wait(500ms)
   parts = css(".desk > footer > *")
   boxes = tab.bounding_boxes(parts)
@@ -439,4 +440,21 @@ fn foot_faults(tab: BrowserTab, width: Int, height: Int) -> List<Text> {
 test "at 320 px, Chimes isn't printed over How it works" {
   set_time_limit(120s)
   expect foot_faults(open_at(320, 568, has_touch: each(true, false)), 320, 568) == []
+}
+
+test "from 320 px up, everything at the foot of the panel can be read and pressed" {
+  set_time_limit(300s)
+  tab = open_at(320, 568, has_touch: each(true, false))
+  narrow = List.filled_by(12, index => (320 + 5 * Int(index), 568))
+  var faults = List<Text>()
+  for (width, height) in narrow + sizes_with_panel_below + sizes_with_panel_beside {
+    faults.append(foot_faults(tab, width, height))
+  }
+
+  expect faults == []
+  tab.resize(320, 568)
+  for control in ["Chimes", "How it works", "Close", "Start again"] { tab.tap(control) }
+  expect tab.is_visible("Clear my wall")
+  tab.tap("Clear my wall")
+  expect tab.is_checked("Chimes")
 }

@@ -24,7 +24,7 @@ pub const sizes_with_panel_below: List<(Int, Int)> = [
   (568, 320), (640, 360), (740, 360), (932, 430), (750, 600), (959, 560), (1440, 559),
 ]
 
-const sizes_with_panel_beside: List<(Int, Int)> = [
+pub const sizes_with_panel_beside: List<(Int, Int)> = [
   (960, 560), (960, 1200), (1024, 600), (1280, 800), (1440, 900), (1700, 560), (1920, 1080),
 ]
 
