@@ -113,6 +113,7 @@ A few things are proved of the page itself, by Stet's experimental model of a pa
 - A reopened run goes on as one that wasn't, and damaged saves are refused. When the page saves, and its three notices, are tested in a browser.
 - Which tabs are behind, which say so and what's saved agree with a plain model, on drawn presses, play and reloads in three tabs.
 - Memory and the save stop growing once the oldest ticks are being forgotten. They do grow with the number of changes that are still in reach.
+- From 320 px up, nothing at the foot of the panel overlaps or is off the screen.
 - At 360×740 the map keeps its size and the whole wall is on the first screen, with or without Return.
 - The page's controls, figures, lists, labels and drawings.
 

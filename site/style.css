@@ -90,6 +90,8 @@ body { margin: 0; background: var(--night); }
 
 .desk > footer {
   display: flex;
+  flex-wrap: wrap;
+  justify-content: flex-end;
   align-items: center;
   gap: 0.25rem;
   padding: 0.35rem 1.25rem;
