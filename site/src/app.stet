@@ -30,6 +30,7 @@ claim never uses Storage.set except [keeping.keep, keeping.clear]
 
 // Only Keep this wall and Start again let a tab overwrite what was pressed in another.
 claim never uses keeping.take_over except [running.keep_this_wall]
+claim never uses running.keep_this_wall except [running.start_again, keeping.say_it_is_behind]
 claim never uses keeping.clear except [running.start_again]
 
 view Page() {

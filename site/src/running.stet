@@ -122,14 +122,14 @@ pub fn wind_on() {
 }
 
 pub fn try_timetable(timetable: Timetable) {
-  claim after Run.press(_, _) returned true { keeping.keep called }
+  claim after Run.press(_, _) returned true { keeping.keep(is_pressed: true) called }
 
   press(:timetable(timetable))
   wind_on()
 }
 
 pub fn change(wanted: Change) {
-  claim after Run.press(_, _) returned true { keeping.keep called }
+  claim after Run.press(_, _) returned true { keeping.keep(is_pressed: true) called }
 
   press(:change(wanted))
   keep()
@@ -152,7 +152,7 @@ fn press(pressed: Press) {
 pub fn jump(wanted: Jump) {
   // Nor does a promise outlive going back or returning.
   claim after Run.jump(_, _) returned true { following.start_over called }
-  claim after Run.jump(_, _) returned true { keeping.keep called }
+  claim after Run.jump(_, _) returned true { keeping.keep(is_pressed: true) called }
   claim chimes.ring never called
 
   if not @run.jump(wanted) { return }
