@@ -18,7 +18,7 @@ It's a page of HTML and SVG, written in Stet. Stet's pages are experimental, and
 - **Press a station's name** to meet its crew, hear its head carrier's advice, and lend it a carrier.
 - **On a phone,** or wherever the panel is below the map, a touch brings up a card with the tin's times, or the crew and its advice. **Full panel** goes to the rest.
 - **Go back** with Step back (one tick), Wind back (192) or Undo, or press an entry in the Changes tab. **Return to tick N** takes you to where you were.
-- **Come back later.** The browser keeps your run until you press **Start again**.
+- **Come back later.** The browser keeps your run until you press **Start again**. It keeps just one, so if another tab has a newer run, this one says so and offers **Keep this wall**.
 - **Chimes** plays the timetable as a tune, and **How it works** lists the keys.
 
 ## Its rules
@@ -46,7 +46,7 @@ It's a page of HTML and SVG, written in Stet. Stet's pages are experimental, and
 - Step back and Wind back give the city as you left it on that tick, with the changes that you made on it and no later ones. Undo, or an entry in the list, gives it just before that change.
 - A press is one change, however many tiles it lays. A press that changed nothing is none.
 - The earliest tick that you can reach is 456, or 6,000 before the furthest that the run has reached, if that's later. Changes from before it leave the list.
-- Return is offered until you use it, make a change or pass its tick. Going back again doesn't move it, and playing on never repeats an undone change.
+- Return is offered until you use it, make a change or pass its tick, even by a timetable's winding on. Going back again doesn't move it, and playing on never repeats an undone change.
 - Each of these pauses the city, ends a Wind on and rings no chime. A followed tin is predicted afresh, and advice is worked out again.
 
 ### Keeping your run
@@ -54,7 +54,7 @@ It's a page of HTML and SVG, written in Stet. Stet's pages are experimental, and
 - A reload or a later visit brings back the city, the wall, the list, how far back you can go, any Return, the speed and whether it was paused. No tin is followed, and no ticks pass while the page is closed.
 - Leaving while it plays may lose five seconds of play, but never a change. Leaving while it's paused loses nothing. Neither holds for a tab that's behind.
 - Start again clears the list, Return and the save, and can't be undone.
-- A save that can't be read, or whose city breaks a rule, isn't used. The page starts fresh and says so. If the browser won't save, the page says so once.
+- A save that can't be read, or whose city breaks a rule, isn't used, and isn't kept either. The page starts fresh and says so. If the browser won't save, the page says so once.
 - **No tab overwrites what you pressed in another,** unless it opened on that or you tell it to. A tab is behind once another has saved something that you pressed, since this one opened or last saved. Merely opening or playing puts no tab behind.
 - A tab that's behind goes on working, but doesn't save. When it would have saved, it shows one notice: "Another tab has a newer wall, so this one isn't being saved."
 - The notice's **Keep this wall** saves this tab's run and puts the others behind, and so does Start again. A reload opens the newer run.
@@ -88,7 +88,7 @@ The proofs are about the city at each whole tick, as site/src/rules has it. What
 - **Return gives back all that you left,** including its past. Going back again doesn't move it, and it lasts until it's used, a change is made or its tick is passed.
 - **A save reads back exactly, if it's accepted.** It gives the same city, wall, pins, Return, speed and pause, and you can go back just as far. That the page's own saves are always accepted, and that it stores them and opens on them, are only tested.
 
-A few things are proved of the page itself, by Stet's experimental model of a page. After each change, and each time that you go back or return, it predicts the followed tin's journey again and asks for a save. Going back or returning rings no chime. And nothing but a tick sets a tile.
+A few things are proved of the page itself, by Stet's experimental model of a page. After each change, and each time that you go back or return, it predicts the followed tin's journey again and asks for a save. Going back or returning rings no chime. Nothing but a tick sets a tile. Only Keep this wall and Start again can tell a tab to save over a newer run, though noticing that there is one is only tested.
 
 ### Only tested
 
@@ -128,6 +128,7 @@ A save's snapshot is checked against the city's rules each time that it's read, 
 - A loop has 6 to 18 tiles. It keeps its size on the map, and its tiles are cut to fit.
 - Pressing + and then − can leave a train a tile behind where it was. Never missing a stop matters more than their cancelling exactly.
 - A nudge onto a stop's tile is refused even if no tin is waiting to get on or off there, and isn't kept for later. On the first timetable, that's 4 of the Western loop's 8 tiles, 6 of the Island's 12, 5 of the Central's 8 and 4 of the Harbour's 12, so at speed it's easier to pause first. A short loop can have a stop on every tile, as the Island does with six, and then it has to be lengthened first.
+- A refusal stays for its five seconds even if a later nudge works.
 - Each Nudge button is under its loop's − and +, and has no key of its own. A nudge doesn't end a Wind on, and the train and its gear take under half a second to roll on.
 - A handover has three sites, which take 2, 3 or 4 ticks to cross. A station has 1 to 4 carriers, and six start out spare. A carrier who's walking when something changes finishes that walk on time.
 - A carrier who's called back is spare at once. So for the few ticks that he takes to finish his walk, more than 27 can be at work.
