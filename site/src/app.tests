@@ -1,4 +1,5 @@
 import test_tabs { css, open_tab, wait }
+import ./helpers { press_start_again }
 
 with test_tabs
 
@@ -92,8 +93,7 @@ test "starting again, even in the middle of winding on, puts everything back" {
   tab.click("Tins")
   tab.click("Follow Asha’s tin, NP 1")
   wait(200ms)
-  tab.click("Start again")
-  tab.click("Clear my wall")
+  press_start_again(tab)
   wait(600ms)
   expect tab.is_visible("Tick 456") and tab.is_visible("281 delivered")
   expect tab.count(css(".tile")) == 40 and tab.count(css(".note, .trail")) == 0

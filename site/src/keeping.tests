@@ -1,24 +1,19 @@
 import random
 import test_tabs { BrowserTab, css, open_blank_tab, open_tab, role, wait }
-import ./desk/changes { listed, mahim_changes }
-import ./map/map { open_at }
+import ./helpers {
+  expect_winding_back_the_mahim_run, has_handover_at, has_no_way_back, lengths, listed,
+  mahim_changes, mahim_run, notices, open_paused, pin_labels, press_start_again, promised, reading,
+  return_offer, run_to, tick_of, tile_labels,
+}
 import ./rules/atlas { Line }
 import ./rules/run { play_to, vashi_loan }
 import ./rules/save { forged, missing_tin, wrong_desk }
-import ./running {
-  expect_winding_back_the_mahim_run, has_handover_at, has_no_way_back, lengths, mahim_run,
-  open_paused, reading, return_offer, run_to, tick_of,
-}
 
 with test_tabs
 
 const unreadable = "This page couldn’t read your saved wall, so it has started fresh."
 const cannot_keep = "This page can’t keep your wall, since the browser won’t save it."
 const newer_wall = "Another tab has a newer wall, so this one isn't being saved. Keep this wall"
-
-fn notices(tab: BrowserTab) -> List<Text> {
-  tab.texts(css(".toast")).map(text => text.replace(" ×", ""))
-}
 
 fn saved(tab: BrowserTab) -> Text { tab.stored(:local, save_key) else panic("nothing is saved") }
 
@@ -39,7 +34,7 @@ test "a reload brings back the city, the wall, the list and Return" {
   wait(2s)
   expect tab.screen() == before and tab.count(css(".trail")) == 0 and listed(tab) == mahim_changes
   for control in ["Tins", "Follow Neha’s tin, PO 1"] { tab.click(control) }
-  expect tab.texts(css(".promise b")) == ["Tick 732", "Tick 775"]
+  expect promised(tab) == ["Tick 732", "Tick 775"]
   tab.click("Undo")
   tab.reload()
   expect tick_of(tab) == 500 and has_handover_at(tab, "Bandra")
@@ -55,8 +50,7 @@ test "a save from before there were nudges reopens as it was, and its run is sti
   tab = open_on(older_save)
   expect reading(tab) == ["Tick 700", "440"] and tab.is_visible("Play")
   expect listed(tab) == mahim_changes and notices(tab) == []
-  for control in ["Start again", "Clear my wall"] { tab.click(control) }
-  tab.set_frame_rate(4)
+  press_start_again(tab)
   mahim_run(tab)
   expect saved(tab) == older_save
 }
@@ -127,7 +121,7 @@ test "after a long run and a reload, Undo reaches 6,000 ticks back and no furthe
   _ = long.press(:change(:add_tile(:island)))
   play_to(edit long, 1000)
   tab = open_on(save.write(long, :slow, false))
-  wall_then = wall_of(tab)
+  (figures, pins, tiles) = (tab.texts(css(".figure")), pin_labels(tab), tile_labels(tab, 0, 1000))
   _ = long.press(vashi_loan)
   play_to(edit long, 6990)
   tab.store(:local, save_key, save.write(long, :slow, false))
@@ -138,20 +132,13 @@ test "after a long run and a reload, Undo reaches 6,000 ticks back and no furthe
   expect listed(tab) == ["Tick 1000 Lent Vashi a carrier"]
   tab.click("Undo")
   expect reading(tab) == ["Tick 1000", "636"] and has_no_way_back(tab)
-  expect wall_of(tab) == wall_then and wall_then.size > 400
+  expect tab.texts(css(".figure")) == figures and pin_labels(tab) == pins
+  expect tile_labels(tab, 0, 1000) == tiles and tiles.size > 400
   expect tab.attribute(css(".note"), "transform") == "translate(38 0)"
   for control in ["Return to tick 7000", "Step"] { tab.click(control) }
   expect listed(tab) == [] and tab.is_visible("You can go back as far as tick 1001.")
   tab.click("Meet the crew at Vashi")
   expect tab.texts(css(".tally dd"))[0] == "2"
-}
-
-// The figures, the pins' labels, and the tiles up to tick 1,000.
-fn wall_of(tab: BrowserTab) -> List<Text> {
-  tips = List
-    .filled_by(1001, tick => css("#tile-{tick}-0"))
-    .filter_map(tile => if tab.count(tile) == 1 { tab.attribute(tile, "data-tip") } else { none })
-  tab.texts(css(".figure, .note text")) + tips
 }
 
 test "a save that's cut off halfway isn't used, and the page says so" {
@@ -178,7 +165,6 @@ test "if the browser won't save, all else works, and the page says so once" {
   tab = open_blank_tab()
   tab.set_storage_full(true)
   tab.visit("/")
-  tab.set_frame_rate(4)
   tab.click("Pause")
   mahim_run(tab)
   expect notices(tab) == [cannot_keep]
@@ -195,8 +181,8 @@ test "if the browser won't save, all else works, and the page says so once" {
 
 test "two tabs play at once without mixing, and the one that was kept is what opens next" {
   set_time_limit(120s)
-  (one, other) = (open_paused(), open_tab("/"))
-  other.set_frame_rate(4)
+  (one, other) = (open_paused(), open_paused())
+  for tab in [one, other] { tab.set_frame_rate(4) }
   one.click("One more")
   other.click("Lattice")
   wait(4s)
@@ -208,15 +194,13 @@ test "two tabs play at once without mixing, and the one that was kept is what op
   (first_screen, last_screen) = (first.screen(), last.screen())
   next = open_tab("/")
   expect next.screen() == last_screen and listed(next).size == 1
-  for control in ["Start again", "Clear my wall"] { next.click(control) }
+  press_start_again(next)
   wait(4s)
   expect first.screen() == first_screen and last.screen() == last_screen
 }
 
-fn leave_a_newer_run_in_another_tab(is_playing: Bool) {
-  tab = open_tab("/")
-  if is_playing { tab.click("Pause") }
-  tab.set_frame_rate(4)
+fn leave_a_newer_run_in_another_tab() {
+  tab = open_paused()
   tab.click("Lengthen the Island loop")
   run_to(tab, 700)
   tab.close()
@@ -226,7 +210,7 @@ test "a tab that was left playing doesn't overwrite a newer run" {
   set_time_limit(300s)
   forgotten = open_tab("/")
   forgotten.hide()
-  leave_a_newer_run_in_another_tab(is_playing: true)
+  leave_a_newer_run_in_another_tab()
   forgotten.show()
   wait(10s)
   expect tick_of(forgotten) == 468 and lengths(forgotten) == "8 · 12 · 8 · 12"
@@ -243,7 +227,7 @@ test "nor does a Step in a paused one, until I press Keep this wall" {
   set_time_limit(300s)
   forgotten = open_paused()
   forgotten.click("Step")
-  leave_a_newer_run_in_another_tab(is_playing: false)
+  leave_a_newer_run_in_another_tab()
   forgotten.click("Step")
   between = open_tab("/")
   expect reading(between) == ["Tick 700", "444"]
@@ -258,6 +242,7 @@ test "nor does a Step in a paused one, until I press Keep this wall" {
 test "merely opening or playing puts no tab behind" {
   set_time_limit(120s)
   first = open_paused()
+  first.set_frame_rate(4)
   first.click("Play")
   second = open_tab("/")
   wait(10s)
@@ -282,7 +267,7 @@ test "once it's dismissed, the notice stays away during play, and comes back for
 
 test "on a small phone, that notice leaves the map clear" {
   set_time_limit(120s)
-  forgotten = open_at(320, 568, has_touch: true)
+  forgotten = open_paused(size: (320, 568), has_touch: true)
   open_tab("/").click("Step")
   forgotten.click("Step")
   wait(1s)
@@ -404,17 +389,11 @@ test "whatever three tabs do, the save has the last press of a tab that wasn't b
   }
 }
 
-fn open_at_tick(tick: Int) -> BrowserTab {
-  var long = Run()
-  play_to(edit long, tick)
-  tab = open_on(save.write(long, :slow, false))
-  tab.set_frame_rate(4)
-  tab
-}
-
 test "once the oldest ticks are being forgotten, neither the memory nor the save grows" {
   set_time_limit(600s)
-  tab = open_at_tick(10_700)
+  var long = Run()
+  play_to(edit long, 10_700)
+  tab = open_on(save.write(long, :slow, false))
   run_to(tab, 11_900)
   (memory, size) = (tab.memory(), saved(tab).size)
   run_to(tab, 13_100)

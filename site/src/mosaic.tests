@@ -1,20 +1,9 @@
 import test_tabs { BrowserTab, becomes_true, css, open_tab, role, wait }
-import ./desk/tins { step }
+import ./helpers { open_paused, pin_labels, step_by, tile_at }
 import ./rules/atlas { Kitchen }
 import ./rules/city { City, run }
 
 with test_tabs
-
-// The class of the tile in a cell of the wall.
-pub fn tile_at(tab: BrowserTab, x: Int, y: Int) -> Text? {
-  tile = css(".cell[transform='translate({x} {y})'] .tessera")
-  if tab.count(tile) == 0 { return none }
-  classes = try tab.attribute(tile, "class")
-  classes.split(' ')
-    .list()
-    .filter_map(name => name.strip_prefix("kitchen-").map(it => Text(it)))
-    .first()
-}
 
 test "the wall opens on stripes, with nothing set ahead of time" {
   tab = open_tab("/")
@@ -46,7 +35,7 @@ test "two lunches that arrive together share a cell, and neither hides the other
 test "each lunch in a shared cell has its own colour, and leads to its own tin" {
   tab = open_tab("/")
   tab.click("Add a tile to the Island loop")
-  step(tab, 7)
+  step_by(tab, 7)
   cell = ".cell[transform='translate(38 7)']"
   expect tab.count(css("{cell} .tessera")) == 2
   for (kitchen, name) in [("borivali", "Jyoti"), ("mulund", "Divya")] {
@@ -59,7 +48,7 @@ test "the wall draws just the lunches that reach their desks, each in its kitche
   set_time_limit(120s)
   tab = open_tab("/")
   tab.click("Add a tile to the Island loop")
-  step(tab, 100)
+  step_by(tab, 100)
 
   // This city has no wall. Its arrivals are read from the desks.
   var twin = run(City(), 456), most_shared = 0
@@ -86,8 +75,7 @@ test "the wall draws just the lunches that reach their desks, each in its kitche
 }
 
 test "the keyboard can read the newest tile, and follow its tin" {
-  tab = open_tab("/")
-  tab.click("Pause")
+  tab = open_paused()
   tab.press_in("Wind on", "tab")
   tab.press("up")
   wait(500ms)
@@ -100,7 +88,7 @@ test "the arrow keys reach every tile that's drawn, in shared cells too" {
   set_time_limit(120s)
   tab = open_tab("/")
   tab.click("Add a tile to the Island loop")
-  step(tab, 12)
+  step_by(tab, 12)
   tiles = tab.count(css(".tessera"))
   expect tiles > tab.count(css(".cell"))
   tab.press_in("Undo", "tab")
@@ -138,11 +126,11 @@ test "no two kitchens have the same paint" {
 test "a column's label is for the last change that was made in it" {
   tab = open_tab("/")
   tab.click("Add a tile to the Island loop")
-  expect tab.texts(css(".note text")) == ["8 · 13 · 8 · 12 tiles"]
-  step(tab, 11)
+  expect pin_labels(tab) == ["8 · 13 · 8 · 12 tiles"]
+  step_by(tab, 11)
   tab.click("Meet the crew at Belapur")
   tab.click("Lend a carrier")
-  expect tab.texts(css(".note text")) == ["2 carriers at Belapur"]
+  expect pin_labels(tab) == ["2 carriers at Belapur"]
   expect tab.attribute(css(".note"), "transform") == "translate(38 0)"
 }
 
@@ -150,20 +138,20 @@ test "a label keeps its pin, but loses its words if they'd run into the next" {
   set_time_limit(120s)
   tab = open_tab("/")
   tab.click("Move the handover to Kurla")
-  step(tab, 12)
+  step_by(tab, 12)
   tab.click("Move the handover to Sion")
-  expect tab.count(css(".note path")) == 2 and tab.texts(css(".note text")) == ["Handover at Sion"]
-  step(tab, 9 * 12)
+  expect tab.count(css(".note path")) == 2 and pin_labels(tab) == ["Handover at Sion"]
+  step_by(tab, 9 * 12)
   tab.click("Move the handover to Wadala")
   expect tab.count(css(".note path")) == 3
-  expect tab.texts(css(".note text")) == ["Handover at Sion", "Handover at Wadala"]
+  expect pin_labels(tab) == ["Handover at Sion", "Handover at Wadala"]
 }
 
 test "a narrow wall slides along as it fills" {
   set_time_limit(120s)
   tab = open_tab("/")
   tab.resize(324, 700)
-  for _ in 0..5 * 12 { tab.click("Step") }
+  step_by(tab, 5 * 12)
   expect tile_at(tab, 17, 1) is none and tile_at(tab, 18, 1) == "juhu"
   expect tab.attribute(css("#mosaic > g"), "transform") == "translate(-18 0)"
 }
@@ -173,7 +161,7 @@ test "the wall takes the focus from a tile that slides out of sight" {
   tab = open_tab("/")
   tab.resize(324, 700)
   tab.focus(css(".cell[transform='translate(16 1)'] .tessera"))
-  for _ in 0..4 * 12 { tab.press("s") }
+  step_by(tab, 4 * 12)
   expect tab.is_focused(css("#mosaic"))
 }
 

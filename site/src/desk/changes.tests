@@ -1,20 +1,10 @@
-import test_tabs { BrowserTab, css, wait }
-import ../running {
-  has_handover_at, lengths, mahim_run, open_paused, reading, return_offer, run_to, tick_of,
+import test_tabs { css, wait }
+import ../helpers {
+  has_handover_at, lengths, listed, mahim_changes, mahim_run, open_paused, pin_labels, reading,
+  return_offer, run_to, tick_of,
 }
 
 with test_tabs
-
-pub const mahim_changes: List<Text> = [
-  "Tick 500 Moved Bandra’s handover to Mahim",
-  "Tick 470 Lent Vashi a carrier",
-]
-
-// This leaves the list open.
-pub fn listed(tab: BrowserTab) -> List<Text> {
-  tab.click("Changes")
-  tab.texts(css(".changes button"))
-}
 
 test "pressing a change goes back to just before it, and playing on doesn't repeat it" {
   set_time_limit(300s)
@@ -36,6 +26,7 @@ test "pressing a change goes back to just before it, and playing on doesn't repe
 test "a timetable is one change, and a press that changed nothing is none" {
   set_time_limit(120s)
   tab = open_paused()
+  tab.set_frame_rate(4)
   tab.click("Smooth")
   wait(500ms)
   expect listed(tab) == [] and tab.has_text(css(".desk"), "There are no changes to undo.")
@@ -70,5 +61,5 @@ test "changes on one tick are told apart, and name a handover as it was then" {
   ]
   tab.click("Tick 456 Called a carrier back from Mahim")
   expect listed(tab).size == 2 and lengths(tab) == "8 · 12 · 8 · 12"
-  expect tab.texts(css(".note text")) == ["Handover at Mahim"]
+  expect pin_labels(tab) == ["Handover at Mahim"]
 }

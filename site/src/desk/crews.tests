@@ -1,4 +1,5 @@
 import test_tabs { BrowserTab, css, open_tab, wait }
+import ../helpers { open_paused, pin_labels, press_start_again, step_by }
 
 with test_tabs
 
@@ -13,7 +14,7 @@ test "a lent carrier comes from the spares, and appears at his station" {
   for _ in 0..3 { tab.click("Lend a carrier") }
   expect tab.is_visible("3 spare") and tab.is_disabled("Lend a carrier")
   expect tab.count(css("[data-crew='12'] .carrier")) == 4
-  expect tab.texts(css(".note text")) == ["4 carriers at Belapur"]
+  expect pin_labels(tab) == ["4 carriers at Belapur"]
   tab.click("Step")
   expect tab.texts(css(".tally dd")) == ["4", "1", "73"]
 }
@@ -42,8 +43,7 @@ test "a carrier who's called back finishes his walk first" {
 }
 
 test "the head carrier notices a bad move, and says how to mend it" {
-  tab = open_tab("/")
-  tab.click("Pause")
+  tab = open_paused()
   tab.click("Meet the crew at Bandra")
   wait(1s)
   expect tab.is_visible("“We have it in hand. Leave us as we are.”")
@@ -59,8 +59,7 @@ const vashi_request = "“Lend us one more carrier, and the city gets about 2% m
 
 // A count begins after 450 ms, and each of its rests takes a millisecond.
 fn halfway_through_vashis_count() -> BrowserTab {
-  tab = open_tab("/")
-  tab.click("Pause")
+  tab = open_paused()
   tab.click("Meet the crew at Vashi")
   wait(475ms)
   expect tab.texts(css(".advice")) == [still_counting]
@@ -78,7 +77,8 @@ test "advice says how long its trial was, and working it out changes nothing" {
 
 test "the buttons work and the trains move during a count, without upsetting it" {
   tab = halfway_through_vashis_count()
-  for _ in 0..3 { tab.click("Step") }
+  tab.click("Step")
+  step_by(tab, 2)
   expect tab.is_visible("Tick 459") and tab.texts(css(".advice")) == [still_counting]
   wait(100ms)
   expect tab.texts(css(".advice")) == [vashi_request]
@@ -111,7 +111,7 @@ test "starting again drops advice too" {
   tab = halfway_through_vashis_count()
   tab.click("Lend a carrier")
   wait(1s)
-  for control in ["Start again", "Clear my wall"] { tab.click(control) }
+  press_start_again(tab)
   expect tab.texts(css(".advice")) == [still_counting]
   wait(1s)
   expect tab.texts(css(".advice")) == [vashi_request]

@@ -1,9 +1,8 @@
 import test_tabs { BoundingBox, BrowserTab, css, open_tab, role, wait }
-import ../map/map {
-  hidden_when_focused, is_within, landmarks, open_at, sizes_with_panel_below,
-  sizes_with_panel_beside, window_of,
+import ../helpers {
+  hidden_when_focused, is_within, landmarks, lengths, open_paused, press_start_again, run_to,
+  sizes_with_panel_below, sizes_with_panel_beside, step_by, tick_of, window_of,
 }
-import ../running { lengths, run_to, tick_of }
 
 with test_tabs
 
@@ -12,7 +11,7 @@ fn touch_tin(tab: BrowserTab, mark: Str) { tab.tap(css(".tin[data-mark='{mark}']
 test "on a phone, touching a tin puts its times on the screen" {
   set_time_limit(120s)
   (width, height) = each((360, 740), (740, 360))
-  tab = open_at(width, height, has_touch: true)
+  tab = open_paused(size: (width, height), has_touch: true)
   touch_tin(tab, "BE 1")
   for time in ["Tick 457", "Tick 493"] {
     expect tab.bounding_boxes(css("b", text: time))
@@ -47,7 +46,7 @@ fn card_faults(tab: BrowserTab, window: BoundingBox, map_before: BoundingBox) ->
 
 test "wherever the panel is below the map, a touch shows a whole card, clear of a map that stays put" {
   set_time_limit(600s)
-  tab = open_at(360, 740, has_touch: each(true, false))
+  tab = open_paused(size: (360, 740), has_touch: each(true, false))
 
   // This makes him give the longest kind of advice.
   touch_station(tab, "Worli")
@@ -74,7 +73,7 @@ test "wherever the panel is below the map, a touch shows a whole card, clear of 
 test "that holds on a scrolled page too, even if the touch makes the panel shorter" {
   set_time_limit(120s)
   (width, height, down) = each((360, 740, 290.0), (740, 360, 280.0), (768, 1024, 450.0))
-  tab = open_at(width, height)
+  tab = open_paused(size: (width, height))
   tab.scroll_by(css(".masthead"), 0.0, down)
   wait(1s)
   before = tab.bounding_box(css("#map"))
@@ -86,14 +85,14 @@ test "that holds on a scrolled page too, even if the touch makes the panel short
 
 test "a finger on a tin at its desk gets the tin, and not the office" {
   set_time_limit(120s)
-  tab = open_at(360, 740, has_touch: true)
+  tab = open_paused(size: (360, 740), has_touch: true)
   touch_tin(tab, "BP 1")
   expect tab.texts(css(".map-card h2")) == ["Charu’s tin, BP 1"]
 }
 
 test "on a phone, a finger gets the very tin or name that it's on" {
   set_time_limit(300s)
-  tab = open_at(360, 740, has_touch: true)
+  tab = open_paused(size: (360, 740), has_touch: true)
   var missed = List<Text>()
   for customer in marks.customers {
     touch_tin(tab, customer.mark.code())
@@ -154,7 +153,7 @@ fn answer(tab: BrowserTab) -> (List<Text>, F64) {
 }
 
 fn zoomed_sideways() -> BrowserTab {
-  tab = open_at(740, 360, has_touch: true)
+  tab = open_paused(size: (740, 360), has_touch: true)
   tab.tap("Zoom in")
   wait(1s)
   tab
@@ -171,15 +170,15 @@ test "a tap on a tin doesn't press Full panel, which appears under the finger" {
 test "nor does it press Close, when that appears under the finger" {
   set_time_limit(120s)
   tab = zoomed_sideways()
-  for _ in 456..459 { tab.press("s") }
+  step_by(tab, 3)
   hold_finger(tab, middle_of_tin(tab, "BE 4"), 50ms)
   expect answer(tab) == (["Nikhil’s tin, BE 4", "Tick 482", "Tick 521"], 0.0)
 }
 
 test "nor does it open the kitchen that the tin leaves while the finger is down" {
   set_time_limit(120s)
-  tab = open_at(360, 740, has_touch: true)
-  for _ in 456..499 { tab.press("s") }
+  tab = open_paused(size: (360, 740), has_touch: true)
+  step_by(tab, 499 - 456)
   tab.press("p")
   wait(600ms)
   hold_finger(tab, middle_of_tin(tab, "BP 2"), 100ms)
@@ -190,7 +189,7 @@ test "nor does it open the kitchen that the tin leaves while the finger is down"
 fn outcome_of_tap(tab: BrowserTab, at: (F64, F64), steps_meanwhile: Int) -> Text {
   tick = tick_of(tab)
   tab.finger_down(css(".clockwork"), at.0, at.1)
-  for _ in 0..steps_meanwhile { tab.press("s") }
+  step_by(tab, steps_meanwhile)
   tab.finger_up()
   wait(1s)
   outcome = "{tab.texts(css(".map-card h2, .nameplate.handover")).join(", ")}, {lengths(tab)}"
@@ -202,13 +201,13 @@ fn outcome_of_tap(tab: BrowserTab, at: (F64, F64), steps_meanwhile: Int) -> Text
 
 test "whatever moves under a finger, its tap does just what it would on a still page" {
   set_time_limit(600s)
-  tab = open_at(360, 740, has_touch: true)
+  tab = open_paused(size: (360, 740), has_touch: true)
   tab.set_frame_rate(4)
 
   // In the next tick tins come and go, and the wall slides a column.
   run_to(tab, 503)
   before = tab.bounding_boxes(css(".steel"))
-  tab.press("s")
+  step_by(tab, 1)
   after = tab.bounding_boxes(css(".steel"))
   tab.press("b")
   fixtures = tab.bounding_boxes(css(".building, .map-button"))
@@ -229,12 +228,12 @@ test "whatever moves under a finger, its tap does just what it would on a still 
 
 test "a tin that passes over a button doesn't take the tap that was on the button" {
   set_time_limit(300s)
-  tab = open_at(360, 740, has_touch: true)
+  tab = open_paused(size: (360, 740), has_touch: true)
   tab.set_frame_rate(4)
   var crossings = 0
   for _ in 0..24 {
     before = tab.bounding_boxes(css(".steel"))
-    tab.press("s")
+    step_by(tab, 1)
     after = tab.bounding_boxes(css(".steel"))
     tab.press("b")
     fixtures = tab.bounding_boxes(css(".building, .map-button"))
@@ -249,7 +248,7 @@ test "a tin that passes over a button doesn't take the tap that was on the butto
       crossings += 1
     }
 
-    tab.press("s")
+    step_by(tab, 1)
   }
 
   expect crossings > 0
@@ -278,15 +277,15 @@ test "whichever of the card's buttons appears under it, the tap that opened the 
 
 test "a notice that appears under a finger isn't pressed as it lifts" {
   set_time_limit(120s)
-  tab = open_at(360, 740, has_touch: true)
+  tab = open_paused(size: (360, 740), has_touch: true)
   open_tab("/").click("Step")
-  tab.press("s")
+  step_by(tab, 1)
   wait(1s)
   (x, y) = middle(tab.bounding_box(each("Keep this wall", "Dismiss")))
   tab.tap("Dismiss")
   wait(1s)
   tab.finger_down(css(".clockwork"), x, y)
-  tab.press("s")
+  step_by(tab, 1)
   wait(300ms)
   tab.finger_up()
   wait(1s)
@@ -296,7 +295,7 @@ test "a notice that appears under a finger isn't pressed as it lifts" {
 test "a tin's card gives its customer, mark and times, and leads to its legs" {
   set_time_limit(120s)
   (width, height) = each((360, 740), (740, 360))
-  tab = open_at(width, height, has_touch: true)
+  tab = open_paused(size: (width, height), has_touch: true)
   touch_tin(tab, "BE 1")
   expect tab.bounding_box(css(".masthead")).y == 0.0 and tab.is_visible("Kabir’s tin, BE 1")
   expect card_times(tab) == ["At the desk", "Tick 457", "Home again", "Tick 493"]
@@ -308,7 +307,7 @@ test "a tin's card gives its customer, mark and times, and leads to its legs" {
 
 test "a tin's card keeps up with a change and with another tin, and goes when you start again" {
   set_time_limit(120s)
-  tab = open_at(360, 740, has_touch: true)
+  tab = open_paused(size: (360, 740), has_touch: true)
   for control in ["Tins", "Follow Ekta’s tin, BP 3"] { tab.click(control) }
   expect is_within(tab.bounding_box(card), window_of(360, 740))
   expect card_times(tab) == ["At the desk", "Tick 478", "Home again", "Tick 500"]
@@ -320,7 +319,7 @@ test "a tin's card keeps up with a change and with another tin, and goes when yo
 
   // The extra Harbour tile has delayed him too.
   expect card_times(tab) == ["Home again", "Tick 503"]
-  for control in ["Start again", "Clear my wall"] { tab.click(control) }
+  press_start_again(tab)
   expect tab.count(card) == 0
   tab.click("Crews")
   expect tab.count(card) == 0
@@ -328,14 +327,14 @@ test "a tin's card keeps up with a change and with another tin, and goes when yo
 
 test "an empty tin's card only says when it's home" {
   set_time_limit(120s)
-  tab = open_at(360, 740, has_touch: true)
+  tab = open_paused(size: (360, 740), has_touch: true)
   touch_tin(tab, "FC 1")
   expect tab.is_visible("Pranav’s tin, FC 1") and card_times(tab) == ["Home again", "Tick 497"]
 }
 
 test "a station's card gives its head carrier's advice, and lends and calls back" {
   set_time_limit(120s)
-  tab = open_at(360, 740, has_touch: true)
+  tab = open_paused(size: (360, 740), has_touch: true)
   touch_station(tab, "Vashi")
   expect tab.texts(css(".map-card :is(h2, p, small, b)")) == [
     "Baban’s crew at Vashi",
@@ -354,7 +353,7 @@ test "a station's card gives its head carrier's advice, and lends and calls back
 
 test "closing the card leaves its tin followed, and another touch brings it back" {
   set_time_limit(120s)
-  tab = open_at(360, 740, has_touch: true)
+  tab = open_paused(size: (360, 740), has_touch: true)
   touch_tin(tab, "BE 1")
   tab.tap("Close the card")
   expect tab.count(card) == 0 and tab.count(css(".trail")) == 1
@@ -365,7 +364,7 @@ test "closing the card leaves its tin followed, and another touch brings it back
 
 test "no card shows while the panel is beside the map" {
   set_time_limit(120s)
-  tab = open_at(1440, 900)
+  tab = open_paused(size: (1440, 900))
   touch_station(tab, "Borivali")
   for (width, height, has_card) in [
     (1440, 900, false), (960, 560, false), (959, 560, true), (960, 559, true),
@@ -377,7 +376,7 @@ test "no card shows while the panel is beside the map" {
 
 test "on a zoomed map, the card never hides the button that has the focus" {
   set_time_limit(300s)
-  tab = open_at(740, 360)
+  tab = open_paused(size: (740, 360))
   touch_station(tab, "Vashi")
   tab.click("Zoom in")
   expect hidden_when_focused(tab, window_of(740, 360), card) == []
@@ -407,7 +406,7 @@ fn does_card_agree(tab: BrowserTab) -> Bool {
 
 test "the card and the panel agree, whatever is pressed after whatever else" {
   set_time_limit(600s)
-  tab = open_at(360, 740)
+  tab = open_paused(size: (360, 740))
   tab.set_frame_rate(2)
   for first in Move.all {
     for second in Move.all {
@@ -439,12 +438,12 @@ fn foot_faults(tab: BrowserTab, width: Int, height: Int) -> List<Text> {
 
 test "at 320 px, Chimes isn't printed over How it works" {
   set_time_limit(120s)
-  expect foot_faults(open_at(320, 568, has_touch: each(true, false)), 320, 568) == []
+  expect foot_faults(open_paused(size: (320, 568), has_touch: each(true, false)), 320, 568) == []
 }
 
 test "from 320 px up, everything at the foot of the panel can be read and pressed" {
   set_time_limit(300s)
-  tab = open_at(320, 568, has_touch: each(true, false))
+  tab = open_paused(size: (320, 568), has_touch: each(true, false))
   narrow = List.filled_by(12, index => (320 + 5 * Int(index), 568))
   var faults = List<Text>()
   for (width, height) in narrow + sizes_with_panel_below + sizes_with_panel_beside {

@@ -1,9 +1,8 @@
 import test_tabs { BrowserTab, css, open_tab, wait }
-import ../map/map { open_at }
-import ../map/rolling { traffic }
-import ../running { lengths, open_paused, reading, return_offer, run_to, shared_cells, tick_of }
-import ./changes { listed }
-import ./tins { follow_ekta }
+import ../helpers {
+  click_at, follow_ekta, lengths, listed, notices, open_paused, pin_labels, promised, reading,
+  return_offer, run_to, shared_cells, step_by, tick_of, tile_labels, traffic,
+}
 
 with test_tabs
 
@@ -26,7 +25,7 @@ test "trying a timetable lays its tiles, winds on to show its pattern, and slows
   tab = open_tab("/")
   tab.set_frame_rate(5)
   tab.click("Lattice")
-  expect tab.texts(css(".hub .length")) == ["13", "13", "13", "11"]
+  expect lengths(tab) == "13 · 13 · 13 · 11"
   expect tab.attribute("Lattice", "aria-pressed") == "true"
   wait(5400ms)
   expect tab.is_visible("Tick 648")
@@ -47,7 +46,7 @@ test "a loop can be lengthened from the panel, up to eighteen tiles" {
   tab = open_tab("/")
   for _ in 0..6 { tab.click("Lengthen the Harbour loop") }
   tab.click("Shorten the Central loop")
-  expect tab.texts(css(".hub .length")) == ["8", "12", "7", "18"]
+  expect lengths(tab) == "8 · 12 · 7 · 18"
   expect tab.is_disabled("Lengthen the Harbour loop")
 }
 
@@ -57,29 +56,17 @@ fn first_connections(tab: BrowserTab, handover: Handover) -> Text {
   tab.texts(css(".mesh-{handover.name} li"))[..3].join(", ")
 }
 
-// Each tile of the wall, as its tick, its customer, its kitchen and how long it took.
-fn tiles(tab: BrowserTab, from: Int, to: Int) -> List<Text> {
-  var labels = List<Text>()
-  for tick in from..=to {
-    for index in 0..tab.count(css("[id^='tile-{tick}-']")) {
-      labels.push(tab.attribute(css("#tile-{tick}-{index}"), "aria-label") else panic("no label"))
-    }
-  }
-
-  labels
-}
-
 test "a nudge changes the connections of its own loop, and neither the time nor the timetable" {
   tab = open_paused()
   expect first_connections(tab, :west) == "13, 5, 9"
-  wall = tiles(tab, 400, 460)
+  wall = tile_labels(tab, 400, 460)
   tab.click(nudge_island)
   wait(1s)
-  expect reading(tab) == ["Tick 456", "281"] and tiles(tab, 400, 460) == wall
+  expect reading(tab) == ["Tick 456", "281"] and tile_labels(tab, 400, 460) == wall
   expect lengths(tab) == "8 · 12 · 8 · 12" and tab.attribute("Smooth", "aria-pressed") == "true"
   expect Handover.all.map(handover => first_connections(tab, handover))
     == ["12, 4, 8", "5, 9, 13", "6, 10, 6"]
-  expect tab.texts(css(".note text")) == ["Island train nudged"]
+  expect pin_labels(tab) == ["Island train nudged"]
 
   // Smooth has nothing to change, so it doesn't put the train back.
   for control in ["Smooth", "Pause"] { tab.click(control) }
@@ -90,29 +77,29 @@ test "a nudge changes the connections of its own loop, and neither the time nor 
 test "a nudge revises a promise, and moves a stripe up a row" {
   set_time_limit(300s)
   tab = follow_ekta()
-  tab.set_frame_rate(4)
-  expect tab.texts(css(".promise b")) == ["Tick 478", "Tick 500"]
+  expect promised(tab) == ["Tick 478", "Tick 500"]
   for control in ["Timetable", "Nudge the Harbour train", "Tins"] { tab.click(control) }
-  expect tab.texts(css(".promise b")) == ["Tick 477", "Tick 499"]
+  expect promised(tab) == ["Tick 477", "Tick 499"]
   expect tab.is_visible("Your change moved it from 478")
   run_to(tab, 700)
   expect reading(tab) == ["Tick 700", "445"]
-  expect tiles(tab, 457, 700).filter(tile => tile.contains("Ekta’s")).map(tile => tile.cut(':').0)
+  expect tile_labels(tab, 457, 700)
+      .filter(tile => tile.contains("Ekta’s"))
+      .map(tile => tile.cut(':').0)
     == ["Tick 477", "Tick 525", "Tick 573", "Tick 621", "Tick 669"]
 }
 
 test "a nudge makes up the tile that + and − lost" {
   set_time_limit(600s)
-  (tab, untouched) = (open_paused(), open_tab("/", browser: "other"))
-  untouched.click("Pause")
-  untouched.set_frame_rate(4)
+  (tab, untouched) = (open_paused(), open_paused(browser: "other"))
   for control in ["Lengthen the Island loop", "Shorten the Island loop", "Step", nudge_island] {
     tab.click(control)
   }
 
   for each_tab in [tab, untouched] { run_to(each_tab, 1176) }
   expect reading(tab) == ["Tick 1176", "761"] and shared_cells(tab) == 0
-  expect tiles(tab, 457, 1176) == tiles(untouched, 457, 1176) and tiles(tab, 457, 1176).size == 480
+  expect tile_labels(tab, 457, 1176) == tile_labels(untouched, 457, 1176)
+    and tile_labels(tab, 457, 1176).size == 480
 }
 
 test "a reload keeps a nudge, Undo takes it back, and Return brings it again" {
@@ -123,9 +110,9 @@ test "a reload keeps a nudge, Undo takes it back, and Return brings it again" {
   expect first_connections(tab, :west) == "12, 4, 8"
   run_to(tab, 700)
   expect reading(tab) == ["Tick 700", "442"] and shared_cells(tab) == 18
-  wall = tiles(tab, 400, 700)
+  wall = tile_labels(tab, 400, 700)
   tab.reload()
-  expect tiles(tab, 400, 700) == wall and tab.texts(css(".note text")) == ["Island train nudged"]
+  expect tile_labels(tab, 400, 700) == wall and pin_labels(tab) == ["Island train nudged"]
   expect listed(tab) == ["Tick 456 Nudged the Island train"]
   tab.click("Undo")
   expect tick_of(tab) == 456 and listed(tab) == []
@@ -186,15 +173,13 @@ test "paused late in a tick, a train that's shown at its stop can be nudged on f
   expect traffic(tab) == before
   tab.click(nudge_island)
   expect listed(tab) == ["Tick 458 Nudged the Island train"]
-  tab.set_frame_rate(4)
   run_to(tab, 700)
   expect reading(tab) == ["Tick 700", "442"]
 }
 
 test "paused early, a train goes back to its tile, and paused late it can't be nudged onto a stop" {
   set_time_limit(120s)
-  tab = open_tab("/")
-  tab.click("Pause")
+  tab = open_paused()
   at_rest = traffic(tab)
   play_for(tab, 100ms)
   expect tick_of(tab) == 456 and traffic(tab) == at_rest and not tab.is_disabled(nudge_island)
@@ -203,7 +188,7 @@ test "paused early, a train goes back to its tile, and paused late it can't be n
   before = traffic(tab)
   press_nudge(tab, :island)
   wait(1s)
-  expect tab.has_text(css(".toast"), "would miss Nariman Point") and traffic(tab) == before
+  expect notices(tab) == [would_miss(:island, "Nariman Point")] and traffic(tab) == before
 }
 
 test "a nudge that would miss a stop names it, and is no change" {
@@ -213,14 +198,12 @@ test "a nudge that would miss a stop names it, and is no change" {
   expect Line.all.map(line => tab.is_disabled("Nudge the {line.title} train"))
     == [false, false, true, false]
   if each(false, true) {
-    tab.press_in("Nudge the Central train", "enter")
+    press_nudge(tab, :central)
   } else {
-    tab.point_at("Nudge the Central train", 10.0, 10.0)
-    tab.pointer_down()
-    tab.pointer_up()
+    click_at(tab, "Nudge the Central train", 10.0, 10.0)
   }
 
-  expect tab.has_text(css(".toast"), "The Central train would miss Powai.")
+  expect notices(tab) == [would_miss(:central, "Powai")]
   expect first_connections(tab, :east) == "6, 10, 6" and tab.count(css(".note")) == 0
   expect return_offer(tab) == ["Return to tick 457"] and listed(tab) == []
 }
@@ -231,13 +214,11 @@ fn would_miss(line: Line, stop: Str) -> Text {
   "The {line.title} train would miss {stop}. Nudge it when its next tile has no stop."
 }
 
-fn messages(tab: BrowserTab) -> List<Text> { tab.texts(css(".toast > span")) }
-
 test "three presses of a dimmed Nudge show one message" {
   set_time_limit(120s)
   tab = open_paused()
   for _ in 0..3 { press_nudge(tab, :central) }
-  expect messages(tab) == [would_miss(:central, "Powai")]
+  expect notices(tab) == [would_miss(:central, "Powai")]
 }
 
 test "a loop with a stop on every tile says to lay another, until one is clear" {
@@ -245,10 +226,10 @@ test "a loop with a stop on every tile says to lay another, until one is clear" 
   tab = open_paused()
   for _ in 0..6 { tab.click("Shorten the Island loop") }
   press_nudge(tab, :island)
-  expect messages(tab) == [no_clear_tile]
+  expect notices(tab) == [no_clear_tile]
   tab.click("Move the handover to Mahim")
   press_nudge(tab, :island)
-  expect messages(tab) == [would_miss(:island, "Nariman Point")]
+  expect notices(tab) == [would_miss(:island, "Nariman Point")]
 }
 
 // Steps through a lap of up to seven tiles, and returns the message of each refusal on the way.
@@ -257,11 +238,11 @@ fn refusals_in_a_lap(tab: BrowserTab, line: Line) -> List<Text> {
   for _ in 0..7 {
     if tab.is_disabled("Nudge the {line.title} train") {
       press_nudge(tab, line)
-      expect messages(tab).size == 1
-      refusals.append(messages(tab))
+      expect notices(tab).size == 1
+      refusals.append(notices(tab))
     }
 
-    tab.press("s")
+    step_by(tab, 1)
   }
 
   refusals
@@ -306,25 +287,25 @@ test "a refusal lasts five seconds from the last press, and leaves the notices a
   tab.set_storage_full(false)
   open_tab("/").click("Pause")
   tab.click("Lengthen the Western loop")
-  about_saving = messages(tab)
+  about_saving = notices(tab)
   expect about_saving.size == 2
   for _ in 0..4 {
     press_nudge(tab, :central)
     for time in [0s, 4s] {
       wait(time)
-      expect messages(tab) == [would_miss(:central, "Powai")] + about_saving
+      expect notices(tab) == [would_miss(:central, "Powai")] + about_saving
     }
   }
 
   wait(2s)
-  expect messages(tab) == about_saving
+  expect notices(tab) == about_saving
 }
 
 test "a nudge doesn't stop the city, and its button keeps the focus as the stops go by" {
   set_time_limit(120s)
-  tab = open_at(1440, 900)
+  tab = open_paused(size: (1440, 900))
   tab.click("Play")
-  tab.press_in(nudge_island, "enter")
+  press_nudge(tab, :island)
   expect tab.is_disabled(nudge_island)
   wait(900ms)
   expect tick_of(tab) == 457 and not tab.is_disabled(nudge_island) and tab.is_focused(nudge_island)
@@ -335,7 +316,7 @@ test "a nudge doesn't stop the city, and its button keeps the focus as the stops
 
 test "all four Nudge buttons fit a screen that's 320 px wide, and Tab reaches each" {
   set_time_limit(120s)
-  tab = open_at(320, 568, has_touch: each(false, true))
+  tab = open_paused(size: (320, 568), has_touch: each(false, true))
   for line in Line.all { tab.click("Lengthen the {line.title} loop") }
   for line in Line.all {
     label = "Nudge the {line.title} train"

@@ -1,26 +1,12 @@
-import test_tabs { BrowserTab, css, open_tab }
-import ../mosaic { tile_at }
+import test_tabs { BrowserTab, css }
+import ../helpers { follow_ekta, open_paused, promised, step_by, tick_of, tile_at }
 
 with test_tabs
-
-// Nerul's tins repeat their first round every 48 ticks, and Ekta's is packed at tick 461. The
-// carrier starts at the platform, so he has it at 464.
-pub fn follow_ekta() -> BrowserTab {
-  tab = open_tab("/")
-  tab.click("Pause")
-  tab.click("Tins")
-  tab.click("Follow Ekta’s tin, BP 3")
-  tab
-}
-
-pub fn step(tab: BrowserTab, ticks: Int) {
-  for _ in 0..ticks { tab.click("Step") }
-}
 
 test "a tin's journey is listed, with its arrival time" {
   tab = follow_ekta()
   expect tab.is_visible("Nerul to Belapur, desk 3")
-  step(tab, 1)
+  step_by(tab, 1)
   expect tab.texts(css(".promise > *"))
     == ["At the desk", "Tick 478", "in 21 ticks", "Home again", "Tick 500", "in 43 ticks"]
   expect tab.texts(css(".legs b"))
@@ -41,14 +27,14 @@ test "a tin's journey is listed, with its arrival time" {
 
 test "the promise is kept, and once the tin is home its next round is shown" {
   tab = follow_ekta()
-  step(tab, 21)
+  step_by(tab, 21)
   expect tile_at(tab, 39, 10) is none and tab.is_visible("in 1 tick")
-  step(tab, 1)
+  step_by(tab, 1)
   expect tile_at(tab, 39, 10) == "nerul" and tab.is_visible("arrived")
   expect tab.texts(css(".whereabouts")) == ["At desk 3, Belapur"]
-  step(tab, 22)
+  step_by(tab, 22)
   expect tab.texts(css(".whereabouts")) == ["At home in Nerul"]
-  expect tab.texts(css(".promise b")) == ["Tick 526", "Tick 548"]
+  expect promised(tab) == ["Tick 526", "Tick 548"]
 }
 
 test "a change revises the promise at once, and the new one is kept" {
@@ -58,20 +44,16 @@ test "a change revises the promise at once, and the new one is kept" {
 
   // The train's two calls at Nerul are each a tick later, and Belapur is still two tiles on.
   tab.click("Add a tile to the Harbour loop")
-  expect tab.texts(css(".promise b"))[0] == "Tick 480"
-    and tab.is_visible("Your change moved it from 478")
-  step(tab, 24)
+  expect promised(tab)[0] == "Tick 480" and tab.is_visible("Your change moved it from 478")
+  step_by(tab, 24)
   expect tile_at(tab, 39, 10) is none and tile_at(tab, 40, 0) == "nerul"
 }
-
-// The ticks that are promised for the desk and for home.
-fn promised(tab: BrowserTab) -> List<Text> { tab.texts(css(".promise b")) }
 
 // Steps until the followed tin is really somewhere, and reads the clock.
 fn tick_of_reaching(tab: BrowserTab, place: Str) -> Text {
   for _ in 0..100 {
-    step(tab, 1)
-    if tab.texts(css(".whereabouts")) == [place] { return tab.texts(css(".clock"))[0] }
+    step_by(tab, 1)
+    if tab.texts(css(".whereabouts")) == [place] { return "Tick {tick_of(tab)}" }
   }
 
   "never"
@@ -87,8 +69,7 @@ test "every kind of change revises the promise, and the tin keeps the new one" {
     "Call one back",
   )
 
-  tab = open_tab("/")
-  tab.click("Pause")
+  tab = open_paused()
   tab.click("Meet the crew at Borivali")
 
   // With two carriers at Borivali, each of the other changes makes a difference to Jyoti.

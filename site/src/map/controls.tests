@@ -1,4 +1,5 @@
 import test_tabs { css, open_tab, wait }
+import ../helpers { lengths, pin_labels }
 
 with test_tabs
 
@@ -8,10 +9,10 @@ test "tiles are laid and lifted while the trains run" {
   wait(100ms)
   tab.press_in("Remove a tile from the Western loop", "enter")
   wait(1s)
-  expect tab.texts(css(".hub .length")) == ["7", "13", "8", "12"]
+  expect lengths(tab) == "7 · 13 · 8 · 12"
   expect tab.count(css(".ring.line-island .tile")) == 13
   expect tab.count(css(".ring.line-western .tile")) == 7
-  expect tab.texts(css(".note text")) == ["7 · 13 · 8 · 12 tiles"] and tab.is_visible("Tick 457")
+  expect pin_labels(tab) == ["7 · 13 · 8 · 12 tiles"] and tab.is_visible("Tick 457")
 }
 
 test "a loop can't shrink below six tiles" {
@@ -26,7 +27,7 @@ test "a handover moves to a marked site, and back" {
   tab = open_tab("/")
   tab.click("Move the handover to Wadala")
   expect tab.texts(css(".nameplate.handover")) == ["Bandra", "Wadala", "Airoli"]
-  expect tab.texts(css(".note text")) == ["Handover at Wadala"]
+  expect pin_labels(tab) == ["Handover at Wadala"]
   tab.click("Move the handover to Sion")
   expect tab.texts(css(".nameplate.handover")) == ["Bandra", "Sion", "Airoli"]
 }

@@ -1,32 +1,8 @@
 import test_tabs { BoundingBox, BrowserTab, css, open_tab, wait }
-import ../rules/marks { customers }
+import ../helpers { open_paused, rotations, step_by, tick_of, traffic }
 import ../rules/snapshot { Snapshot }
-import ../running { tick_of }
-import ./layout
 
 with test_tabs
-
-fn paused_at(tick: Int) -> BrowserTab {
-  tab = open_tab("/")
-  tab.click("Pause")
-  for _ in 456..tick { tab.click("Step") }
-  tab
-}
-
-fn rotation(tab: BrowserTab, selector: Str) -> F64 {
-  transform = tab.attribute(css(selector), "transform") else panic("{selector} isn't placed")
-  transform.cut_text("rotate(").1?.cut(')').0.to_float() else panic("{selector} isn't turned")
-}
-
-// The rotation of each loop's train, and of its gear.
-fn rotations(tab: BrowserTab) -> List<(F64, F64)> {
-  Line.all.map(
-    line => (
-      rotation(tab, ".train.line-{line.name}"),
-      rotation(tab, ".gear[transform^='translate({layout.centre(line).svg()})']"),
-    )
-  )
-}
 
 // The degrees clockwise that each train has gone, which its gear must have turned too.
 fn turned(tab: BrowserTab, before: [(F64, F64)]) -> List<Int> {
@@ -42,7 +18,8 @@ fn turned(tab: BrowserTab, before: [(F64, F64)]) -> List<Int> {
 }
 
 test "a nudged train rolls on a tile with its gear, even at the end of its lap, and no other moves" {
-  tab = paused_at(each(456, 462))
+  tab = open_paused()
+  step_by(tab, each(0, 6))
   before = rotations(tab)
   tab.click("Nudge the Island train")
   wait(150ms)
@@ -52,7 +29,8 @@ test "a nudged train rolls on a tile with its gear, even at the end of its lap, 
 }
 
 test "nudges in quick succession all arrive, each the way that its train runs" {
-  tab = paused_at(458)
+  tab = open_paused()
+  step_by(tab, 2)
   before = rotations(tab)
   for line in ["Central", "Harbour", "Central"] {
     tab.click("Nudge the {line} train")
@@ -64,28 +42,19 @@ test "nudges in quick succession all arrive, each the way that its train runs" {
 }
 
 test "just the tins that are aboard go with it" {
-  tab = paused_at(456)
-  before = tin_places(tab)
+  tab = open_paused()
+  before = traffic(tab).tins
   tab.click("Nudge the Island train")
   wait(1s)
   tins = Snapshot.opening().works.city.tins
   expect tins.any(tin => tin.place == :riding(:island))
-  for id, place in tin_places(tab) {
+  for id, place in traffic(tab).tins {
     expect (place != before[id]) == (tins[id].place == :riding(:island))
   }
 }
 
-fn tin_places(tab: BrowserTab) -> List<Text?> {
-  customers.map(it => tab.attribute(css(".tin[data-mark='{it.mark.code()}']"), "transform"))
-}
-
-// Where each train, gear and tin is drawn.
-pub fn traffic(tab: BrowserTab) -> (List<(F64, F64)>, List<Text?>) {
-  (rotations(tab), tin_places(tab))
-}
-
 test "going back or starting again halfway through a roll puts the train straight back" {
-  tab = paused_at(456)
+  tab = open_paused()
   before = rotations(tab)
   tab.click("Nudge the Island train")
   wait(100ms)
@@ -104,7 +73,7 @@ fn rest_of_page(tab: BrowserTab) -> (List<BoundingBox>, Text) {
 test "whenever it's paused, the page is as if stepped to the tick that the trains were nearest" {
   set_time_limit(300s)
   (start, tick_ms) = each(("Slow", 800), ("Fast", 200), ("Express", 25), ("Wind on", 25))
-  (tab, stepped) = (paused_at(456), open_tab("/", browser: "other"))
+  (tab, stepped) = (open_paused(), open_tab("/", browser: "other"))
   for control in [start, "Pause"] { stepped.click(control) }
   for sixteenths in 1..=16 {
     tab.click(start)
@@ -114,7 +83,7 @@ test "whenever it's paused, the page is as if stepped to the tick that the train
 
     // The Island's tiles are 30 degrees long.
     expect turned(tab, shown)[1].abs() <= 15
-    while tick_of(stepped) < tick_of(tab) { stepped.press("s") }
+    step_by(stepped, tick_of(tab) - tick_of(stepped))
     expect traffic(tab) == traffic(stepped) and rest_of_page(tab) == rest_of_page(stepped)
   }
 }

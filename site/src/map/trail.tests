@@ -1,5 +1,5 @@
 import test_tabs { BoundingBox, BrowserTab, css, open_tab }
-import ../desk/tins { follow_ekta, step }
+import ../helpers { click_at, follow_ekta, open_paused, step_by, tin_point }
 import ../rules/atlas { Station }
 import ../rules/city { City, run }
 
@@ -7,18 +7,12 @@ with test_tabs
 
 fn trail(tab: BrowserTab) -> Text { tab.attribute(css(".trail .thread"), "d") else "" }
 
-fn touch(tab: BrowserTab, x: F64, y: F64) {
-  tab.point_at(css("#map"), x, y)
-  tab.pointer_down()
-  tab.pointer_up()
-}
-
 test "the trail runs to the desk, and then back to the kitchen" {
   tab = follow_ekta()
   expect tab.texts(css(".flag")) == ["Due at tick 478"]
   expect trail(tab).ends_with("L{layout.centre(:harbour).toward(155.0, 194.0).svg()}")
   expect tab.count(css(".reserved[x='39'][y='10']")) == 1
-  step(tab, 22)
+  step_by(tab, 22)
   expect tab.texts(css(".flag")) == ["Due at tick 500"]
   expect trail(tab).ends_with("L{layout.centre(:harbour).toward(90.0, 194.0).svg()}")
   expect tab.count(css(".reserved")) == 0
@@ -28,7 +22,7 @@ test "the trail goes round each loop the way that its train runs" {
   tab = open_tab("/")
   tab.click("Tins")
   tab.click("Follow Kabir’s tin, BE 1")
-  step(tab, 1)
+  step_by(tab, 1)
 
   // Its way home is clockwise from 119° to 328°, and then anticlockwise from 148° to 262°.
   expect trail(tab).contains("A122 122 0 0 1 {layout.beside(:island, 223.5, 0.0).svg()}")
@@ -38,34 +32,33 @@ test "the trail goes round each loop the way that its train runs" {
 test "carriers call out what they read" {
   tab = follow_ekta()
   expect tab.texts(css(".call")) == ["Ekta’s tin"]
-  step(tab, 8)
+  step_by(tab, 8)
   expect tab.texts(css(".call")) == ["“BP 3, Harbour train!”"]
-  step(tab, 12)
+  step_by(tab, 12)
   expect tab.texts(css(".call")) == ["“Belapur, desk 3!”"]
 }
 
 test "touching the map near a tin follows it, and touching the sea doesn't" {
   tab = open_tab("/")
   tab.resize(1600, 700)
-  touch(tab, 700.0, 760.0)
+  click_at(tab, css("#map"), 700.0, 760.0)
   expect tab.count(css(".trail")) == 0
 
   // Belapur's first desk is at (1113, 661).
-  touch(tab, 1126.0, 668.0)
+  click_at(tab, css("#map"), 1126.0, 668.0)
   expect tab.texts(css(".whereabouts")) == ["At desk 1, Belapur"] and tab.count(css(".trail")) == 1
 }
 
 test "touching a tile of the wall follows the tin that set it" {
   tab = open_tab("/")
-  step(tab, 22)
+  step_by(tab, 22)
   tab.click(css(".tessera[data-tip='Tick 478: Ekta’s lunch, 17 ticks from Nerul']"))
   expect tab.is_visible("Nerul to Belapur, desk 3")
 }
 
 test "a tin can be touched on a zoomed map, but dragging from one doesn't follow it" {
   set_time_limit(120s)
-  tab = open_tab("/")
-  tab.click("Pause")
+  tab = open_paused()
   tab.click("Zoom in")
 
   // This tin is on the head of a carrier at Ballard Estate.
@@ -74,14 +67,8 @@ test "a tin can be touched on a zoomed map, but dragging from one doesn't follow
   tab.point_at(css("#map"), 610.0, 520.0)
   tab.pointer_up()
   expect tab.count(css(".trail")) == 0
-  touch(tab, 577.0, 557.0)
+  click_at(tab, css("#map"), 577.0, 557.0)
   expect tab.is_visible("Juhu to Ballard Estate, desk 1")
-}
-
-fn drawn_at(tab: BrowserTab) -> Point? {
-  transform = try tab.attribute(css(".tin[data-mark='BP 3']"), "transform")
-  (x, y) = transform.replace("translate(", "").replace(")", "").cut(' ')
-  Point { x: try x.to_float(), y: try (try y).to_float() }
 }
 
 test "a tin is drawn where its journey says that it is" {
@@ -95,9 +82,8 @@ test "a tin is drawn where its journey says that it is" {
     (4, 155.0, 260.0, false),
     (5, 150.0, 145.0, true),
   ] {
-    step(tab, ticks)
-    expect drawn_at(tab) is some(at)
-      and at.distance(layout.centre(:harbour).toward(bearing, distance)) < 20.0
+    step_by(tab, ticks)
+    expect tin_point(tab, "BP 3").distance(layout.centre(:harbour).toward(bearing, distance)) < 20.0
     expect tab.count(css(".tin.is-empty[data-mark='BP 3']")) == (if is_empty { 1 } else { 0 })
   }
 }
@@ -105,15 +91,15 @@ test "a tin is drawn where its journey says that it is" {
 test "a tin that's in front of its kitchen gets the touch, and the kitchen doesn't" {
   set_time_limit(120s)
   tab = open_tab("/")
-  step(tab, 3)
-  touch(tab, 1066.0, 236.0)
+  step_by(tab, 3)
+  click_at(tab, css("#map"), 1066.0, 236.0)
   expect tab.is_visible("Vashi to Film City, desk 4")
 }
 
 test "the flag at Film City leaves its name clear" {
   set_time_limit(120s)
-  tab = open_tab("/")
-  for control in ["Pause", "Tins", "Follow Umesh’s tin, FC 3"] { tab.click(control) }
+  tab = open_paused()
+  for control in ["Tins", "Follow Umesh’s tin, FC 3"] { tab.click(control) }
   name = tab.bounding_box("Meet the crew at Film City")
   expect not tab.bounding_box(css(".flag rect")).overlaps(name)
 }
@@ -127,8 +113,8 @@ fn bound_for(station: Station, city: City) -> Int? {
 
 test "the flag covers no name at any office or kitchen, even when ticks have seven digits" {
   set_time_limit(300s)
-  tab = open_tab("/")
-  for control in ["Pause", "Tins"] { tab.click(control) }
+  tab = open_paused()
+  tab.click("Tins")
   names = tab.bounding_boxes(css(".nameplate, .hub .name"))
   opening = run(City(), 456)
   var covering = List<Station>()
