@@ -1,5 +1,6 @@
 // All that the page's tests share: ways to open the page, to use it, to read it and to measure it.
-// A helper that just one file needs stays in that file.
+// A helper that just one file needs stays in that file, and one that needs no page is in
+// rules/samples.tests.
 import test_tabs { BoundingBox, BrowserTab, css, open_blank_tab, wait }
 import ./map/layout
 import ./map/point { Point }

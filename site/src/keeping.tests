@@ -6,8 +6,7 @@ import ./helpers {
   return_offer, run_to, tick_of, tile_labels,
 }
 import ./rules/atlas { Line }
-import ./rules/run { play_to, vashi_loan }
-import ./rules/save { forged, missing_tin, wrong_desk }
+import ./rules/samples { forged, missing_tin, play_to, vashi_loan, wrong_desk }
 
 with test_tabs
 

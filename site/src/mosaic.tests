@@ -1,7 +1,8 @@
 import test_tabs { BrowserTab, becomes_true, css, open_tab, role, wait }
 import ./helpers { open_paused, pin_labels, step_by, tile_at }
 import ./rules/atlas { Kitchen }
-import ./rules/city { City, run }
+import ./rules/city { City }
+import ./rules/samples { run_on }
 
 with test_tabs
 
@@ -51,7 +52,7 @@ test "the wall draws just the lunches that reach their desks, each in its kitche
   step_by(tab, 100)
 
   // This city has no wall. Its arrivals are read from the desks.
-  var twin = run(City(), 456), most_shared = 0
+  var twin = run_on(City(), 456), most_shared = 0
   twin.apply(:add_tile(:island))
   for tick in 457..=556 {
     twin = twin.next()

@@ -1,7 +1,8 @@
 import test_tabs { BoundingBox, BrowserTab, css, open_tab }
 import ../helpers { click_at, follow_ekta, open_paused, step_by, tin_point }
 import ../rules/atlas { Station }
-import ../rules/city { City, run }
+import ../rules/city { City }
+import ../rules/samples { run_on }
 
 with test_tabs
 
@@ -116,7 +117,7 @@ test "the flag covers no name at any office or kitchen, even when ticks have sev
   tab = open_paused()
   tab.click("Tins")
   names = tab.bounding_boxes(css(".nameplate, .hub .name"))
-  opening = run(City(), 456)
+  opening = run_on(City(), 456)
   var covering = List<Station>()
   for station in atlas.stations {
     if station is :handover(_) { continue }

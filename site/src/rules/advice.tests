@@ -1,9 +1,9 @@
 import ./atlas { Handover, Line }
-import ./city { Setup, run, slowest }
 import ./clockwork { Clockwork }
+import ./samples { Setup, run_on, slowest }
 
 test "on the first timetable, Vashi asks for a carrier, and the other fifteen for nothing" {
-  settled = run(City(), 456)
+  settled = run_on(City(), 456)
   vashi = Station.kitchen(:vashi)
   expect lunches_with_and_without(settled, :lend(vashi)) == (975, 960)
   for station in atlas.stations {
@@ -17,7 +17,7 @@ fn lunches_with_and_without(city: City, change: Change) -> (Int, Int) {
 }
 
 test "an office that's a carrier short asks for him back" {
-  short = changed(run(City(), 456), :recall(:office(:colaba)))
+  short = changed(run_on(City(), 456), :recall(:office(:colaba)))
   expect advise(short, :office(:colaba)) is :quicker(:lend(:office(:colaba)), _)
 }
 
@@ -56,7 +56,7 @@ test "even the slowest railway has lunches to compare" {
 
 // The city as the page opens, with some tiles then laid on one loop, or lifted if that's negative.
 fn retiled(line: Line, extra: Int) -> City {
-  var city = run(City(), 456)
+  var city = run_on(City(), 456)
   for _ in 0..extra.abs() {
     city.apply(if extra > 0 { :add_tile(line) } else { :remove_tile(line) })
   }
@@ -101,7 +101,7 @@ test "exactly 1% or a quarter of a tick is enough, and any less isn't" {
 
 test "a handover's four trials rest every sixty ticks" {
   var rests = 0
-  _ = advise(run(City(), 456), :handover(:west), rest: () => { rests += 1 })
+  _ = advise(run_on(City(), 456), :handover(:west), rest: () => { rests += 1 })
   expect rests == 4 * (120 + 1440) / 60
 }
 

@@ -1,20 +1,4 @@
-pub fn run(take city: City, ticks: Int) -> City {
-  for _ in 0..ticks { city = city.next() }
-  city
-}
-
-// A change, and the ticks that pass before the next.
-pub data Meddling { change: Change, pause: Int where 0 <= it <= 9 }
-
-pub fn meddled(meddlings: [Meddling]) -> City {
-  var city = run(City(), 40)
-  for meddling in meddlings {
-    city.apply(meddling.change)
-    city = run(city, meddling.pause)
-  }
-
-  city
-}
+import ./samples { Meddling, Setup, meddled, run_on, slowest }
 
 // Whether every tin is delivered, and then comes home, within so many ticks.
 fn does_every_tin_go_round(take city: City, ticks: Int) -> Bool {
@@ -32,21 +16,6 @@ fn does_every_tin_go_round(take city: City, ticks: Int) -> Bool {
   false
 }
 
-// The longest loops, with one carrier at each station. The south bridges are the longest.
-pub fn slowest(site: Site) -> City {
-  var city = City()
-  for line in Line.all {
-    for _ in 0..20 { city.apply(:add_tile(line)) }
-  }
-
-  for handover in Handover.all { city.apply(:move_handover(handover, site)) }
-  for station in stations {
-    for _ in 0..4 { city.apply(:recall(station)) }
-  }
-
-  city
-}
-
 test "whatever is changed, every lunch arrives and every empty gets home" (
   meddlings: List<Meddling>,
 ) {
@@ -60,27 +29,6 @@ test "tins go round even on the slowest railway" {
   expect does_every_tin_go_round(city, 600)
 }
 
-// A few meddlings stay close to the first timetable, and this reaches any other.
-pub data Setup { lengths: [Length; 4], sites: [Site; 3], loans: [Station; 11] }
-
-pub fn Setup.changes(self, city: City) -> List<Change> {
-  var changes = List<Change>()
-  for line in Line.all {
-    extra = @lengths[Int(line)] - city.railway.track(line).length
-    for _ in 0..extra.abs() {
-      changes.push(if extra > 0 { :add_tile(line) } else { :remove_tile(line) })
-    }
-  }
-
-  for handover in Handover.all {
-    changes.push(:move_handover(handover, @sites[Int(handover)]))
-  }
-
-  for station in stations { changes.push(:recall(station)) }
-  for station in @loans { changes.push(:lend(station)) }
-  changes
-}
-
 fn set_up(take city: City, setup: Setup) -> City {
   for change in setup.changes(city) { city.apply(change) }
   city
@@ -88,7 +36,7 @@ fn set_up(take city: City, setup: Setup) -> City {
 
 test "tins go round within 600 ticks on any railway" (setup: Setup) {
   set_time_limit(120s)
-  expect does_every_tin_go_round(set_up(run(City(), 40), setup), 600)
+  expect does_every_tin_go_round(set_up(run_on(City(), 40), setup), 600)
 }
 
 test "in a rush, carriers fill their crates but no more, and count what they take" {
@@ -118,7 +66,7 @@ test "in a rush, carriers fill their crates but no more, and count what they tak
 test "a lunch that's a tick from its stop still gets off there when a tile is lifted" {
   jyoti = 8
   off_the_train = route.Place.queued(Landing { station: :office(:nariman_point), end: :near })
-  var city = run(City(), 457)
+  var city = run_on(City(), 457)
   expect city.tins[jyoti].place == :riding(:island)
   expect city.next().tins[jyoti].place == off_the_train
   city.apply(:remove_tile(:island))
@@ -127,7 +75,7 @@ test "a lunch that's a tick from its stop still gets off there when a tile is li
 
 test "a train isn't nudged past a lunch's stop, but can be once it has called there" {
   jyoti = 8
-  var city = run(City(), 457)
+  var city = run_on(City(), 457)
   before = copy city
   city.apply(:nudge(:island))
   expect city == before and city.tins[jyoti].place == :riding(:island)
@@ -157,21 +105,21 @@ test "however often it's nudged, a train makes the same calls in the same order"
   line: Line,
 ) {
   set_time_limit(120s)
-  city = set_up(run(City(), 40), setup)
+  city = set_up(run_on(City(), 40), setup)
   expect calls(city, line, each(1, 20)) == calls(city, line, 0)
 }
 
 test "a loop with a stop on every tile can't be nudged until it's longer" {
   var city = City()
   for _ in 0..6 { city.apply(:remove_tile(:island)) }
-  expect every ticks in 0..6 { not run(city, ticks).allows(:nudge(:island)) }
+  expect every ticks in 0..6 { not run_on(city, ticks).allows(:nudge(:island)) }
   city.apply(:add_tile(:island))
-  expect any ticks in 0..7 { run(city, ticks).allows(:nudge(:island)) }
+  expect any ticks in 0..7 { run_on(city, ticks).allows(:nudge(:island)) }
 }
 
 // This is why a tin is only sure to get home once the changes stop.
 test "lifting the tile under a train at every tick holds it back, until that stops" {
-  var city = run(City(), 102)  // The Island train is on its last tile.
+  var city = run_on(City(), 102)  // The Island train is on its last tile.
   riders = city.tins.filter(tin => tin.place == :riding(:island))
   for _ in 0..100 {
     city.apply(:remove_tile(:island))
@@ -203,23 +151,23 @@ test "a cook packs a lunch for each carrier" {
   lent = each(0..=3)
   var city = City()
   for _ in 0..lent { city.apply(:lend(:kitchen(:juhu))) }
-  expect run(city, 8).tins.count(tin => tin.trip.is_full and tin.trip.mark.kitchen == :juhu)
+  expect run_on(city, 8).tins.count(tin => tin.trip.is_full and tin.trip.mark.kitchen == :juhu)
     == 1 + lent
 }
 
 test "a cook with two carriers doesn't wait for a tin that's out, which keeps its turn" {
   (neha, boman) = (36, 45)
   expect customers[neha].name == "Neha" and customers[boman].name == "Boman"
-  var city = run(City(), 456)
+  var city = run_on(City(), 456)
   city.apply(:lend(:kitchen(:vashi)))
-  city = run(city, 13)
+  city = run_on(city, 13)
   expect city.tins[boman].packed < city.tins[neha].packed
-  city = run(city, 5)
+  city = run_on(city, 5)
   expect city.tins[neha].packed == 470
   expect city.tins[boman].place is :home(_) and city.tins[boman].since == 474
 
   // The Harbour train is next at Vashi twelve ticks after Neha's.
-  expect run(city, 8).tins[boman].packed == 482
+  expect run_on(city, 8).tins[boman].packed == 482
 }
 
 test "cooks agree with a plain line of customers, whatever is changed" (meddlings: List<Meddling>) {

@@ -1,5 +1,5 @@
-import ./city { Meddling, meddled, run }
 import ./clockwork { Clockwork }
+import ./samples { Meddling, meddled, run_on }
 
 test "the first lunch's journey is as worked out by hand" {
   journey = predict(City(), 46)
@@ -25,7 +25,7 @@ test "a tin comes home when promised, whatever was changed before" (
 ) {
   start = meddled(meddlings)
   journey = predict(start, id)
-  arrived = run(start, journey.homecoming() - start.tick).tins[id]
+  arrived = run_on(start, journey.homecoming() - start.tick).tins[id]
   expect arrived.place is :home(_) and arrived.since == journey.homecoming()
 }
 

@@ -1,5 +1,6 @@
-import ./city { City, run }
+import ./city { City }
 import ./forecast
+import ./samples { run_on }
 
 test "a cycle is the first time that both trains are back" (tracks: Railway, handover: Handover) {
   var later = tracks
@@ -22,6 +23,6 @@ test "a tin with a free carrier makes the connection that's shown" {
   alights = states.find_where(tin => tin.place == :queued(from)) else panic("it never alights")
   boards = states.find_where(tin => tin.place == :riding(:island)) else panic("it never boards")
   expect states[alights + 1].place is :carried(_, _)
-  expect connections(run(start, alights).railway, from, 1) == [boards - alights]
-  expect connections(run(start, alights - 9).railway, from, 2)[1] == boards - alights
+  expect connections(run_on(start, alights).railway, from, 1) == [boards - alights]
+  expect connections(run_on(start, alights - 9).railway, from, 2)[1] == boards - alights
 }

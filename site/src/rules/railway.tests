@@ -1,4 +1,4 @@
-pub fn sample() -> Railway {
+fn sample() -> Railway {
   eight = Track { length: 8, train: 0 }
   twelve = Track { length: 12, train: 0 }
   Railway { tracks: [eight, twelve, eight, twelve], sites: [:centre, :centre, :centre] }

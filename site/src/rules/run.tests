@@ -1,38 +1,9 @@
-import random
 import ./atlas { Line }
 import ./city { Change }
 import ./clockwork { Clockwork }
+import ./samples { Action, act, long_session, play_to, vashi_loan }
 import ./snapshot { Note }
 import ./words
-
-pub const vashi_loan = Press.change(:lend(:kitchen(:vashi)))
-
-pub fn play_to(edit run: Run, tick: Int) {
-  while run.tick() < tick { _ = run.advance() }
-}
-
-pub type Action =
-  | play(u8)
-  | press(Press)
-  | step_back
-  | wind_back
-  | undo
-  | choose(u8)  // An entry of the list.
-  | return_trip
-
-pub fn act(edit run: Run, action: Action) {
-  match action {
-    :play(ticks) => play_to(edit run, run.tick() + ticks)
-    :press(press) => _ = run.press(press)
-    :step_back => _ = run.jump(:step_back)
-    :wind_back => _ = run.jump(:wind_back)
-    :undo => _ = run.jump(:undo)
-    :choose(index) => if run.entries().get(index % 4) is some(entry) {
-      _ = run.jump(:before(entry.id))
-    }
-    :return_trip => _ = run.jump(:return_trip)
-  }
-}
 
 // The ticket's rules, done plainly. It forgets nothing, and keeps a whole copy from before each
 // press. Other states are found by running a bare clockwork on from the press before them.
@@ -117,36 +88,6 @@ fn Model.act(edit self, action: Action) {
 test "a run agrees with a plain model, whatever is pressed" (actions: [Action; 16]) {
   set_time_limit(120s)
   expect_agreement(actions)
-}
-
-// Some 8,000 ticks of meddling, and then a scramble among what can still be reached.
-pub fn long_session(seed: Int) -> List<Action> {
-  presses: List<Press> = [
-    vashi_loan,
-    :change(:recall(:kitchen(:vashi))),
-    :change(:move_handover(:west, :south)),
-    :change(:move_handover(:west, :north)),
-    :change(:remove_tile(:island)),
-    :change(:nudge(:island)),
-    :change(:nudge(:harbour)),
-    :timetable(:lattice),
-    :timetable(:smooth),
-  ]
-
-  var dice = random.new(seed), actions = List<Action>()
-  for turn in 0..180 {
-    actions.push(match dice.below(if turn < 130 { 4 } else { 12 }) {
-      0 | 1 => :play(u8(dice.below(256)))
-      2 | 3 => :press(presses[dice.below(presses.size)])
-      4 | 5 => :step_back
-      6 | 7 => :wind_back
-      8 => :undo
-      9 => :choose(u8(dice.below(4)))
-      else => :return_trip
-    })
-  }
-
-  actions
 }
 
 test "it still agrees once the start is out of reach" {

@@ -1,6 +1,7 @@
-import ./city { Setup }
 import ./forecast
-import ./run { Action, act, long_session, play_to, vashi_loan }
+import ./samples {
+  Action, Setup, act, forged, long_session, missing_tin, play_to, sample_save, wrong_desk,
+}
 
 fn expect_same(one: Run, other: Run) {
   expect one.present.now == other.present.now and one.record() == other.record()
@@ -63,35 +64,11 @@ test "a save is read when it holds the most ticks that it can, and stops growing
   expect write(run, :slow, true).size < size + size / 50
 }
 
-// It has a press, a Return, and a first snapshot with 281 tiles.
-fn sample() -> Text {
-  var run = Run()
-  _ = run.press(vashi_loan)
-  play_to(edit run, 460)
-  _ = run.jump(:step_back)
-  write(run, :slow, false)
-}
-
-// The sample, with its first match for some text replaced.
-pub fn forged(from: Str, to: Str) -> Text {
-  text = sample()
-  (before, some(after)) = text.cut_text(from) else panic("the save has no {from}")
-  "{before}{to}{after}"
-}
-
 test "a save that's cut short anywhere isn't used" {
-  text = sample()
+  text = sample_save()
   expect read(text) is not none
   for size in 0..text.size by 97 { expect read(text.first_bytes(size)) is none }
 }
-
-pub const wrong_desk = (`{"desk":"belapur"}`, `{"desk":"worli"}`)
-
-pub const missing_tin = (
-  `,{"trip":{"mark":{"kitchen":"nerul","office":"belapur","desk":4},"is_full":false},`
-    + `"place":{"riding":"harbour"},"since":451,"packed":425}`,
-  "",
-)
 
 test "a save that breaks a rule isn't used" {
   (from, to) = each(
@@ -132,7 +109,7 @@ test "whatever number is put wherever, a save is refused or else it can be run" 
   number: Int,
 ) {
   set_time_limit(120s)
-  text = sample()
+  text = sample_save()
   starts = List
     .filled_by(text.size, at => Int(at))
     .filter(at => text[at].is_digit() and not text[at - 1].is_digit())
