@@ -1,7 +1,7 @@
 // All that the page's tests share: ways to open the page, to use it, to read it and to measure it.
 // A helper that just one file needs stays in that file, and one that needs no page is in
 // rules/samples.tests.
-import test_tabs { BoundingBox, BrowserTab, css, open_blank_tab, wait }
+import test_tabs { BoundingBox, BrowserTab, css, open_blank_tab, role, wait }
 import ./map/layout
 import ./map/point { Point }
 import ./rules/atlas { Line }
@@ -58,7 +58,16 @@ pub fn click_at(tab: BrowserTab, target: Str, x: F64, y: F64) {
   tab.pointer_up()
 }
 
+pub fn touch_tin(tab: BrowserTab, mark: Str) { tab.tap(css(".tin[data-mark='{mark}'] .steel")) }
+
+// This waits for the head carrier's advice.
+pub fn touch_station(tab: BrowserTab, name: Str) {
+  tab.tap(role(:button, "Meet the crew at {name}"))
+  wait(1s)
+}
+
 // Two stories that many tests begin with
+
 
 // Nerul's tins repeat their first round every 48 ticks, and Ekta's is packed at tick 461. The
 // carrier starts at the platform, so he has it at 464.
@@ -99,7 +108,9 @@ pub fn expect_winding_back_the_mahim_run(tab: BrowserTab) {
   expect return_offer(tab) == []
 }
 
-// Reading the clock, the panel and the notices
+// Reading the clock, the panel, the card and the notices
+
+pub const card = css(".map-card")
 
 pub fn tick_of(tab: BrowserTab) -> Int {
   tab.texts(css(".clock"))[0].strip_prefix("Tick ")?.to_int() else panic("the clock has no tick")

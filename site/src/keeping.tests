@@ -1,10 +1,6 @@
 import random
 import test_tabs { BrowserTab, css, open_blank_tab, open_tab, role, wait }
-import ./helpers {
-  expect_winding_back_the_mahim_run, has_handover_at, has_no_way_back, lengths, listed,
-  mahim_changes, mahim_run, notices, open_paused, pin_labels, press_start_again, promised, reading,
-  return_offer, run_to, tick_of, tile_labels,
-}
+import ./helpers { expect_winding_back_the_mahim_run, has_handover_at, has_no_way_back, lengths, listed, mahim_changes, mahim_run, notices, open_paused, pin_labels, press_start_again, promised, reading, return_offer, run_to, tick_of, tile_labels }
 import ./rules/atlas { Line }
 import ./rules/samples { forged, missing_tin, play_to, vashi_loan, wrong_desk }
 

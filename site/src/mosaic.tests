@@ -75,6 +75,13 @@ test "the wall draws just the lunches that reach their desks, each in its kitche
   expect most_shared == 3
 }
 
+test "touching a tile of the wall follows the tin that set it" {
+  tab = open_tab("/")
+  step_by(tab, 22)
+  tab.click(css(".tessera[data-tip='Tick 478: Ekta’s lunch, 17 ticks from Nerul']"))
+  expect tab.is_visible("Nerul to Belapur, desk 3")
+}
+
 test "the keyboard can read the newest tile, and follow its tin" {
   tab = open_paused()
   tab.press_in("Wind on", "tab")

@@ -1,8 +1,5 @@
 import test_tabs { css, open_tab, wait }
-import ./helpers {
-  expect_winding_back_the_mahim_run, follow_ekta, has_no_way_back, lengths, mahim_run, open_paused,
-  pin_labels, promised, reading, return_offer, run_to, shared_cells, step_by, tick_of, tile_at,
-}
+import ./helpers { expect_winding_back_the_mahim_run, follow_ekta, has_no_way_back, lengths, mahim_run, open_paused, pin_labels, promised, reading, return_offer, run_to, shared_cells, step_by, tick_of, tile_at }
 
 with test_tabs
 

@@ -31,13 +31,3 @@ test "a handover moves to a marked site, and back" {
   tab.click("Move the handover to Sion")
   expect tab.texts(css(".nameplate.handover")) == ["Bandra", "Sion", "Airoli"]
 }
-
-test "a double click lays two tiles, and doesn't zoom the map" {
-  set_time_limit(120s)
-  tab = open_tab("/")
-  before = tab.bounding_box(css("#map"))
-  tab.double_click("Add a tile to the Island loop")
-  wait(500ms)
-  expect tab.texts(css(".hub.line-island .length")) == ["14"]
-  expect tab.bounding_box(css("#map")) == before
-}

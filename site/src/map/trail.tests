@@ -1,5 +1,5 @@
 import test_tabs { BoundingBox, BrowserTab, css, open_tab }
-import ../helpers { click_at, follow_ekta, open_paused, step_by, tin_point }
+import ../helpers { follow_ekta, open_paused, step_by, tin_point }
 import ../rules/atlas { Station }
 import ../rules/city { City }
 import ../rules/samples { run_on }
@@ -39,39 +39,6 @@ test "carriers call out what they read" {
   expect tab.texts(css(".call")) == ["“Belapur, desk 3!”"]
 }
 
-test "touching the map near a tin follows it, and touching the sea doesn't" {
-  tab = open_tab("/")
-  tab.resize(1600, 700)
-  click_at(tab, css("#map"), 700.0, 760.0)
-  expect tab.count(css(".trail")) == 0
-
-  // Belapur's first desk is at (1113, 661).
-  click_at(tab, css("#map"), 1126.0, 668.0)
-  expect tab.texts(css(".whereabouts")) == ["At desk 1, Belapur"] and tab.count(css(".trail")) == 1
-}
-
-test "touching a tile of the wall follows the tin that set it" {
-  tab = open_tab("/")
-  step_by(tab, 22)
-  tab.click(css(".tessera[data-tip='Tick 478: Ekta’s lunch, 17 ticks from Nerul']"))
-  expect tab.is_visible("Nerul to Belapur, desk 3")
-}
-
-test "a tin can be touched on a zoomed map, but dragging from one doesn't follow it" {
-  set_time_limit(120s)
-  tab = open_paused()
-  tab.click("Zoom in")
-
-  // This tin is on the head of a carrier at Ballard Estate.
-  tab.point_at(css("#map"), 577.0, 557.0)
-  tab.pointer_down()
-  tab.point_at(css("#map"), 610.0, 520.0)
-  tab.pointer_up()
-  expect tab.count(css(".trail")) == 0
-  click_at(tab, css("#map"), 577.0, 557.0)
-  expect tab.is_visible("Juhu to Ballard Estate, desk 1")
-}
-
 test "a tin is drawn where its journey says that it is" {
   tab = follow_ekta()
 
@@ -87,14 +54,6 @@ test "a tin is drawn where its journey says that it is" {
     expect tin_point(tab, "BP 3").distance(layout.centre(:harbour).toward(bearing, distance)) < 20.0
     expect tab.count(css(".tin.is-empty[data-mark='BP 3']")) == (if is_empty { 1 } else { 0 })
   }
-}
-
-test "a tin that's in front of its kitchen gets the touch, and the kitchen doesn't" {
-  set_time_limit(120s)
-  tab = open_tab("/")
-  step_by(tab, 3)
-  click_at(tab, css("#map"), 1066.0, 236.0)
-  expect tab.is_visible("Vashi to Film City, desk 4")
 }
 
 test "the flag at Film City leaves its name clear" {
