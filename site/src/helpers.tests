@@ -2,6 +2,7 @@
 // A helper that just one file needs stays in that file, and one that needs no page is in
 // rules/samples.tests.
 import test_tabs { BoundingBox, BrowserTab, css, open_blank_tab, role, wait }
+import ./keeping
 import ./map/layout
 import ./map/point { Point }
 import ./rules/atlas { Line }
@@ -25,7 +26,16 @@ pub fn open_paused(
   tab
 }
 
+// It plays or is paused as the save says.
+pub fn open_on_save(text: Str) -> BrowserTab {
+  tab = open_blank_tab()
+  tab.store(:local, keeping.save_key, text)
+  tab.visit("/")
+  tab
+}
+
 // Using it
+
 
 // It uses the key, which moves neither the page, the focus nor a finger that's down.
 pub fn step_by(tab: BrowserTab, ticks: Int) {
@@ -56,6 +66,11 @@ pub fn click_at(tab: BrowserTab, target: Str, x: F64, y: F64) {
   tab.point_at(target, x, y)
   tab.pointer_down()
   tab.pointer_up()
+}
+
+// This works on a dimmed button too.
+pub fn press_nudge(tab: BrowserTab, line: Line) {
+  tab.press_in("Nudge the {line.title} train", "enter")
 }
 
 pub fn touch_tin(tab: BrowserTab, mark: Str) { tab.tap(css(".tin[data-mark='{mark}'] .steel")) }
@@ -140,6 +155,11 @@ pub fn notices(tab: BrowserTab) -> List<Text> {
   tab.texts(css(".toast")).map(text => text.replace(" F8", "").replace(" ×", ""))
 }
 
+// The notice for a nudge that's refused.
+pub fn would_miss(line: Line, stop: Str) -> Text {
+  "The {line.title} train would miss {stop}. Nudge it when its next tile has no stop."
+}
+
 // Reading the wall
 
 // The kitchen whose colour a cell has.
@@ -205,6 +225,19 @@ pub fn rotations(tab: BrowserTab) -> List<(F64, F64)> {
       rotation(tab, ".gear[transform^='translate({layout.centre(line).svg()})']"),
     )
   )
+}
+
+// The degrees clockwise that each train has gone, which its gear must have turned too.
+pub fn turned(tab: BrowserTab, before: [(F64, F64)]) -> List<Int> {
+  var angles = List<Int>()
+  for index, (train, gear) in rotations(tab) {
+    (train_before, gear_before) = before[index]
+    angle = (train - train_before + 180.0).floor_mod(360.0) - 180.0
+    expect ((gear - gear_before + 180.0).floor_mod(360.0) - 180.0).is_near(angle, 0.01)
+    angles.push(angle.round().to_int_clamped())
+  }
+
+  angles
 }
 
 fn rotation(tab: BrowserTab, selector: Str) -> F64 {

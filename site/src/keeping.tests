@@ -1,6 +1,6 @@
 import random
 import test_tabs { BrowserTab, css, open_blank_tab, open_tab, role, wait }
-import ./helpers { expect_winding_back_the_mahim_run, has_handover_at, has_no_way_back, lengths, listed, mahim_changes, mahim_run, notices, open_paused, pin_labels, press_start_again, promised, reading, return_offer, run_to, tick_of, tile_labels }
+import ./helpers { expect_winding_back_the_mahim_run, has_handover_at, has_no_way_back, lengths, listed, mahim_changes, mahim_run, notices, open_on_save, open_paused, pin_labels, press_start_again, promised, reading, return_offer, run_to, tick_of, tile_labels }
 import ./rules/atlas { Line }
 import ./rules/samples { forged, missing_tin, play_to, vashi_loan, wrong_desk }
 
@@ -11,13 +11,6 @@ const cannot_keep = "This page can’t keep your wall, since the browser won’t
 const newer_wall = "Another tab has a newer wall, so this one isn't being saved. Keep this wall"
 
 fn saved(tab: BrowserTab) -> Text { tab.stored(:local, save_key) else panic("nothing is saved") }
-
-fn open_on(text: Str) -> BrowserTab {
-  tab = open_blank_tab()
-  tab.store(:local, save_key, text)
-  tab.visit("/")
-  tab
-}
 
 test "a reload brings back the city, the wall, the list and Return" {
   set_time_limit(300s)
@@ -42,7 +35,7 @@ const older_save: Str = embed "mahim_save.json"
 
 test "a save from before there were nudges reopens as it was, and its run is still saved alike" {
   set_time_limit(300s)
-  tab = open_on(older_save)
+  tab = open_on_save(older_save)
   expect reading(tab) == ["Tick 700", "440"] and tab.is_visible("Play")
   expect listed(tab) == mahim_changes and notices(tab) == []
   press_start_again(tab)
@@ -115,7 +108,7 @@ test "after a long run and a reload, Undo reaches 6,000 ticks back and no furthe
   var long = Run()
   _ = long.press(:change(:add_tile(:island)))
   play_to(edit long, 1000)
-  tab = open_on(save.write(long, :slow, false))
+  tab = open_on_save(save.write(long, :slow, false))
   (figures, pins, tiles) = (tab.texts(css(".figure")), pin_labels(tab), tile_labels(tab, 0, 1000))
   _ = long.press(vashi_loan)
   play_to(edit long, 6990)
@@ -151,7 +144,7 @@ test "a save that's cut off halfway isn't used, and the page says so" {
 test "nor is one with a tin that's missing or at the wrong desk, or a number that's far too large" {
   set_time_limit(120s)
   (from, to) = each(missing_tin, wrong_desk, (`"total":281`, `"total":9223372036854775807`))
-  tab = open_on(forged(from, to))
+  tab = open_on_save(forged(from, to))
   expect reading(tab) == ["Tick 456", "281"] and notices(tab) == [unreadable]
 }
 
@@ -388,26 +381,11 @@ test "once the oldest ticks are being forgotten, neither the memory nor the save
   set_time_limit(600s)
   var long = Run()
   play_to(edit long, 10_700)
-  tab = open_on(save.write(long, :slow, false))
+  tab = open_on_save(save.write(long, :slow, false))
   run_to(tab, 11_900)
   (memory, size) = (tab.memory(), saved(tab).size)
   run_to(tab, 13_100)
 
   // Keeping even one more snapshot would take over 100 KB.
   expect tab.memory() < memory + 50_000 and saved(tab).size < size + 100
-}
-
-test "a list of 6,000 changes draws only those in view, and still leads back" {
-  set_time_limit(300s)
-  var busy = Run()
-  for tick in 457..=6456 {
-    _ = busy.press(:timetable(if tick % 2 == 0 { :smooth } else { :lattice }))
-    play_to(edit busy, tick)
-  }
-
-  tab = open_on(save.write(busy, :slow, false))
-  tab.resize(1440, 900)
-  expect tab.bounding_box(css("#desk-page")).height < 900.0 and listed(tab).size < 100
-  tab.click("Tick 6452 Tried Lattice, with 13 · 13 · 13 · 11 tiles")
-  expect tick_of(tab) == 6452 and lengths(tab) == "8 · 12 · 8 · 12"
 }

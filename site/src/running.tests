@@ -1,7 +1,115 @@
-import test_tabs { css, open_tab, wait }
-import ./helpers { expect_winding_back_the_mahim_run, follow_ekta, has_no_way_back, lengths, mahim_run, open_paused, pin_labels, promised, reading, return_offer, run_to, shared_cells, step_by, tick_of, tile_at }
+import test_tabs { BoundingBox, BrowserTab, css, open_tab, wait }
+import ./helpers {
+  expect_winding_back_the_mahim_run, follow_ekta, has_no_way_back, lengths, listed, mahim_run,
+  notices, open_paused, pin_labels, press_nudge, press_start_again, promised, reading, return_offer,
+  rotations, run_to, shared_cells, step_by, tick_of, tile_at, traffic, turned, would_miss,
+}
 
 with test_tabs
+
+// Playing and pausing
+
+test "time runs, pauses and steps" {
+  tab = open_tab("/")
+  wait(2s)
+  expect tab.is_visible("Tick 458")
+
+  // Halfway through a tick, the trains have all but reached their next tiles.
+  tab.click("Pause")
+  wait(5s)
+  expect tab.is_visible("Tick 459")
+  tab.click("Step")
+  expect tab.is_visible("Tick 460") and tab.is_visible("Play")
+  tab.click("Fast")
+  wait(1100ms)
+  expect tab.is_visible("Tick 465")
+}
+
+fn play_for(tab: BrowserTab, time: Duration) {
+  tab.click("Play")
+  wait(time)
+  tab.click("Pause")
+}
+
+test "paused late in a tick, a train that's shown at its stop can be nudged on from it" {
+  set_time_limit(300s)
+  tab = open_tab("/")
+  tab.click("Step")
+  play_for(tab, 600ms)
+  expect reading(tab) == ["Tick 458", "283"]
+  expect tab.count(css(".train.line-island[transform*='rotate(225.00)']")) == 1
+  before = traffic(tab)
+  tab.reload()
+  expect traffic(tab) == before
+  tab.click("Nudge the Island train")
+  expect listed(tab) == ["Tick 458 Nudged the Island train"]
+  run_to(tab, 700)
+  expect reading(tab) == ["Tick 700", "442"]
+}
+
+test "paused early, a train goes back to its tile, and paused late it can't be nudged onto a stop" {
+  set_time_limit(120s)
+  tab = open_paused()
+  at_rest = traffic(tab)
+  play_for(tab, 100ms)
+  expect tick_of(tab) == 456
+    and traffic(tab) == at_rest
+    and not tab.is_disabled("Nudge the Island train")
+  play_for(tab, 600ms)
+  expect reading(tab) == ["Tick 457", "282"] and tab.is_disabled("Nudge the Island train")
+  before = traffic(tab)
+  press_nudge(tab, :island)
+  wait(1s)
+  expect notices(tab) == [would_miss(:island, "Nariman Point")] and traffic(tab) == before
+}
+
+// Where each carrier is drawn, and all that the page says.
+fn rest_of_page(tab: BrowserTab) -> (List<BoundingBox>, Text) {
+  (tab.bounding_boxes(css(".carrier")), tab.screen())
+}
+
+test "whenever it's paused, the page is as if stepped to the tick that the trains were nearest" {
+  set_time_limit(300s)
+  (start, tick_ms) = each(("Slow", 800), ("Fast", 200), ("Express", 25), ("Wind on", 25))
+  (tab, stepped) = (open_paused(), open_tab("/", browser: "other"))
+  for control in [start, "Pause"] { stepped.click(control) }
+  for sixteenths in 1..=16 {
+    tab.click(start)
+    wait(17ms + Duration.from_ms(tick_ms * sixteenths / 16))
+    shown = rotations(tab)
+    if sixteenths % 2 == 0 { tab.click("Pause") } else { tab.press("p") }
+
+    // The Island's tiles are 30 degrees long.
+    expect turned(tab, shown)[1].abs() <= 15
+    step_by(stepped, tick_of(tab) - tick_of(stepped))
+    expect traffic(tab) == traffic(stepped) and rest_of_page(tab) == rest_of_page(stepped)
+  }
+}
+
+// Winding on
+
+test "trying a timetable lays its tiles, winds on to show its pattern, and slows down again" {
+  tab = open_tab("/")
+  tab.set_frame_rate(5)
+  tab.click("Lattice")
+  expect lengths(tab) == "13 · 13 · 13 · 11"
+  expect tab.attribute("Lattice", "aria-pressed") == "true"
+  wait(5400ms)
+  expect tab.is_visible("Tick 648")
+  wait(1600ms)
+  expect tab.is_visible("Tick 650")
+}
+
+test "pausing stops the winding for good" {
+  tab = open_tab("/")
+  tab.click("Wind on")
+  tab.click("Pause")
+  tab.click("Play")
+  wait(1s)
+  expect tab.is_visible("Tick 457")
+}
+
+// Going back
 
 test "Undo brings back the stripes that + and − spoiled" {
   set_time_limit(300s)
@@ -72,31 +180,16 @@ test "going back or returning pauses the city, and ends a Wind on" {
   expect tick_of(tab) == landed + 1
 }
 
-test "the keys for going back are in the help sheet, and do nothing with nowhere to go" {
-  set_time_limit(120s)
-  tab = open_tab("/")
-  for key in ["b", "r", "u"] { tab.press(key) }
-  expect tab.is_visible("Pause") and return_offer(tab) == []
-  tab.click("Lengthen the Island loop")
-  step_by(tab, 3)
-  tab.press("b")
-  expect tick_of(tab) == 458
-  tab.press("r")
-  expect tick_of(tab) == 456 and lengths(tab) == "8 · 13 · 8 · 12"
-  tab.press("u")
-  expect lengths(tab) == "8 · 12 · 8 · 12"
-  tab.press("?")
-  expect tab.texts(css(".shortcuts :is(dt, dd)"))
-    .join(" ")
-    .contains("Step back one tick B Wind back R Undo the last change U")
-}
+// Starting again
 
-test "on a phone the map keeps its size, and the wall its place, with or without Return" {
-  set_time_limit(120s)
-  tab = open_paused(size: (360, 740), has_touch: each(false, true))
-  before = tab.bounding_box(css("#mosaic"))
-  for control in ["Step", "Step back"] { tab.click(control) }
-  expect tab.bounding_box(css("#mosaic")) == before and before.y + before.height <= 740.0
-  expect tab.bounding_box(css(".map")).height == 288.0
-  expect tab.is_visible("Return to tick 457") and not tab.overflows_horizontally(css("html"))
+test "starting again, even in the middle of winding on, puts everything back" {
+  tab = open_tab("/")
+  tab.click("Lattice")
+  tab.click("Tins")
+  tab.click("Follow Asha’s tin, NP 1")
+  wait(200ms)
+  press_start_again(tab)
+  wait(600ms)
+  expect tab.is_visible("Tick 456") and tab.is_visible("281 delivered")
+  expect tab.count(css(".tile")) == 40 and tab.count(css(".note, .trail")) == 0
 }

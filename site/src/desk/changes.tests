@@ -1,5 +1,11 @@
 import test_tabs { css, wait }
-import ../helpers { has_handover_at, lengths, listed, mahim_changes, mahim_run, open_paused, pin_labels, reading, return_offer, run_to, tick_of }
+import ../helpers {
+  has_handover_at, lengths, listed, mahim_changes, mahim_run, open_on_save, open_paused, pin_labels,
+  reading, return_offer, run_to, tick_of,
+}
+import ../rules/run { Run }
+import ../rules/samples { play_to }
+import ../rules/save
 
 with test_tabs
 
@@ -59,4 +65,19 @@ test "changes on one tick are told apart, and name a handover as it was then" {
   tab.click("Tick 456 Called a carrier back from Mahim")
   expect listed(tab).size == 2 and lengths(tab) == "8 · 12 · 8 · 12"
   expect pin_labels(tab) == ["Handover at Mahim"]
+}
+
+test "a list of 6,000 changes draws only those in view, and still leads back" {
+  set_time_limit(300s)
+  var busy = Run()
+  for tick in 457..=6456 {
+    _ = busy.press(:timetable(if tick % 2 == 0 { :smooth } else { :lattice }))
+    play_to(edit busy, tick)
+  }
+
+  tab = open_on_save(save.write(busy, :slow, false))
+  tab.resize(1440, 900)
+  expect tab.bounding_box(css("#desk-page")).height < 900.0 and listed(tab).size < 100
+  tab.click("Tick 6452 Tried Lattice, with 13 · 13 · 13 · 11 tiles")
+  expect tick_of(tab) == 6452 and lengths(tab) == "8 · 12 · 8 · 12"
 }

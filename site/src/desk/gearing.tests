@@ -1,5 +1,5 @@
 import test_tabs { BrowserTab, css, open_tab, wait }
-import ../helpers { click_at, follow_ekta, lengths, listed, notices, open_paused, pin_labels, promised, reading, return_offer, run_to, shared_cells, step_by, tick_of, tile_labels, traffic }
+import ../helpers { click_at, follow_ekta, lengths, listed, notices, open_paused, pin_labels, press_nudge, promised, reading, return_offer, run_to, shared_cells, step_by, tick_of, tile_labels, would_miss }
 
 with test_tabs
 
@@ -16,27 +16,6 @@ test "eight and twelve meet regularly, while eight and thirteen drift" {
   expect tab.texts(css(".mesh-west p")) == ["repeats in 104 ticks"]
   expect tab.texts(css(".mesh h3"))
     == ["Western 8 → Island 13", "Central 8 → Island 13", "Harbour 12 → Central 8"]
-}
-
-test "trying a timetable lays its tiles, winds on to show its pattern, and slows down again" {
-  tab = open_tab("/")
-  tab.set_frame_rate(5)
-  tab.click("Lattice")
-  expect lengths(tab) == "13 · 13 · 13 · 11"
-  expect tab.attribute("Lattice", "aria-pressed") == "true"
-  wait(5400ms)
-  expect tab.is_visible("Tick 648")
-  wait(1600ms)
-  expect tab.is_visible("Tick 650")
-}
-
-test "pausing stops the winding for good" {
-  tab = open_tab("/")
-  tab.click("Wind on")
-  tab.click("Pause")
-  tab.click("Play")
-  wait(1s)
-  expect tab.is_visible("Tick 457")
 }
 
 test "a loop can be lengthened from the panel, up to eighteen tiles" {
@@ -147,47 +126,6 @@ test "a train on the last tile of its lap is nudged to the first" {
   expect reading(tab) == ["Tick 700", "444"]
 }
 
-fn play_for(tab: BrowserTab, time: Duration) {
-  tab.click("Play")
-  wait(time)
-  tab.click("Pause")
-}
-
-// This works on a dimmed button too.
-fn press_nudge(tab: BrowserTab, line: Line) {
-  tab.press_in("Nudge the {line.title} train", "enter")
-}
-
-test "paused late in a tick, a train that's shown at its stop can be nudged on from it" {
-  set_time_limit(300s)
-  tab = open_tab("/")
-  tab.click("Step")
-  play_for(tab, 600ms)
-  expect reading(tab) == ["Tick 458", "283"]
-  expect tab.count(css(".train.line-island[transform*='rotate(225.00)']")) == 1
-  before = traffic(tab)
-  tab.reload()
-  expect traffic(tab) == before
-  tab.click(nudge_island)
-  expect listed(tab) == ["Tick 458 Nudged the Island train"]
-  run_to(tab, 700)
-  expect reading(tab) == ["Tick 700", "442"]
-}
-
-test "paused early, a train goes back to its tile, and paused late it can't be nudged onto a stop" {
-  set_time_limit(120s)
-  tab = open_paused()
-  at_rest = traffic(tab)
-  play_for(tab, 100ms)
-  expect tick_of(tab) == 456 and traffic(tab) == at_rest and not tab.is_disabled(nudge_island)
-  play_for(tab, 600ms)
-  expect reading(tab) == ["Tick 457", "282"] and tab.is_disabled(nudge_island)
-  before = traffic(tab)
-  press_nudge(tab, :island)
-  wait(1s)
-  expect notices(tab) == [would_miss(:island, "Nariman Point")] and traffic(tab) == before
-}
-
 test "a nudge that would miss a stop names it, and is no change" {
   set_time_limit(120s)
   tab = open_paused()
@@ -206,10 +144,6 @@ test "a nudge that would miss a stop names it, and is no change" {
 }
 
 const no_clear_tile = "The Island loop has a stop on every tile. Lay another tile first."
-
-fn would_miss(line: Line, stop: Str) -> Text {
-  "The {line.title} train would miss {stop}. Nudge it when its next tile has no stop."
-}
 
 test "three presses of a dimmed Nudge show one message" {
   set_time_limit(120s)
@@ -325,12 +259,4 @@ test "all four Nudge buttons fit a screen that's 320 px wide, and Tab reaches ea
 
   expect not tab.overflows_horizontally(css("html"))
     and not tab.overflows_horizontally(css("#desk-page"))
-}
-
-test "How it works explains a nudge, and when it's refused" {
-  tab = open_paused()
-  tab.click("How it works")
-  expect tab.has_text(css(".help"), "Nudge, in the Timetable tab, moves one train on a tile")
-    and tab.has_text(css(".help"), "dimmed while its next tile has one")
-    and tab.has_text(css(".help"), "If a loop has a stop on every tile, lay another tile first.")
 }

@@ -1,7 +1,17 @@
-import test_tabs { css, role, wait }
-import ../helpers { click_at, hidden_when_focused, is_within, landmarks, open_paused, sizes_with_panel_below, sizes_with_panel_beside, window_of }
+import test_tabs { css, open_tab, role, wait }
+import ../helpers {
+  click_at, hidden_when_focused, is_within, landmarks, open_paused, sizes_with_panel_below,
+  sizes_with_panel_beside, window_of,
+}
 
 with test_tabs
+
+test "every tin and every carrier on duty is on the map" {
+  tab = open_tab("/")
+  wait(3s)
+  expect tab.count(css(".tin")) == 50 and tab.count(css(".tin.kitchen-nerul")) == 4
+  expect tab.count(css(".carrier")) == 21
+}
 
 test "in a small window, the zoom buttons leave Belapur's name clear" {
   set_time_limit(120s)

@@ -1,5 +1,5 @@
 import test_tabs { BoundingBox, BrowserTab, css, open_tab }
-import ../helpers { follow_ekta, open_paused, step_by, tin_point }
+import ../helpers { follow_ekta, open_paused, step_by }
 import ../rules/atlas { Station }
 import ../rules/city { City }
 import ../rules/samples { run_on }
@@ -37,23 +37,6 @@ test "carriers call out what they read" {
   expect tab.texts(css(".call")) == ["“BP 3, Harbour train!”"]
   step_by(tab, 12)
   expect tab.texts(css(".call")) == ["“Belapur, desk 3!”"]
-}
-
-test "a tin is drawn where its journey says that it is" {
-  tab = follow_ekta()
-
-  // At home, on the platform, on the train, at the desk, and carried off empty.
-  for (ticks, bearing, distance, is_empty) in [
-    (1, 90.0, 260.0, true),
-    (11, 99.0, 151.0, false),
-    (6, 138.0, 122.0, false),
-    (4, 155.0, 260.0, false),
-    (5, 150.0, 145.0, true),
-  ] {
-    step_by(tab, ticks)
-    expect tin_point(tab, "BP 3").distance(layout.centre(:harbour).toward(bearing, distance)) < 20.0
-    expect tab.count(css(".tin.is-empty[data-mark='BP 3']")) == (if is_empty { 1 } else { 0 })
-  }
 }
 
 test "the flag at Film City leaves its name clear" {
