@@ -36,7 +36,6 @@ pub fn open_on_save(text: Str) -> BrowserTab {
 
 // Using it
 
-
 // It uses the key, which moves neither the page, the focus nor a finger that's down.
 pub fn step_by(tab: BrowserTab, ticks: Int) {
   for _ in 0..ticks { tab.press("s") }
@@ -82,7 +81,6 @@ pub fn touch_station(tab: BrowserTab, name: Str) {
 }
 
 // Two stories that many tests begin with
-
 
 // Nerul's tins repeat their first round every 48 ticks, and Ekta's is packed at tick 461. The
 // carrier starts at the platform, so he has it at 464.

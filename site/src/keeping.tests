@@ -1,6 +1,10 @@
 import random
 import test_tabs { BrowserTab, css, open_blank_tab, open_tab, role, wait }
-import ./helpers { expect_winding_back_the_mahim_run, has_handover_at, has_no_way_back, lengths, listed, mahim_changes, mahim_run, notices, open_on_save, open_paused, pin_labels, press_start_again, promised, reading, return_offer, run_to, tick_of, tile_labels }
+import ./helpers {
+  expect_winding_back_the_mahim_run, has_handover_at, has_no_way_back, lengths, listed,
+  mahim_changes, mahim_run, notices, open_on_save, open_paused, pin_labels, press_start_again,
+  promised, reading, return_offer, run_to, tick_of, tile_labels,
+}
 import ./rules/atlas { Line }
 import ./rules/samples { forged, missing_tin, play_to, vashi_loan, wrong_desk }
 
@@ -58,7 +62,7 @@ test "Start again says that it's for good, and clears the list, Return and the s
   }
 }
 
-test "leaving while it's paused loses nothing, whatever was pressed last" {
+test "leaving a paused page loses nothing, whatever was pressed last" {
   set_time_limit(120s)
   tab = open_tab("/")
   tab.click("Fast")
@@ -77,7 +81,7 @@ test "leaving while it's paused loses nothing, whatever was pressed last" {
   }
 }
 
-test "leaving while it plays loses under five seconds, and no change, and the city then waits" {
+test "leaving a playing page loses under five seconds, and no change, and the city then waits" {
   set_time_limit(120s)
   tab = open_tab("/")
   tab.set_frame_rate(4)
@@ -141,7 +145,7 @@ test "a save that's cut off halfway isn't used, and the page says so" {
   expect notices(tab) == []
 }
 
-test "nor is one with a tin that's missing or at the wrong desk, or a number that's far too large" {
+test "a save with a missing or misdelivered tin, or a huge number, isn't used, and the page says so" {
   set_time_limit(120s)
   (from, to) = each(missing_tin, wrong_desk, (`"total":281`, `"total":9223372036854775807`))
   tab = open_on_save(forged(from, to))
@@ -211,7 +215,7 @@ test "a tab that was left playing doesn't overwrite a newer run" {
   expect shown == [newer_wall] and notices(next) == []
 }
 
-test "nor does a Step in a paused one, until I press Keep this wall" {
+test "a Step in a forgotten tab doesn't overwrite a newer run, until Keep this wall is pressed" {
   set_time_limit(300s)
   forgotten = open_paused()
   forgotten.click("Step")
@@ -242,7 +246,7 @@ test "merely opening or playing puts no tab behind" {
   expect lengths(first) == "8 · 13 · 8 · 12"
 }
 
-test "once it's dismissed, the notice stays away during play, and comes back for a press" {
+test "a dismissed notice of a newer wall stays away during play, and comes back for a press" {
   set_time_limit(120s)
   (forgotten, newer) = (open_tab("/"), open_paused())
   wait(4s)
@@ -253,7 +257,7 @@ test "once it's dismissed, the notice stays away during play, and comes back for
   expect notices(forgotten) == [newer_wall] and pressed_in_save(newer) == pressed_in(newer)
 }
 
-test "on a small phone, that notice leaves the map clear" {
+test "on a small phone, the notice of a newer wall leaves the map clear" {
   set_time_limit(120s)
   forgotten = open_paused(size: (320, 568), has_touch: true)
   open_tab("/").click("Step")

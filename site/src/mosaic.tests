@@ -131,7 +131,7 @@ test "no two kitchens have the same paint" {
   expect Set.of(paints).size == Kitchen.all.size
 }
 
-test "a column's label is for the last change that was made in it" {
+test "a column's pin is labelled with the last change that was made in it" {
   tab = open_tab("/")
   tab.click("Add a tile to the Island loop")
   expect pin_labels(tab) == ["8 · 13 · 8 · 12 tiles"]
@@ -142,7 +142,7 @@ test "a column's label is for the last change that was made in it" {
   expect tab.attribute(css(".note"), "transform") == "translate(38 0)"
 }
 
-test "a label keeps its pin, but loses its words if they'd run into the next" {
+test "a pin stays, but loses its label if that would run into the next pin" {
   set_time_limit(120s)
   tab = open_tab("/")
   tab.click("Move the handover to Kurla")

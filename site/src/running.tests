@@ -68,7 +68,7 @@ fn rest_of_page(tab: BrowserTab) -> (List<BoundingBox>, Text) {
   (tab.bounding_boxes(css(".carrier")), tab.screen())
 }
 
-test "whenever it's paused, the page is as if stepped to the tick that the trains were nearest" {
+test "paused at any moment, the page is as if stepped to the tick that the trains were nearest" {
   set_time_limit(300s)
   (start, tick_ms) = each(("Slow", 800), ("Fast", 200), ("Express", 25), ("Wind on", 25))
   (tab, stepped) = (open_paused(), open_tab("/", browser: "other"))
@@ -100,7 +100,7 @@ test "trying a timetable lays its tiles, winds on to show its pattern, and slows
   expect tab.is_visible("Tick 650")
 }
 
-test "pausing stops the winding for good" {
+test "pausing ends a Wind on, and Play doesn't resume it" {
   tab = open_tab("/")
   tab.click("Wind on")
   tab.click("Pause")

@@ -1,5 +1,7 @@
 import test_tabs { BoundingBox, BrowserTab, css, open_tab, wait }
-import ./helpers { card, click_at, lengths, open_paused, run_to, step_by, tick_of, touch_station, touch_tin }
+import ./helpers {
+  card, click_at, lengths, open_paused, run_to, step_by, tick_of, touch_station, touch_tin,
+}
 import ./rules/marks
 
 with test_tabs
@@ -118,7 +120,7 @@ test "a tap on a tin doesn't press Full panel, which appears under the finger" {
   expect answer(tab) == (["Kabir’s tin, BE 1", "Tick 457", "Tick 493"], 0.0)
 }
 
-test "nor does it press Close, when that appears under the finger" {
+test "a tap on a tin doesn't press the card's Close, which appears under the finger" {
   set_time_limit(120s)
   tab = zoomed_sideways()
   step_by(tab, 3)
@@ -126,7 +128,7 @@ test "nor does it press Close, when that appears under the finger" {
   expect answer(tab) == (["Nikhil’s tin, BE 4", "Tick 482", "Tick 521"], 0.0)
 }
 
-test "nor does it open the kitchen that the tin leaves while the finger is down" {
+test "a tap on a tin doesn't open the kitchen that the tin leaves while the finger is down" {
   set_time_limit(120s)
   tab = open_paused(size: (360, 740), has_touch: true)
   step_by(tab, 499 - 456)
@@ -177,7 +179,7 @@ test "whatever moves under a finger, its tap does just what it would on a still 
   expect outcome_of_tap(tab, middle(tiles[0]), 1) == "Bandra, Sion, Airoli, 8 · 12 · 8 · 12"
 }
 
-test "a tin that passes over a button doesn't take the tap that was on the button" {
+test "a tin that comes over a button after the finger is down doesn't take the button's tap" {
   set_time_limit(300s)
   tab = open_paused(size: (360, 740), has_touch: true)
   tab.set_frame_rate(4)
@@ -205,7 +207,7 @@ test "a tin that passes over a button doesn't take the tap that was on the butto
   expect crossings > 0
 }
 
-test "whichever of the card's buttons appears under it, the tap that opened the card is over" {
+test "the tap that opens the card presses none of the card's buttons that appear under it" {
   set_time_limit(300s)
   tab = zoomed_sideways()
   tab.tap("Zoom in")

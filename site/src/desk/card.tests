@@ -1,5 +1,8 @@
 import test_tabs { BoundingBox, BrowserTab, css, wait }
-import ../helpers { card, hidden_when_focused, is_within, landmarks, open_paused, press_start_again, sizes_with_panel_below, touch_station, touch_tin, window_of }
+import ../helpers {
+  card, hidden_when_focused, is_within, landmarks, open_paused, press_start_again,
+  sizes_with_panel_below, touch_station, touch_tin, window_of,
+}
 
 with test_tabs
 
@@ -57,7 +60,7 @@ test "wherever the panel is below the map, a touch shows a whole card, clear of 
   expect faults == []
 }
 
-test "that holds on a scrolled page too, even if the touch makes the panel shorter" {
+test "on a scrolled page, a touch shows a whole card and the map stays put, even if the panel shrinks" {
   set_time_limit(120s)
   (width, height, down) = each((360, 740, 290.0), (740, 360, 280.0), (768, 1024, 450.0))
   tab = open_paused(size: (width, height))

@@ -75,7 +75,7 @@ test "advice says how long its trial was, and working it out changes nothing" {
     and tab.is_visible("Tick 456")
 }
 
-test "the buttons work and the trains move during a count, without upsetting it" {
+test "while a head carrier counts, the buttons work and the trains move, without upsetting him" {
   tab = halfway_through_vashis_count()
   tab.click("Step")
   step_by(tab, 2)
@@ -84,7 +84,7 @@ test "the buttons work and the trains move during a count, without upsetting it"
   expect tab.texts(css(".advice")) == [vashi_request]
 }
 
-test "a change or another station drops a count, and any advice that was already given" {
+test "a change or another station drops a head carrier's count, and any advice that he had given" {
   tab = halfway_through_vashis_count()
   wait(each(0ms, 1s))
   control = each("Lend a carrier", "Meet the crew at Nerul")
@@ -107,7 +107,7 @@ test "advice is worked out again after a nudge" {
   expect tab.texts(css(".advice")) == [content]
 }
 
-test "starting again drops advice too" {
+test "starting again drops a head carrier's advice, and he works it out afresh" {
   tab = halfway_through_vashis_count()
   tab.click("Lend a carrier")
   wait(1s)

@@ -1,9 +1,12 @@
 import test_tabs { BrowserTab, css, open_tab, wait }
-import ../helpers { click_at, follow_ekta, lengths, listed, notices, open_paused, pin_labels, press_nudge, promised, reading, return_offer, run_to, shared_cells, step_by, tick_of, tile_labels, would_miss }
+import ../helpers {
+  click_at, follow_ekta, lengths, listed, notices, open_paused, pin_labels, press_nudge, promised,
+  reading, return_offer, run_to, shared_cells, step_by, tick_of, tile_labels, would_miss,
+}
 
 with test_tabs
 
-test "eight and twelve meet regularly, while eight and thirteen drift" {
+test "loops of eight and twelve tiles meet regularly, while eight and thirteen drift" {
   tab = open_tab("/")
 
   // The Western train calls in 4, 12, 20 and 28 ticks, and the Island train in 5, 17, 29 and 41.
@@ -192,7 +195,7 @@ fn expect_useful_advice(tab: BrowserTab, line: Line) {
   tab.click("Shorten the {line.title} loop")
 }
 
-test "on the shortest loops, only the latest refusal shows, and following its advice works" {
+test "on the shortest loops, only the latest refused nudge shows, and following its advice works" {
   set_time_limit(300s)
   tab = open_paused()
   for line in Line.all {
@@ -210,7 +213,7 @@ test "on the shortest loops, only the latest refusal shows, and following its ad
   }
 }
 
-test "a refusal lasts five seconds from the last press, and leaves the notices about saving alone" {
+test "a refused nudge shows for five seconds from the last press, and leaves other notices alone" {
   set_time_limit(120s)
   tab = open_tab("/")
   tab.set_storage_full(true)

@@ -25,7 +25,7 @@ test "a tin's journey is listed, with its arrival time" {
   expect tab.texts(css(".legs small")) == ["after waiting 3", "after waiting 7", "after waiting 3"]
 }
 
-test "the promise is kept, and once the tin is home its next round is shown" {
+test "a followed tin arrives when promised, and once it's home its next round is shown" {
   tab = follow_ekta()
   step_by(tab, 21)
   expect tile_at(tab, 39, 10) is none and tab.is_visible("in 1 tick")
@@ -37,7 +37,7 @@ test "the promise is kept, and once the tin is home its next round is shown" {
   expect promised(tab) == ["Tick 526", "Tick 548"]
 }
 
-test "a change revises the promise at once, and the new one is kept" {
+test "a change revises a followed tin's promise at once, and the new one is kept" {
   tab = follow_ekta()
   tab.click("Add a tile to the Western loop")
   expect tab.count(css(".revised")) == 0
@@ -59,7 +59,7 @@ fn tick_of_reaching(tab: BrowserTab, place: Str) -> Text {
   "never"
 }
 
-test "every kind of change revises the promise, and the tin keeps the new one" {
+test "every kind of change revises a followed tin's promise, and the tin keeps the new one" {
   set_time_limit(120s)
   change = each(
     "Add a tile to the Island loop",
@@ -84,7 +84,7 @@ test "every kind of change revises the promise, and the tin keeps the new one" {
   expect tick_of_reaching(tab, "At home in Borivali") == revised[1]
 }
 
-test "trying a timetable revises the promise too" {
+test "trying a timetable revises a followed tin's promise, and the tin keeps the new one" {
   set_time_limit(120s)
   tab = follow_ekta()
   for control in ["Timetable", "Lattice", "Pause", "Tins"] { tab.click(control) }

@@ -28,7 +28,7 @@ test "nudges in quick succession all arrive, each the way that its train runs" {
   expect turned(tab, before) == [0, 0, -90, 30]
 }
 
-test "just the tins that are aboard go with it" {
+test "a nudged train takes along just the tins that are aboard" {
   tab = open_paused()
   before = traffic(tab).tins
   tab.click("Nudge the Island train")
@@ -40,7 +40,7 @@ test "just the tins that are aboard go with it" {
   }
 }
 
-test "going back or starting again halfway through a roll puts the train straight back" {
+test "going back or starting again while a nudged train rolls on puts it straight back" {
   tab = open_paused()
   before = rotations(tab)
   tab.click("Nudge the Island train")

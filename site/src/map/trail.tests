@@ -8,7 +8,7 @@ with test_tabs
 
 fn trail(tab: BrowserTab) -> Text { tab.attribute(css(".trail .thread"), "d") else "" }
 
-test "the trail runs to the desk, and then back to the kitchen" {
+test "a followed tin's trail runs to the desk, and then back to the kitchen" {
   tab = follow_ekta()
   expect tab.texts(css(".flag")) == ["Due at tick 478"]
   expect trail(tab).ends_with("L{layout.centre(:harbour).toward(155.0, 194.0).svg()}")
@@ -19,7 +19,7 @@ test "the trail runs to the desk, and then back to the kitchen" {
   expect tab.count(css(".reserved")) == 0
 }
 
-test "the trail goes round each loop the way that its train runs" {
+test "a followed tin's trail goes round each loop the way that its train runs" {
   tab = open_tab("/")
   tab.click("Tins")
   tab.click("Follow Kabir’s tin, BE 1")
@@ -39,7 +39,7 @@ test "carriers call out what they read" {
   expect tab.texts(css(".call")) == ["“Belapur, desk 3!”"]
 }
 
-test "the flag at Film City leaves its name clear" {
+test "the Due at flag at Film City leaves its name clear" {
   set_time_limit(120s)
   tab = open_paused()
   for control in ["Tins", "Follow Umesh’s tin, FC 3"] { tab.click(control) }
@@ -54,7 +54,7 @@ fn bound_for(station: Station, city: City) -> Int? {
   )
 }
 
-test "the flag covers no name at any office or kitchen, even when ticks have seven digits" {
+test "the Due at flag covers no name at any office or kitchen, even when ticks have seven digits" {
   set_time_limit(300s)
   tab = open_paused()
   tab.click("Tins")

@@ -50,7 +50,7 @@ test "advice still holds long after its trial" {
   if opinion is :quicker(_, ticks) { expect saving > 0.1 and (saving - ticks).abs() < 0.3 }
 }
 
-test "even the slowest railway has lunches to compare" {
+test "a trial has lunches to compare, even on the slowest railway" {
   expect trial(slowest(each(Site.north, :centre, :south)), work_on).lunches > 50
 }
 
@@ -69,7 +69,7 @@ test "on a longer Island loop, nobody asks for a change that would cost lunches"
   expect advise(retiled(:island, extra), :handover(handover)) == :leave_it
 }
 
-test "those changes gain under 1% in a full trial, or lose" {
+test "on a longer Island loop, the changes that nobody asks for gain under 1% in a trial, or lose" {
   expect lunches_with_and_without(retiled(:island, 3), :move_handover(:east, :centre)) == (880, 876)
   longer = retiled(:island, 4)
   counts = choices(longer, :handover(:west)).map(change => lunches_with_and_without(longer, change))
@@ -90,7 +90,7 @@ test "with four Harbour tiles lifted, Airoli asks to move to Mankhurd, which is 
     and ticks.to_fixed(1) == "1.0"
 }
 
-test "exactly 1% or a quarter of a tick is enough, and any less isn't" {
+test "a head carrier asks for a change that gains exactly 1% or a quarter of a tick, and no less" {
   (change, usual) = (Change.lend(:kitchen(:juhu)), Trial { lunches: 1000, ticks: 32010 })
   expect judge(change, Trial { lunches: 1010, ticks: 90000 }, usual) == :more_lunches(change, 1)
   expect judge(change, Trial { lunches: 1009, ticks: 90000 }, usual) == :leave_it

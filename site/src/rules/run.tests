@@ -5,8 +5,9 @@ import ./samples { Action, act, long_session, play_to, vashi_loan }
 import ./snapshot { Note }
 import ./words
 
-// The ticket's rules, done plainly. It forgets nothing, and keeps a whole copy from before each
-// press. Other states are found by running a bare clockwork on from the press before them.
+// README.md's rules under "Going back", done plainly. This model forgets nothing, and keeps a whole
+// copy from before each press. Other states are found by running a bare clockwork on from the press
+// before them.
 data Made { press: Press, before: Plain, after: Plain }
 data Plain { works: Clockwork, notes: List<Note> = [] }
 data Place { now: Plain, made: List<Made> = [] }
@@ -90,7 +91,7 @@ test "a run agrees with a plain model, whatever is pressed" (actions: [Action; 1
   expect_agreement(actions)
 }
 
-test "it still agrees once the start is out of reach" {
+test "a long run agrees with a plain model, even once its start is out of reach" {
   set_time_limit(120s)
   expect_agreement(long_session(each(0..8)))
 }

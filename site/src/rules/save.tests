@@ -30,7 +30,7 @@ test "a run that's reopened goes on just as one that isn't" (
   }
 }
 
-test "so does a long one, again and again" {
+test "a long run that's reopened again and again goes on just as one that isn't" {
   set_time_limit(120s)
   var run = Run(), twin = Run()
   for turn, action in long_session(each(0..4)) {
@@ -43,7 +43,7 @@ test "so does a long one, again and again" {
   expect run.present.first().tick() > 456
 }
 
-test "any state that the city can reach is taken for sound" (setup: Setup, ticks: u8) {
+test "a save's checks accept any state that the city can reach" (setup: Setup, ticks: u8) {
   set_time_limit(120s)
   var run = Run()
   for change in setup.changes(run.present.now.works.city) { _ = run.press(:change(change)) }
