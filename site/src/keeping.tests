@@ -2,8 +2,8 @@ import random
 import test_tabs { BrowserTab, css, open_blank_tab, open_tab, role, wait }
 import ./helpers {
   expect_winding_back_the_mahim_run, has_handover_at, has_no_way_back, lengths, listed,
-  mahim_changes, mahim_run, notices, open_on_save, open_paused, pin_labels, press_start_again,
-  promised, reading, return_offer, run_to, tick_of, tile_labels,
+  mahim_changes, mahim_run, notices, open_on_save, open_paused, pin_labels, press_nudge,
+  press_start_again, promised, reading, return_offer, run_to, tick_of, tile_labels, would_miss,
 }
 import ./rules/atlas { Line }
 import ./rules/samples { forged, missing_tin, play_to, vashi_loan, wrong_desk }
@@ -244,6 +244,28 @@ test "merely opening or playing puts no tab behind" {
   expect notices(first) == []
   first.reload()
   expect lengths(first) == "8 · 13 · 8 · 12"
+}
+
+test "Chimes, a crew, a followed tin and a refused nudge aren't saved, and put no tab behind" {
+  set_time_limit(120s)
+  (first, second) = (open_paused(), open_paused())
+  for control in [
+    "Chimes",
+    "Meet the crew at Vashi",
+    "Tins",
+    "Follow Asha’s tin, NP 1",
+    "Timetable",
+  ] {
+    second.click(control)
+  }
+
+  press_nudge(second, :central)
+  first.click("Step")
+  expect tick_of(first) == 457 and notices(first) == []
+  second.click("Lengthen the Island loop")
+  expect notices(second) == [newer_wall, would_miss(:central, "Powai")]
+  next = open_tab("/")
+  expect tick_of(next) == 457 and lengths(next) == "8 · 12 · 8 · 12"
 }
 
 test "a dismissed notice of a newer wall stays away during play, and comes back for a press" {

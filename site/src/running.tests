@@ -63,6 +63,19 @@ test "paused early, a train goes back to its tile, and paused late it can't be n
   expect notices(tab) == [would_miss(:island, "Nariman Point")] and traffic(tab) == before
 }
 
+test "a Pause that settles on the next tick ends a Return, and one that settles back doesn't" {
+  tab = open_paused()
+  for control in ["Nudge the Island train", "Undo"] { tab.click(control) }
+  expect return_offer(tab) == ["Return to tick 456"]
+  if each(true, false) {
+    play_for(tab, 100ms)
+    expect tick_of(tab) == 456 and return_offer(tab) == ["Return to tick 456"]
+  } else {
+    play_for(tab, 600ms)
+    expect reading(tab) == ["Tick 457", "282"] and return_offer(tab) == []
+  }
+}
+
 // Where each carrier is drawn, and all that the page says.
 fn rest_of_page(tab: BrowserTab) -> (List<BoundingBox>, Text) {
   (tab.bounding_boxes(css(".carrier")), tab.screen())
@@ -98,6 +111,30 @@ test "trying a timetable lays its tiles, winds on to show its pattern, and slows
   expect tab.is_visible("Tick 648")
   wait(1600ms)
   expect tab.is_visible("Tick 650")
+}
+
+test "a timetable winds on sixteen columns, and is one change that Undo takes back" {
+  set_time_limit(120s)
+  tab = open_paused()
+  tab.click("One fewer")
+  wait(4900ms)
+  tab.click("Pause")
+  expect reading(tab) == ["Tick 648", "410"] and pin_labels(tab) == ["8 · 11 · 8 · 12 tiles"]
+  expect listed(tab) == ["Tick 456 Tried One fewer, with 8 · 11 · 8 · 12 tiles"]
+  tab.click("Undo")
+  expect tick_of(tab) == 456 and lengths(tab) == "8 · 12 · 8 · 12"
+  expect return_offer(tab) == ["Return to tick 648"]
+}
+
+test "the W key winds on sixteen columns, and the city then plays at the chosen speed" {
+  set_time_limit(120s)
+  tab = open_paused()
+  tab.press("w")
+  wait(5s)
+  expect reading(tab) == ["Tick 648", "409"]
+  expect tab.is_visible("Pause") and tab.attribute("Slow", "aria-pressed") == "true"
+  wait(800ms)
+  expect tick_of(tab) == 649
 }
 
 test "pausing ends a Wind on, and Play doesn't resume it" {

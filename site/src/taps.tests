@@ -254,3 +254,29 @@ test "a double click lays two tiles, and doesn't zoom the map" {
   expect tab.texts(css(".hub.line-island .length")) == ["14"]
   expect tab.bounding_box(css("#map")) == before
 }
+
+test "each tap on the word Chimes turns its switch just once" {
+  set_time_limit(120s)
+  tab = open_paused(size: (360, 740), has_touch: true)
+  label = css(".desk > footer label")
+  box = tab.bounding_box(label)
+  for is_on in [true, false, true] {
+    // The word is at the label's right end, clear of the switch.
+    tab.finger_down(label, box.width - 15.0, box.height / 2.0)
+    tab.finger_up()
+    wait(1s)
+    expect tab.is_checked("Chimes") == is_on
+  }
+}
+
+test "a second finger that comes down off the map leaves the first one's tap with its tin" {
+  set_time_limit(120s)
+  tab = open_paused(size: (360, 740), has_touch: true)
+  (x, y) = middle_of_tin(tab, "BE 1")
+  tab.finger_down(css(".clockwork"), x, y)
+  tab.finger_down(css(".masthead"), 20.0, 20.0, finger: 2)
+  tab.finger_up()
+  tab.finger_up(finger: 2)
+  wait(1s)
+  expect tab.texts(css(".map-card h2")) == ["Kabir’s tin, BE 1"]
+}

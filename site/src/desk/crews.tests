@@ -53,6 +53,29 @@ test "the head carrier notices a bad move, and says how to mend it" {
     and tab.has_text(css(".advice"), "Move us to Bandra")
 }
 
+test "a head carrier says how much quicker a move would make the lunches" {
+  tab = open_paused()
+  for _ in 0..4 { tab.click("Shorten the Harbour loop") }
+  tab.click("Meet the crew at Airoli")
+  wait(1s)
+  expect tab.texts(css(".advice"))
+    == ["“Move us to Mankhurd, and the average lunch is about 1.0 ticks quicker.”"]
+}
+
+test "a head carrier says when there's nobody left to lend, and one who's called back is spare" {
+  tab = open_paused()
+  for station in ["Juhu", "Thane"] {
+    tab.click("Meet the crew at {station}")
+    for _ in 0..3 { tab.click("Lend a carrier") }
+  }
+
+  tab.click("Meet the crew at Vashi")
+  wait(1s)
+  expect tab.texts(css(".advice")) == ["“There’s nobody left to lend, so leave us as we are.”"]
+  for control in ["Meet the crew at Worli", "Call one back"] { tab.click(control) }
+  expect tab.is_visible("1 spare") and pin_labels(tab) == ["1 carrier at Worli"]
+}
+
 const still_counting = "He’s counting the trains…"
 const content = "“We have it in hand. Leave us as we are.”"
 const vashi_request = "“Lend us one more carrier, and the city gets about 2% more lunches.”"

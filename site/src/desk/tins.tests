@@ -1,5 +1,5 @@
 import test_tabs { BrowserTab, css }
-import ../helpers { follow_ekta, open_paused, promised, step_by, tick_of, tile_at }
+import ../helpers { follow_ekta, open_paused, promised, run_to, step_by, tick_of, tile_at }
 
 with test_tabs
 
@@ -35,6 +35,20 @@ test "a followed tin arrives when promised, and once it's home its next round is
   step_by(tab, 22)
   expect tab.texts(css(".whereabouts")) == ["At home in Nerul"]
   expect promised(tab) == ["Tick 526", "Tick 548"]
+}
+
+test "an empty tin's whereabouts and its carriers' calls are given all the way home" {
+  tab = open_paused()
+  for control in ["Tins", "Follow Kabir’s tin, BE 1"] { tab.click(control) }
+  for (tick, whereabouts, call) in [
+    (473, "Waiting for a carrier at Bandra", "Kabir’s tin"),
+    (474, "Carried across at Bandra", "“Juhu empty, Western train!”"),
+    (476, "Waiting for the train at Bandra", "Kabir’s tin"),
+    (491, "Carried to the door", "“Home to Juhu!”"),
+  ] {
+    run_to(tab, tick)
+    expect tab.texts(css(".whereabouts")) == [whereabouts] and tab.texts(css(".call")) == [call]
+  }
 }
 
 test "a change revises a followed tin's promise at once, and the new one is kept" {
