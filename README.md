@@ -152,6 +152,6 @@ A save's snapshot is checked against the city's rules each time that it's read, 
 
 ## The code
 
-In site/src, rules/ is the model, with no vars or views. Start at tin.stet and city.stet. Two of its files are just proofs: countdown.stet that nothing waits for ever, and promises.stet that the promised times are the real ones. snapshot.stet, timeline.stet and run.stet go back, by keeping a snapshot every 200 steps and taking the steps after it again, and save.stet writes a run as text. running.stet and following.stet hold the page's state, and keeping.stet stores it, beside a stamp that tells a tab when it's behind. The save's layout is recorded in saved/, so run `stet accept` after changing it, and mahim_save.json is a real save from before nudges, for the tests. **A change to how the city ticks would also change what old saves reopen as.** taps.stet gives each tap to what it began on. map/ draws the city, mosaic.stet the wall, and desk/ the panel and the card, which share the advice in desk/counting.stet.
+In site/src, rules/ is the model, with no vars or views. Start at tin.stet and city.stet. Two of its files are just proofs: countdown.stet that nothing waits for ever, and promises.stet that the promised times are the real ones. snapshot.stet, timeline.stet and run.stet go back, by keeping a snapshot every 200 steps and taking the steps after it again, and save.stet writes a run as text. running.stet and following.stet hold the page's state, and saving.stet stores it, beside a stamp that tells a tab when it's behind. The save's layout is recorded in saved/, so run `stet accept` after changing it, and mahim_save.json is a real save from before nudges, for the tests. **A change to how the city ticks would also change what old saves reopen as.** taps.stet gives each tap to what it began on. map/ draws the city, mosaic.stet the wall, and desk/ the panel and the card, which share the advice in desk/counting.stet.
 
 The page uses Stet's look, icons, tabs, dialog, toasts, tooltips, shortcuts and extra/zoomable. It leaves out extra/data_table, since a journey and the list of changes are timelines that would mean nothing sorted or filtered. It leaves out extra/undo, which would copy the whole wall at every tick, and `storage.slot`, which would read each save of another tab. The card isn't a dialog's sheet, which would block the map, or a widgets/floating panel, which could be pushed over it.

@@ -4,7 +4,6 @@ import widgets/tooltips
 import ./desk/card { Card }
 import ./desk/desk { Desk }
 import ./help { Help }
-import ./keeping
 import ./map/map { CityMap }
 import ./mosaic { Figures, Mosaic }
 import ./rules/clockwork { Clockwork }
@@ -12,9 +11,10 @@ import ./rules/run { Run }
 import ./rules/snapshot { Snapshot }
 import ./rules/wall { Wall }
 import ./running
+import ./saving
 import ./transport { Transport, WaysBack }
 
-// No handler can change the city, or move it on, without the followed tin's promise keeping up.
+// No handler can change the city or move it on, and leave the followed tin's promise stale.
 claim never uses Run.press except [running.press]
 claim never uses Run.advance except [running.tick]
 claim never uses Run.jump except [running.jump]
@@ -26,12 +26,11 @@ claim never uses Clockwork.advance except [Snapshot.take_step, Snapshot.opening]
 claim never uses Wall.set_tiles except [Clockwork.advance]
 
 // Nothing else writes to the browser's storage, so nothing goes round the rules for saving.
-claim never uses Storage.set except [keeping.keep, keeping.clear]
+claim never uses Storage.set except [saving.save_run, saving.clear]
 
 // Only Keep this wall and Start again let a tab overwrite what was pressed in another.
-claim never uses keeping.take_over except [running.keep_this_wall]
-claim never uses running.keep_this_wall except [running.start_again, keeping.say_it_is_behind]
-claim never uses keeping.clear except [running.start_again]
+claim never uses saving.keep_this_wall except [running.start_again, saving.say_it_is_behind]
+claim never uses saving.clear except [running.start_again]
 
 view Page() {
   <main class="clockwork light" on.keydown={help.hear_key(event)}>

@@ -34,7 +34,7 @@ pub fn follow(id: TinId) {
 pub fn stop() { @journey = none }
 
 // Once the tin is home, its next round is predicted.
-pub fn keep_up() {
+pub fn renew_once_home() {
   if @journey is some(journey) and running.now.tick >= journey.homecoming() { follow(journey.tin) }
 }
 

@@ -2,11 +2,11 @@
 // A helper that just one file needs stays in that file, and one that needs no page is in
 // rules/samples.tests.
 import test_tabs { BoundingBox, BrowserTab, css, open_blank_tab, role, wait }
-import ./keeping
 import ./map/layout
 import ./map/point { Point }
 import ./rules/atlas { Line }
 import ./rules/marks { customers }
+import ./saving
 
 // Opening the page
 
@@ -29,7 +29,7 @@ pub fn open_paused(
 // It plays or is paused as the save says.
 pub fn open_on_save(text: Str) -> BrowserTab {
   tab = open_blank_tab()
-  tab.store(:local, keeping.save_key, text)
+  tab.store(:local, saving.save_key, text)
   tab.visit("/")
   tab
 }

@@ -1,21 +1,23 @@
 // The clockwork that the page shows, and the passing of its time.
 import ./chimes
 import ./following
-import ./keeping
 import ./map/rolling
 import ./rules/city { Change, City }
 import ./rules/clockwork { Clockwork }
 import ./rules/run { Jump, Run, ticks_to_wind }
 import ./rules/save { Speed }
 import ./rules/snapshot { Note, Press, Timetable }
+import ./saving
 
-// While it plays, it's saved this often. Anything that's pressed is saved at once.
+// While it plays, the run is saved this often. Each press that this file answers asks for a save at
+// once too, and saving.stet says when one isn't made.
 const ms_between_saves = 3000.0
 
 // Trains move to their next tiles in this first part of a tick, and are halfway at its middle.
 pub const train_share = 0.6
 
-var found = keeping.find()
+// The save is read just once, for the first values of the next three vars.
+var found = saving.find()
 
 pub var run: Run = @found.visit?.run else Run()
 pub var speed = @found.visit?.speed else Speed.slow
@@ -29,8 +31,9 @@ pub var phase = 0.0
 // While the city is paused, the map shows the same whole tick as the clock and the buttons.
 tested claim @is_playing or @phase == 0.0
 
-// This counts jumps and fresh starts too, since each of them outdates any advice.
-pub var changes_made = 0
+// How often the city has been altered by anything but a tick: a change, a jump or a fresh start.
+// Each of those outdates any advice.
+pub var interventions = 0
 var wind_until = 0
 
 pub live works: Clockwork = @run.present.now.works
@@ -39,18 +42,13 @@ pub live now: City = @run.present.now.works.city
 live is_winding = @now.tick < @wind_until
 
 task finish_opening {
-  if @found.is_unreadable { keeping.say_it_was_unreadable() }
-  @found = keeping.Found {}
+  if @found.is_unreadable { saving.say_it_was_unreadable() }
+
+  // Otherwise the run that the page opened on would stay in memory, with all of its snapshots.
+  @found = saving.Found {}
 }
 
-fn keep(is_pressed: Bool = true) { keeping.keep(@run, @speed, @is_playing, is_pressed) }
-
-pub fn keep_this_wall() {
-  keeping.take_over()
-  keep()
-}
-
-task keep_time {
+task run_clock {
   run while @is_playing
 
   var last_frame = await Window.next_frame()
@@ -62,7 +60,7 @@ task keep_time {
     pass(min(frame - last_frame, 250.0))
     last_frame = frame
     if frame - last_save >= ms_between_saves {
-      keep(is_pressed: false)
+      saving.save_run()
       last_save = frame
     }
   }
@@ -83,10 +81,10 @@ fn tick_ms() -> F64 {
 }
 
 fn tick() {
-  claim after Run.advance(_) returned _ { following.keep_up called }
+  claim after Run.advance(_) returned _ { following.renew_once_home called }
 
   for delivery in @run.advance() { chimes.ring(delivery.kitchen) }
-  following.keep_up()
+  following.renew_once_home()
 }
 
 fn set_playing(is_on: Bool) {
@@ -99,40 +97,45 @@ pub fn play_or_pause() {
   // Pause settles on the tick that the trains are shown nearest to.
   if @is_playing and @phase >= train_share / 2.0 { tick() }
   set_playing(not @is_playing)
-  keep()
+  saving.save_press()
 }
 
 pub fn play_at(chosen: Speed) {
   @speed = chosen
   set_playing(true)
-  keep()
+  saving.save_press()
 }
 
 pub fn step() {
   set_playing(false)
   tick()
-  keep()
+  saving.save_press()
 }
 
 // Hurries through enough ticks for a pattern to show on the wall.
-pub fn wind_on() {
+fn start_winding() {
   @is_playing = true
   @wind_until = @now.tick + ticks_to_wind
-  keep()
+}
+
+pub fn wind_on() {
+  start_winding()
+  saving.save_press()
 }
 
 pub fn try_timetable(timetable: Timetable) {
-  claim after Run.press(_, _) returned true { keeping.keep(is_pressed: true) called }
+  claim after Run.press(_, _) returned true { saving.save_press called }
 
   press(:timetable(timetable))
-  wind_on()
+  start_winding()
+  saving.save_press()
 }
 
 pub fn change(wanted: Change) {
-  claim after Run.press(_, _) returned true { keeping.keep(is_pressed: true) called }
+  claim after Run.press(_, _) returned true { saving.save_press called }
 
   press(:change(wanted))
-  keep()
+  saving.save_press()
 }
 
 fn press(pressed: Press) {
@@ -145,22 +148,22 @@ fn press(pressed: Press) {
 
   if not @run.press(pressed) { return }
   if pressed is :change(:nudge(line)) { rolling.roll_on(line) }
-  @changes_made += 1
+  @interventions += 1
   following.revise()
 }
 
 pub fn jump(wanted: Jump) {
   // Nor does a promise outlive going back or returning.
   claim after Run.jump(_, _) returned true { following.start_over called }
-  claim after Run.jump(_, _) returned true { keeping.keep(is_pressed: true) called }
+  claim after Run.jump(_, _) returned true { saving.save_press called }
   claim chimes.ring never called
 
   if not @run.jump(wanted) { return }
   set_playing(false)
   rolling.stop()
-  @changes_made += 1
+  @interventions += 1
   following.start_over()
-  keep()
+  saving.save_press()
 }
 
 pub fn start_again() {
@@ -169,9 +172,9 @@ pub fn start_again() {
   @phase = 0.0
   rolling.stop()
   @wind_until = 0
-  @changes_made += 1
+  @interventions += 1
 
   // The old save has to go, even if the browser won't take a new one.
-  keeping.clear()
-  keep_this_wall()
+  saving.clear()
+  saving.keep_this_wall()
 }

@@ -7,7 +7,7 @@ import ./desk
 pub var opinion: Advice? = none
 
 task think {
-  restart on desk.open_station, running.changes_made
+  restart on desk.open_station, running.interventions
 
   @opinion = none
   station = desk.open_station else return

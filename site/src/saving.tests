@@ -6,6 +6,7 @@ import ./helpers {
   press_start_again, promised, reading, return_offer, run_to, tick_of, tile_labels, would_miss,
 }
 import ./rules/atlas { Line }
+import ./rules/run { Run }
 import ./rules/samples { forged, missing_tin, play_to, vashi_loan, wrong_desk }
 
 with test_tabs
