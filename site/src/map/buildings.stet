@@ -3,6 +3,7 @@ import ../desk/desk
 import ../rules/atlas { Landing, Station }
 import ../rules/words
 import ../running
+import ../taps
 import ./button { MapButton }
 import ./layout
 import ./motion
@@ -31,7 +32,7 @@ pub view Building(station: Station) {
     class="building"
     role="presentation"
     transform="translate({at.svg()})"
-    on.pointerdown={event.stop_propagation()}
+    on.pointerdown={taps.reserve(event)}
     on.click={desk.show_station(station)}
   >
     match station {

@@ -1,4 +1,6 @@
-// A button that's drawn on the map. A press on it doesn't also pick a tin that's passing.
+// A button that's drawn on the map.
+import ../taps
+
 pub view MapButton(label: Str, children: view(), on.press, is_enabled: Bool = true) {
   fn press() {
     if is_enabled { on.press() }
@@ -11,7 +13,7 @@ pub view MapButton(label: Str, children: view(), on.press, is_enabled: Bool = tr
     aria-label={label}
     aria-disabled={not is_enabled}
     data-tip={label}
-    on.pointerdown={event.stop_propagation()}
+    on.pointerdown={taps.reserve(event)}
     on.click={press()}
     on.keydown.enter={press()}
     on.keydown.space.prevent={press()}

@@ -1,4 +1,4 @@
-/* A tin that passes over a button takes the touch itself. */
+/* A tap can begin on a tin, even one that's over a button. taps.stet says who then gets it. */
 .steel {
   pointer-events: auto;
   cursor: pointer;
