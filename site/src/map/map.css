@@ -1,4 +1,3 @@
-.map { position: relative; overflow: hidden; background: var(--sea); }
 .traffic { pointer-events: none; }
 
 #map {
@@ -9,6 +8,3 @@
   overflow: visible;
   user-select: none;
 }
-
-/* The north-east is the corner that has no stations. */
-.map :global(.zoomable-buttons) { inset: 0.25rem 0.25rem auto auto; }
