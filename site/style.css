@@ -46,16 +46,6 @@ body { margin: 0; background: var(--night); }
 .masthead h1 { margin: 0; font: 700 1.7rem/1.1 var(--font-heading); }
 .masthead p { margin: 0.35rem 0 0; color: var(--muted-foreground); }
 
-/* A notice covers the title, and not the card or the panel's buttons. */
-.toasts { --toasts-inset: 0.5rem 0.5rem auto auto; }
-
-/* Beside Keep this wall, a phone would have room for just a word on each line. */
-.toast[data-kind="warning"]:has(kbd) { flex-wrap: wrap; justify-content: flex-end; row-gap: 0.25rem; }
-.toast[data-kind="warning"]:has(kbd) > span { flex-basis: 100%; }
-
-/* A refused nudge has a button only so that it can be replaced, and × does the same. */
-.toast[data-kind="info"] > :is(kbd, button:not(.toast-dismiss)) { display: none; }
-
 .wall {
   @palette { color: #3f6fb5; gray: cool; buttons: ink }
   grid-area: wall;

@@ -1,11 +1,11 @@
 import widgets/dialog
-import widgets/toasts
 import widgets/tooltips
 import ./desk/card { Card }
 import ./desk/desk { Desk }
 import ./help { Help }
 import ./map/map { CityMap }
 import ./mosaic { Figures, Mosaic }
+import ./notices { Notices }
 import ./rules/clockwork { Clockwork }
 import ./rules/run { Run }
 import ./rules/snapshot { Snapshot }
@@ -29,7 +29,11 @@ claim never uses Wall.set_tiles except [Clockwork.advance]
 claim never uses Storage.set except [saving.save_run, saving.clear]
 
 // Only Keep this wall and Start again let a tab overwrite what was pressed in another.
-claim never uses saving.keep_this_wall except [running.start_again, saving.say_it_is_behind]
+claim never uses saving.keep_this_wall except [
+  running.start_again,
+  notices.say_there_is_a_newer_wall,
+]
+
 claim never uses saving.clear except [running.start_again]
 
 view Page() {
@@ -52,7 +56,7 @@ view Page() {
     <Desk/>
     <Help/>
     <dialog.ConfirmDialog/>
-    <toasts.ToastList/>
+    <Notices/>
     <tooltips.Tooltips/>
   </main>
 }

@@ -2,6 +2,7 @@
 import ./chimes
 import ./following
 import ./map/rolling
+import ./notices
 import ./rules/city { Change, City }
 import ./rules/clockwork { Clockwork }
 import ./rules/run { Jump, Run, ticks_to_wind }
@@ -42,7 +43,7 @@ pub live now: City = @run.present.now.works.city
 live is_winding = @now.tick < @wind_until
 
 task finish_opening {
-  if @found.is_unreadable { saving.say_it_was_unreadable() }
+  if @found.is_unreadable { notices.say_save_was_unreadable() }
 
   // Otherwise the run that the page opened on would stay in memory, with all of its snapshots.
   @found = saving.Found {}

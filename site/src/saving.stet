@@ -2,7 +2,7 @@
 // saved is always one tab's run. Each press that's saved leaves a new stamp beside it, and a tab
 // that finds a stamp it doesn't know is behind.
 import uuid
-import widgets/toasts
+import ./notices
 import ./rules/save { Visit }
 import ./running
 
@@ -17,7 +17,11 @@ type Standing =
   | behind_and_dismissed
 
 var standing = Standing.up_to_date(stored_stamp())
-var has_said_it_cannot_save = false
+
+pub live is_notice_due = @standing == :behind
+
+// The tab stays behind.
+pub fn dismiss_notice() { @standing = :behind_and_dismissed }
 
 fn stored_stamp() -> Text? { Storage.get(:local, stamp_key) }
 
@@ -27,10 +31,6 @@ pub fn find() -> Found {
   text = Storage.get(:local, save_key) else return Found {}
   visit = save.read(text) else return Found { is_unreadable: true }
   Found { visit }
-}
-
-pub fn say_it_was_unreadable() {
-  warn("This page couldn’t read your saved wall, so it has started fresh.")
 }
 
 // Saves the run after a press, which puts the other tabs behind. If this one is behind, its notice
@@ -57,7 +57,7 @@ pub fn save_run() {
   if store(save.write(running.run, running.speed, running.is_playing), stamp, found) {
     @standing = :up_to_date(stamp)
   } else {
-    say_it_cannot_save()
+    notices.say_it_cannot_save()
   }
 }
 
@@ -84,25 +84,5 @@ pub fn keep_this_wall() {
   save_press()
 }
 
-task say_it_is_behind {
-  run while @standing == :behind
-
-  text = "Another tab has a newer wall, so this one isn't being saved."
-  if await toasts.show_with_button(text, "Keep this wall", kind: :warning, duration: 0s) {
-    keep_this_wall()
-  } else {
-    @standing = :behind_and_dismissed
-  }
-}
-
 // Even a full browser allows this.
 pub fn clear() { _ = Storage.set(:local, save_key, none) }
-
-fn say_it_cannot_save() {
-  if @has_said_it_cannot_save { return }
-  @has_said_it_cannot_save = true
-  warn("This page can’t keep your wall, since the browser won’t save it.")
-}
-
-// It stays until it's dismissed.
-fn warn(text: Str) { toasts.show(text, kind: :warning, duration: 0s) }

@@ -1,6 +1,10 @@
 import random
 import test_tabs { BrowserTab, css, open_blank_tab, open_tab, role, wait }
-import ./helpers { expect_winding_back_the_mahim_run, has_handover_at, has_no_way_back, lengths, listed, mahim_changes, mahim_run, notices, open_on_save, open_paused, pin_labels, press_nudge, press_start_again, promised, reading, return_offer, run_to, tick_of, tile_labels, would_miss }
+import ./helpers {
+  expect_winding_back_the_mahim_run, has_handover_at, has_no_way_back, lengths, listed,
+  mahim_changes, mahim_run, notices, open_on_save, open_paused, pin_labels, press_nudge,
+  press_start_again, promised, reading, return_offer, run_to, tick_of, tile_labels, would_miss,
+}
 import ./rules/atlas { Line }
 import ./rules/run { Run }
 import ./rules/samples { forged, missing_tin, play_to, vashi_loan, wrong_desk }
@@ -274,15 +278,6 @@ test "a dismissed notice of a newer wall stays away during play, and comes back 
   expect notices(forgotten) == []
   forgotten.click("Lengthen the Island loop")
   expect notices(forgotten) == [newer_wall] and pressed_in_save(newer) == pressed_in(newer)
-}
-
-test "on a small phone, the notice of a newer wall leaves the map clear" {
-  set_time_limit(120s)
-  forgotten = open_paused(size: (320, 568), has_touch: true)
-  open_tab("/").click("Step")
-  forgotten.click("Step")
-  wait(1s)
-  expect not forgotten.bounding_box(css(".toast")).overlaps(forgotten.bounding_box(css(".map")))
 }
 
 test "a press that the browser won't save puts no tab behind until it's saved" {

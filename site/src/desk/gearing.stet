@@ -1,5 +1,5 @@
 // Timetables to try, and how each pair of loops meshes.
-import widgets/toasts
+import ../notices
 import ../rules/atlas { End, Handover, Landing, Line }
 import ../rules/mesh
 import ../rules/snapshot { Timetable }
@@ -82,17 +82,12 @@ view Stepper(line: Line) {
   </div>
 }
 
-var refusal: Text? = none
-
 fn nudge(line: Line) {
-  @refusal = words.nudge_refusal(running.now.railway, line) else return running.change(:nudge(line))
-  say_why_not.restart()
-}
-
-// Only a toast that has a button goes when its task is restarted, and so gives way to the next.
-task say_why_not {
-  text = @refusal.take() else return
-  _ = await toasts.show_with_button(text, "OK", duration: 5s)
+  if words.nudge_refusal(running.now.railway, line) is some(reason) {
+    notices.say_nudge_is_refused(reason)
+  } else {
+    running.change(:nudge(line))
+  }
 }
 
 view Mesh(handover: Handover) {

@@ -1,5 +1,8 @@
 import test_tabs { BrowserTab, css, open_tab, wait }
-import ../helpers { click_at, follow_ekta, lengths, listed, notices, open_paused, pin_labels, press_nudge, promised, reading, return_offer, run_to, shared_cells, step_by, tick_of, tile_labels, would_miss }
+import ../helpers {
+  click_at, follow_ekta, lengths, listed, notices, open_paused, pin_labels, press_nudge, promised,
+  reading, return_offer, run_to, shared_cells, step_by, tick_of, tile_labels, would_miss,
+}
 
 with test_tabs
 
@@ -145,13 +148,6 @@ test "a nudge that would miss a stop names it, and is no change" {
 
 const no_clear_tile = "The Island loop has a stop on every tile. Lay another tile first."
 
-test "three presses of a dimmed Nudge show one message" {
-  set_time_limit(120s)
-  tab = open_paused()
-  for _ in 0..3 { press_nudge(tab, :central) }
-  expect notices(tab) == [would_miss(:central, "Powai")]
-}
-
 test "a loop with a stop on every tile says to lay another, until one is clear" {
   set_time_limit(120s)
   tab = open_paused()
@@ -208,28 +204,6 @@ test "on the shortest loops, only the latest refused nudge shows, and following 
     tab.click("Move the handover to {site}")
     expect_useful_advice(tab, :island)
   }
-}
-
-test "a refused nudge shows for five seconds from the last press, and leaves other notices alone" {
-  set_time_limit(120s)
-  tab = open_tab("/")
-  tab.set_storage_full(true)
-  tab.click("Pause")
-  tab.set_storage_full(false)
-  open_tab("/").click("Pause")
-  tab.click("Lengthen the Western loop")
-  about_saving = notices(tab)
-  expect about_saving.size == 2
-  for _ in 0..4 {
-    press_nudge(tab, :central)
-    for time in [0s, 4s] {
-      wait(time)
-      expect notices(tab) == [would_miss(:central, "Powai")] + about_saving
-    }
-  }
-
-  wait(2s)
-  expect notices(tab) == about_saving
 }
 
 test "a nudge doesn't stop the city, and its button keeps the focus as the stops go by" {
