@@ -188,7 +188,7 @@ pub fn tile_labels(tab: BrowserTab, from: Int, to: Int) -> List<Text> {
 
 pub fn shared_cells(tab: BrowserTab) -> Int { tab.count(css(".tessera:nth-child(2)")) }
 
-pub fn pin_labels(tab: BrowserTab) -> List<Text> { tab.texts(css(".note text")) }
+pub fn pin_labels(tab: BrowserTab) -> List<Text> { tab.texts(css(".pin text")) }
 
 // Reading the map
 

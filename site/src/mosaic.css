@@ -27,8 +27,8 @@ b {
   font-variant-numeric: lining-nums tabular-nums;
 }
 
-.note path { stroke: var(--brass); stroke-width: 0.08; }
-.note text { fill: var(--brass); font-size: 0.9px; text-rendering: geometricPrecision; }
+.pin path { stroke: var(--brass); stroke-width: 0.08; }
+.pin text { fill: var(--brass); font-size: 0.9px; text-rendering: geometricPrecision; }
 .reserved { fill: none; stroke: white; stroke-width: 0.11; stroke-dasharray: 0.25 0.2; }
 
 @media (prefers-reduced-motion: no-preference) {

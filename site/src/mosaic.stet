@@ -68,7 +68,7 @@ pub view Mosaic() {
     <rect width={@columns} height={rows} fill="url(#plaster)"/>
     <g transform="translate({-@first_column} 0)">
       for cell in @shown { <Tiles cell={cell}/> }
-      <Notes/>
+      <Pins/>
       // A prediction only outlines its cell. The tile isn't set until the lunch arrives.
       if following.delivery_due is some(tick) {
         <rect class="reserved" x={column(tick)} y={row(tick)} width="1" height="1" rx="0.2"/>
@@ -115,14 +115,14 @@ view Tiles(cell: Cell) {
   </g>
 }
 
-// A note keeps its pin, but loses its words if they'd run into the next.
-view Notes() {
-  for index, note in running.notes {
-    if note.column < @first_column { continue }
-    room = (running.notes.get(index + 1)?.column else Int.max_value()) - note.column
-    <g class="note" transform="translate({note.column} 0)">
+// A pin loses its label if that would run into the next pin.
+view Pins() {
+  for index, pin in running.pins {
+    if pin.column < @first_column { continue }
+    room = (running.pins.get(index + 1)?.column else Int.max_value()) - pin.column
+    <g class="pin" transform="translate({pin.column} 0)">
       <path d="M0-1.2V{rows}"/>
-      if room > note.text.char_count() / 2 { <text x="0.35" y="-0.4">{note.text}</text> }
+      if room > pin.text.char_count() / 2 { <text x="0.35" y="-0.4">{pin.text}</text> }
     </g>
   }
 }

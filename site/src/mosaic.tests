@@ -139,7 +139,7 @@ test "a column's pin is labelled with the last change that was made in it" {
   tab.click("Meet the crew at Belapur")
   tab.click("Lend a carrier")
   expect pin_labels(tab) == ["2 carriers at Belapur"]
-  expect tab.attribute(css(".note"), "transform") == "translate(38 0)"
+  expect tab.attribute(css(".pin"), "transform") == "translate(38 0)"
 }
 
 test "a pin stays, but loses its label if that would run into the next pin" {
@@ -148,10 +148,10 @@ test "a pin stays, but loses its label if that would run into the next pin" {
   tab.click("Move the handover to Kurla")
   step_by(tab, 12)
   tab.click("Move the handover to Sion")
-  expect tab.count(css(".note path")) == 2 and pin_labels(tab) == ["Handover at Sion"]
+  expect tab.count(css(".pin path")) == 2 and pin_labels(tab) == ["Handover at Sion"]
   step_by(tab, 9 * 12)
   tab.click("Move the handover to Wadala")
-  expect tab.count(css(".note path")) == 3
+  expect tab.count(css(".pin path")) == 3
   expect pin_labels(tab) == ["Handover at Sion", "Handover at Wadala"]
 }
 

@@ -6,8 +6,9 @@ import ./notices
 import ./rules/city { Change, City }
 import ./rules/clockwork { Clockwork }
 import ./rules/run { Jump, Run, ticks_to_wind }
-import ./rules/save { Speed }
-import ./rules/snapshot { Note, Press, Timetable }
+import ./rules/snapshot { Pin, Press }
+import ./rules/speed { Speed }
+import ./rules/timetable { Timetable }
 import ./saving
 
 // While it plays, the run is saved this often. Each press that this file answers asks for a save at
@@ -38,7 +39,7 @@ pub var interventions = 0
 var wind_until = 0
 
 pub live works: Clockwork = @run.present.now.works
-pub live notes: List<Note> = @run.present.now.notes
+pub live pins: List<Pin> = @run.present.now.pins
 pub live now: City = @run.present.now.works.city
 live is_winding = @now.tick < @wind_until
 

@@ -159,7 +159,7 @@ test "Undo brings back the stripes that + and − spoiled" {
   expect reading(tab) == ["Tick 456", "281"] and lengths(tab) == "8 · 13 · 8 · 12"
   expect pin_labels(tab) == ["8 · 13 · 8 · 12 tiles"]
   tab.click("Undo")
-  expect lengths(tab) == "8 · 12 · 8 · 12" and tab.count(css(".note")) == 0
+  expect lengths(tab) == "8 · 12 · 8 · 12" and tab.count(css(".pin")) == 0
   expect has_no_way_back(tab)
   run_to(tab, 1176)
   expect shared_cells(tab) == 0 and return_offer(tab) == ["Return to tick 1176"]
@@ -228,5 +228,5 @@ test "starting again, even in the middle of winding on, puts everything back" {
   press_start_again(tab)
   wait(600ms)
   expect tab.is_visible("Tick 456") and tab.is_visible("281 delivered")
-  expect tab.count(css(".tile")) == 40 and tab.count(css(".note, .trail")) == 0
+  expect tab.count(css(".tile")) == 40 and tab.count(css(".pin, .trail")) == 0
 }

@@ -121,13 +121,13 @@ test "after a long run and a reload, Undo reaches 6,000 ticks back and no furthe
   tab.reload()
   run_to(tab, 7000)
   tab.reload()
-  expect reading(tab) == ["Tick 7000", "4,556"] and tab.count(css(".note")) == 0
+  expect reading(tab) == ["Tick 7000", "4,556"] and tab.count(css(".pin")) == 0
   expect listed(tab) == ["Tick 1000 Lent Vashi a carrier"]
   tab.click("Undo")
   expect reading(tab) == ["Tick 1000", "636"] and has_no_way_back(tab)
   expect tab.texts(css(".figure")) == figures and pin_labels(tab) == pins
   expect tile_labels(tab, 0, 1000) == tiles and tiles.size > 400
-  expect tab.attribute(css(".note"), "transform") == "translate(38 0)"
+  expect tab.attribute(css(".pin"), "transform") == "translate(38 0)"
   for control in ["Return to tick 7000", "Step"] { tab.click(control) }
   expect listed(tab) == [] and tab.is_visible("You can go back as far as tick 1001.")
   tab.click("Meet the crew at Vashi")

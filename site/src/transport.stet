@@ -1,7 +1,7 @@
 // The buttons that control time.
 import icons { Icon }
 import ./rules/run { Jump }
-import ./rules/save { Speed }
+import ./rules/speed { Speed }
 import ./running
 
 pub view Transport() {

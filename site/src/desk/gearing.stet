@@ -2,7 +2,7 @@
 import ../notices
 import ../rules/atlas { End, Handover, Landing, Line }
 import ../rules/mesh
-import ../rules/snapshot { Timetable }
+import ../rules/timetable { Timetable }
 import ../rules/words
 import ../running
 

@@ -142,7 +142,7 @@ test "a nudge that would miss a stop names it, and is no change" {
   }
 
   expect notices(tab) == [would_miss(:central, "Powai")]
-  expect first_connections(tab, :east) == "6, 10, 6" and tab.count(css(".note")) == 0
+  expect first_connections(tab, :east) == "6, 10, 6" and tab.count(css(".pin")) == 0
   expect return_offer(tab) == ["Return to tick 457"] and listed(tab) == []
 }
 

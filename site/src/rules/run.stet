@@ -26,8 +26,8 @@ pub type Run {
   claim if @left is some(left) { @present.now.tick() <= left.now.tick() }
   claim if @left is some(left) { identical(left.seen[0], @present.seen[0]) }
 
-spec fn is_in_reach(line: Timeline, furthest: Int) -> Bool {
-  line.seen[0].tick() <= max(456, furthest - 6000) <= line.now.tick() <= furthest
+spec fn is_in_reach(timeline: Timeline, furthest: Int) -> Bool {
+  timeline.seen[0].tick() <= max(456, furthest - 6000) <= timeline.now.tick() <= furthest
 }
 
 pub fn Run.new() -> Run {
@@ -90,7 +90,7 @@ pub fn Run.press(edit self, press: Press) -> Bool {
 }
 
 // The position that a jump goes back to, if there is one.
-fn Run.landing(self, jump: Jump) -> Int? {
+fn Run.position_of(self, jump: Jump) -> Int? {
   spec earliest = max(456, @furthest - 6000)
   spec seen = @present.seen
   spec steps = @present.steps
@@ -129,7 +129,7 @@ fn Run.ticks_ago(self, ticks: Int) -> Int? {
 }
 
 pub fn Run.can_jump(self, jump: Jump) -> Bool {
-  if jump == :return_trip { @left is not none } else { @landing(jump) is not none }
+  if jump == :return_trip { @left is not none } else { @position_of(jump) is not none }
 }
 
 // A jump that has nowhere to go does nothing, and returns false.
@@ -138,7 +138,7 @@ pub fn Run.jump(edit self, jump: Jump) -> Bool {
   claim result or identical(self, old self)
 
   // Going back gives a state that really was the present, and keeps the way to where it first left.
-  claim if old @landing(jump) is some(position) {
+  claim if old @position_of(jump) is some(position) {
     identical(@present.now, (old @present.seen)[position])
       and identical(@present.seen, (old @present.seen)[..position + 1])
       and identical(@left, some(old @left else old @present))
@@ -154,7 +154,7 @@ pub fn Run.jump(edit self, jump: Jump) -> Bool {
     return true
   }
 
-  position = @landing(jump) else return false
+  position = @position_of(jump) else return false
   if @left is none { @left = @present }
   @present.rewind(position)
   true
@@ -179,12 +179,12 @@ pub fn Run.reopen(record: Record) -> Run? {
   Run { present, left, furthest: record.furthest }
 }
 
-fn retake(take line: Timeline, steps: [Step], furthest: Int) -> Timeline? {
+fn retake(take timeline: Timeline, steps: [Step], furthest: Int) -> Timeline? {
   // No run keeps more ticks than this, and taking them could hold the page up for minutes.
   if steps.count(step => step == :tick) > reach + stride { return none }
-  line.branch(steps)
-  if line.first().tick() <= earliest_tick(furthest) <= line.now.tick() <= furthest {
-    line
+  timeline.branch(steps)
+  if timeline.first().tick() <= earliest_tick(furthest) <= timeline.now.tick() <= furthest {
+    timeline
   } else {
     none
   }

@@ -2,14 +2,14 @@ import ./atlas { Line }
 import ./city { Change }
 import ./clockwork { Clockwork }
 import ./samples { Action, act, long_session, play_to, vashi_loan }
-import ./snapshot { Note }
+import ./snapshot { Pin }
 import ./words
 
 // README.md's rules under "Going back", done plainly. This model forgets nothing, and keeps a whole
 // copy from before each press. Other states are found by running a bare clockwork on from the press
 // before them.
 data Made { press: Press, before: Plain, after: Plain }
-data Plain { works: Clockwork, notes: List<Note> = [] }
+data Plain { works: Clockwork, pins: List<Pin> = [] }
 data Place { now: Plain, made: List<Made> = [] }
 data Model { opening: Plain, here: Place, left: Place? = none, furthest: Int = 456 }
 
@@ -25,8 +25,8 @@ fn Plain.apply(edit self, change: Change) {
   if not @works.city.allows(change) { return }
   @works.apply(change)
   column = @tick() / 12
-  @notes = @notes.filter(note => note.column != column and note.column > column - 120)
-  @notes.push(Note { column, text: words.outcome(@works.city, change) })
+  @pins = @pins.filter(pin => pin.column != column and pin.column > column - 120)
+  @pins.push(Pin { column, text: words.outcome(@works.city, change) })
 }
 
 fn Model.earliest(self) -> Int { max(456, @furthest - 6000) }
@@ -102,7 +102,7 @@ fn expect_agreement(actions: [Action]) {
     act(edit run, action)
     model.act(action)
     expect run.present.now.works == model.here.now.works
-    expect run.present.now.notes == model.here.now.notes
+    expect run.present.now.pins == model.here.now.pins
     expect run.return_tick() == model.left?.now.tick()
     expect run.entries().map(it => (it.id.tick, it.press))
       == model.listed().map(it => (it.before.tick(), it.press))

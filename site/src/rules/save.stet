@@ -5,14 +5,9 @@ import ./crew
 import ./marks { customers, tin_count }
 import ./run { Record, Run }
 import ./snapshot { Snapshot }
+import ./speed { Speed }
 import ./timeline { Timeline }
 import ./wall { Wall }
-
-pub table Speed | title: Str | tick_ms: F64 {
-  slow          | "Slow"     | 800.0
-  fast          | "Fast"     | 200.0
-  express       | "Express"  | 25.0
-}
 
 pub data Visit { run: Run, speed: Speed, is_playing: Bool }
 
@@ -72,7 +67,7 @@ const last_believable_tick = 10_000_000_000_000
 // The types' own claims were tested as they were read. These are the other rules that the page
 // relies on, which every real run keeps.
 fn is_sound(state: Snapshot) -> Bool {
-  (now, columns) = (state.tick(), state.notes.map(note => note.column))
+  (now, columns) = (state.tick(), state.pins.map(pin => pin.column))
   now <= last_believable_tick
     and are_crews_sound(state.works.city)
     and is_wall_sound(state.works.wall, now)

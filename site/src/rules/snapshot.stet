@@ -3,23 +3,12 @@ import json { Json }
 import ./atlas { Line }
 import ./city { Change, City }
 import ./clockwork { Clockwork }
-import ./railway { Railway }
+import ./timetable { Timetable }
 import ./wall { Delivery }
 import ./words
 
 // The city has been at work this long when the page opens, so that the wall has stripes to show.
 pub const opening_tick = 456
-
-pub table Timetable | title: Str  | lengths: [Int; 4] {
-  smooth            | "Smooth"    | [8, 12, 8, 12]
-  one_more          | "One more"  | [8, 13, 8, 12]
-  one_fewer         | "One fewer" | [8, 11, 8, 12]
-  lattice           | "Lattice"   | [13, 13, 13, 11]
-}
-
-pub fn Timetable.is_running(self, tracks: Railway) -> Bool {
-  Line.all.all(line => tracks.track(line).length == @lengths[Int(line)])
-}
 
 // One press of a button, however many tiles it lays.
 pub type Press = change(Change) | timetable(Timetable)
@@ -33,19 +22,20 @@ pub fn Press.would_change(self, city: City) -> Bool {
 
 pub type Step = tick | press(Press)
 
-// The wall is labelled with the last change that was made in each column.
-pub data Note { key column: Int, text: Text }
+// A pin marks a column of the wall, and is labelled with the last change that was made in it.
+pub data Pin { key column: Int, text: Text }
 
-pub type Snapshot { pub readonly works: Clockwork, pub readonly notes: List<Note> }
+pub type Snapshot { pub readonly works: Clockwork, pub readonly pins: List<Pin> }
 
-pub Snapshot is Json
+// Saves that people already have call the pins "notes".
+pub Snapshot is Json { pins as "notes" }
 
 pub fn Snapshot.opening() -> Snapshot {
   claim result.tick() == 456
 
   var works = Clockwork()
   works.run(opening_tick)
-  Snapshot { works, notes: [] }
+  Snapshot { works, pins: [] }
 }
 
 pub fn Snapshot.tick(self) -> Int { @works.city.tick }
@@ -54,7 +44,7 @@ pub fn Snapshot.tick(self) -> Int { @works.city.tick }
 pub fn Snapshot.take_step(edit self, step: Step) -> List<Delivery> {
   claim @tick() == old @tick() + Int(step == :tick)
   claim if step == :tick {
-    @works.city == (old @works.city).next() and @notes == old @notes
+    @works.city == (old @works.city).next() and @pins == old @pins
   }
 
   claim if step != :tick { @works.wall == old @works.wall }
@@ -79,8 +69,8 @@ pub fn Snapshot.take_step(edit self, step: Step) -> List<Delivery> {
 fn Snapshot.make(edit self, wanted: Change) {
   @works.apply(wanted)
   column = wall.column(@tick())
-  @notes.retain(note => column - wall.kept_columns < note.column < column)
-  @notes.push(Note { column, text: words.outcome(@works.city, wanted) })
+  @pins.retain(pin => column - wall.kept_columns < pin.column < column)
+  @pins.push(Pin { column, text: words.outcome(@works.city, wanted) })
 }
 
 test "a timetable is one step, which leaves it running and labels its column once" {
@@ -90,5 +80,5 @@ test "a timetable is one step, which leaves it running and labels its column onc
   _ = state.take_step(:press(:timetable(timetable)))
   expect not Press.timetable(timetable).would_change(state.works.city)
   lengths = timetable.lengths.map(length => "{length}").join(" · ")
-  expect state.notes == [Note { column: 38, text: "{lengths} tiles" }]
+  expect state.pins == [Pin { column: 38, text: "{lengths} tiles" }]
 }
