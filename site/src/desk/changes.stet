@@ -27,6 +27,7 @@ pub view Changes() {
 fn describe(entry: Entry) -> Text {
   match entry.press {
     :change(change) => words.deed(entry.tracks, change)
-    :timetable(timetable) => "Tried {timetable.title}, with {timetable.lengths.map(length => "{length}").join(" · ")} tiles"
+    :timetable(timetable) =>
+      "Tried {timetable.title}, with {words.lengths(timetable.lengths)} tiles"
   }
 }

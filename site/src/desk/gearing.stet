@@ -47,7 +47,7 @@ view Choice(timetable: Timetable) {
   >
     <svg viewBox="0 0 40 28" aria-hidden="true"><path d={swatch(timetable)}/></svg>
     <b>{timetable.title}</b>
-    <small>{timetable.lengths.map(length => "{length}").join(" · ")}</small>
+    <small>{words.lengths(timetable.lengths)}</small>
   </button>
 }
 

@@ -12,6 +12,9 @@ pub fn station_title(tracks: Railway, station: Station) -> Text {
   }
 }
 
+// The loops' lengths, as in "8 · 12 · 8 · 12".
+pub fn lengths(tiles: [Int]) -> Text { tiles.map(count => "{count}").join(" · ") }
+
 // The label of a button that makes a change.
 pub fn command(tracks: Railway, change: Change) -> Text {
   match change {
@@ -51,8 +54,8 @@ pub fn deed(tracks: Railway, change: Change) -> Text {
 pub fn outcome(after: City, change: Change) -> Text {
   match change {
     :add_tile(_) | :remove_tile(_) => {
-      lengths = Line.all.map(line => "{after.railway.track(line).length}")
-      "{lengths.join(" · ")} tiles"
+      tiles = Line.all.map(line => Int(after.railway.track(line).length))
+      "{lengths(tiles)} tiles"
     }
     :move_handover(handover, _) => "Handover at {after.railway.bridge(handover).title}"
     :lend(station) | :recall(station) => {
