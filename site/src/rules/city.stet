@@ -168,6 +168,8 @@ pub fn City.next(self) -> City {
 }
 
 pub fn City.queues(self, station: Station) -> Queues {
+  // The counts below imply this, but the prover doesn't find that step by itself. `City.next` needs
+  // it, to show that a crew attends to any queue that a tin is in.
   claim every tin in @tins {
     if tin.place is :queued(from) and from.station == station { result.at(from.end) > 0 }
   }

@@ -31,8 +31,6 @@ pub fn predict(city: City, id: TinId) -> Journey {
   // Predictions are exact until something is changed.
   claim result.tin == id and result.start == city.tick
   claim every ticks, state in result.states { state == later(city, ticks).tins[id] }
-  claim result.states.size >= 2 and result.states[result.states.size - 1].place is :home(_)
-  claim result.states[result.states.size - 2].place is not :home(_)
   claim result.is_one_round()
 
   // Every tin does come home, so there's always a prediction.

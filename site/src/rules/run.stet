@@ -26,6 +26,8 @@ pub type Run {
   claim if @left is some(left) { @present.now.tick() <= left.now.tick() }
   claim if @left is some(left) { identical(left.seen[0], @present.seen[0]) }
 
+// This file's claims spell out 456, 6000 and 192 on purpose, so that they judge `opening_tick`,
+// `reach` and `ticks_to_wind`. If they used those, a slip in one would change both sides.
 spec fn is_in_reach(timeline: Timeline, furthest: Int) -> Bool {
   timeline.seen[0].tick() <= max(456, furthest - 6000) <= timeline.now.tick() <= furthest
 }
@@ -91,6 +93,7 @@ pub fn Run.press(edit self, press: Press) -> Bool {
 
 // The position that a jump goes back to, if there is one.
 fn Run.position_of(self, jump: Jump) -> Int? {
+  // The numbers are spelt out so that they judge the constants.
   spec earliest = max(456, @furthest - 6000)
   spec seen = @present.seen
   spec steps = @present.steps

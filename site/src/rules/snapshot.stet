@@ -31,6 +31,7 @@ pub type Snapshot { pub readonly works: Clockwork, pub readonly pins: List<Pin> 
 pub Snapshot is Json { pins as "notes" }
 
 pub fn Snapshot.opening() -> Snapshot {
+  // The number is spelt out so that it judges `opening_tick`.
   claim result.tick() == 456
 
   var works = Clockwork()
