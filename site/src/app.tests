@@ -1,7 +1,37 @@
-import test_tabs { css, open_tab }
-import ./helpers { open_paused }
+import test_tabs { css, open_tab, wait }
+import ./helpers {
+  lengths, open_paused, pin_labels, press_start_again, reading, tick_of, tile_labels,
+}
 
 with test_tabs
+
+test "README.md's first try runs as it's shown there" {
+  set_time_limit(120s)
+  tab = open_tab("/")
+  tab.set_frame_rate(10)
+  wait(2s)
+  tab.click("Pause")
+  press_start_again(tab)
+  expect reading(tab) == ["Tick 456", "281"]
+  stripes = tile_labels(tab, 400, 648)
+  tab.click("One more")
+  wait(5s)
+  expect tick_of(tab) == 648 and lengths(tab) == "8 · 13 · 8 · 12"
+  expect pin_labels(tab) == ["8 · 13 · 8 · 12 tiles"]
+
+  // Juhu's lunches now come a row lower in each column, and Nerul's stay in theirs.
+  for tick in 497..648 by 13 {
+    expect tile_labels(tab, tick, tick).any(label => label.ends_with("from Juhu"))
+  }
+
+  for tick in 466..648 by 12 {
+    expect tile_labels(tab, tick, tick).any(label => label.ends_with("from Nerul"))
+  }
+
+  tab.click("Undo")
+  expect tick_of(tab) == 456 and tab.is_visible("Play")
+  expect tile_labels(tab, 400, 648) == stripes and pin_labels(tab) == []
+}
 
 test "the map and the wall both fit on a phone's first screen" {
   set_time_limit(120s)
