@@ -1,5 +1,9 @@
 import test_tabs { BoundingBox, BrowserTab, css, open_tab, wait }
-import ./helpers { expect_winding_back_the_mahim_run, follow_ekta, has_no_way_back, lengths, listed, mahim_run, notices, open_paused, pin_labels, press_nudge, press_start_again, promised, reading, return_offer, rotations, run_to, shared_cells, step_by, tick_of, tile_at, traffic, turned, would_miss }
+import ./helpers {
+  expect_winding_back_the_mahim_run, follow_ekta, has_no_way_back, lengths, listed, mahim_run,
+  notices, open_paused, pin_labels, press_nudge, press_start_again, promised, reading, return_offer,
+  rotations, run_to, shared_cells, step_by, tick_of, tile_at, traffic, turned, would_miss,
+}
 
 with test_tabs
 

@@ -1,6 +1,10 @@
 import random
 import test_tabs { BrowserTab, css, open_blank_tab, open_tab, role, wait }
-import ./helpers { expect_winding_back_the_mahim_run, has_handover_at, has_no_way_back, lengths, listed, mahim_changes, mahim_run, notices, open_on_save, open_paused, pin_labels, press_nudge, press_start_again, promised, reading, return_offer, run_to, tick_of, tile_labels, would_miss }
+import ./helpers {
+  expect_winding_back_the_mahim_run, has_handover_at, has_no_way_back, lengths, listed,
+  mahim_changes, mahim_run, notices, open_on_save, open_paused, pin_labels, press_nudge,
+  press_start_again, promised, reading, return_offer, run_to, tick_of, tile_labels, would_miss,
+}
 import ./rules/atlas { Line }
 import ./rules/run { Run }
 import ./rules/samples { forged, missing_tin, play_to, vashi_loan, wrong_desk }

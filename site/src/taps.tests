@@ -1,5 +1,7 @@
 import test_tabs { BoundingBox, BrowserTab, css, open_tab, wait }
-import ./helpers { card, click_at, lengths, open_paused, run_to, step_by, tick_of, touch_station, touch_tin }
+import ./helpers {
+  card, click_at, lengths, open_paused, run_to, step_by, tick_of, touch_station, touch_tin,
+}
 import ./rules/marks
 
 with test_tabs

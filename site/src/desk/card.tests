@@ -1,5 +1,8 @@
 import test_tabs { BoundingBox, BrowserTab, css, wait }
-import ../helpers { card, hidden_when_focused, is_within, landmarks, open_paused, press_start_again, sizes_with_panel_below, touch_station, touch_tin, window_of }
+import ../helpers {
+  card, hidden_when_focused, is_within, landmarks, open_paused, press_start_again,
+  sizes_with_panel_below, touch_station, touch_tin, window_of,
+}
 
 with test_tabs
 

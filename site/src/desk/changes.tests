@@ -1,5 +1,8 @@
 import test_tabs { css, wait }
-import ../helpers { has_handover_at, lengths, listed, mahim_changes, mahim_run, open_on_save, open_paused, pin_labels, reading, return_offer, run_to, tick_of }
+import ../helpers {
+  has_handover_at, lengths, listed, mahim_changes, mahim_run, open_on_save, open_paused, pin_labels,
+  reading, return_offer, run_to, tick_of,
+}
 import ../rules/run { Run }
 import ../rules/samples { play_to }
 import ../rules/save

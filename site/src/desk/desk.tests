@@ -1,5 +1,7 @@
 import test_tabs { BrowserTab, css, wait }
-import ../helpers { is_within, open_paused, sizes_with_panel_below, sizes_with_panel_beside, window_of }
+import ../helpers {
+  is_within, open_paused, sizes_with_panel_below, sizes_with_panel_beside, window_of,
+}
 
 with test_tabs
 

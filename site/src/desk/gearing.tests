@@ -1,5 +1,8 @@
 import test_tabs { BrowserTab, css, open_tab, wait }
-import ../helpers { click_at, follow_ekta, lengths, listed, notices, open_paused, pin_labels, press_nudge, promised, reading, return_offer, run_to, shared_cells, step_by, tick_of, tile_labels, would_miss }
+import ../helpers {
+  click_at, follow_ekta, lengths, listed, notices, open_paused, pin_labels, press_nudge, promised,
+  reading, return_offer, run_to, shared_cells, step_by, tick_of, tile_labels, would_miss,
+}
 
 with test_tabs
 

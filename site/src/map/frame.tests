@@ -1,5 +1,8 @@
 import test_tabs { css, role, wait }
-import ../helpers { click_at, hidden_when_focused, is_within, landmarks, open_paused, sizes_with_panel_below, sizes_with_panel_beside, window_of }
+import ../helpers {
+  click_at, hidden_when_focused, is_within, landmarks, open_paused, sizes_with_panel_below,
+  sizes_with_panel_beside, window_of,
+}
 
 with test_tabs
 
